@@ -56,3 +56,97 @@ fn Leg.is_apart_along(self, rect: Rect, dx: Offset, dy: Offset) -> Bool {
   gap = rect_start - leg_end
   gap > 0 and 4 * i128(gap) * i128(gap) >= i128(@width * @width) * i128(dx * dx + dy * dy)
 }
+
+// The point that is `along / scale` of the way down the leg, and (x / scale, y / scale), are at
+// least half the width apart. Any pair of points with fractional coordinates can be put this way.
+pub spec fn is_half_width_away(leg: Leg, scale: Int, along: Int, x: Int, y: Int) -> Bool {
+  east = x - (leg.from.x * (scale - along) + leg.to.x * along)
+  north = y - (leg.from.y * (scale - along) + leg.to.y * along)
+  4 * (east * east + north * north) >= (leg.width * scale) * (leg.width * scale)
+}
+
+pub spec fn is_in_rect(rect: Rect, scale: Int, x: Int, y: Int) -> Bool {
+  rect.west * scale <= x <= rect.east * scale and rect.south * scale <= y <= rect.north * scale
+}
+
+// If a leg is said not to touch a rectangle, then no point of the rectangle is within half the
+// width of any point of the leg.
+pub proof fn untouched_is_clear(leg: Leg, rect: Rect, scale: Int, along: Int, x: Int, y: Int) {
+  require scale > 0, 0 <= along <= scale, is_in_rect(rect, scale, x, y)
+  claim if not leg.touches(rect) { is_half_width_away(leg, scale, along, x, y) }
+
+  apart_is_clear(leg, rect, leg.to.y - leg.from.y, leg.from.x - leg.to.x, scale, along, x, y)
+  apart_is_clear(leg, rect, leg.from.y - leg.to.y, leg.to.x - leg.from.x, scale, along, x, y)
+  apart_from_end_is_clear(leg, rect, leg.from, scale, along, x, y)
+  apart_from_end_is_clear(leg, rect, leg.to, scale, along, x, y)
+}
+
+proof fn apart_from_end_is_clear(
+  leg: Leg,
+  rect: Rect,
+  end: Point,
+  scale: Int,
+  along: Int,
+  x: Int,
+  y: Int,
+) {
+  require scale > 0, 0 <= along <= scale, is_in_rect(rect, scale, x, y)
+  claim if leg.is_apart_from_end(rect, end) { is_half_width_away(leg, scale, along, x, y) }
+
+  dx = min(max(end.x, rect.west), rect.east) - end.x
+  dy = min(max(end.y, rect.south), rect.north) - end.y
+  apart_is_clear(leg, rect, dx, dy, scale, along, x, y)
+}
+
+proof fn apart_is_clear(
+  leg: Leg,
+  rect: Rect,
+  dx: Offset,
+  dy: Offset,
+  scale: Int,
+  along: Int,
+  x: Int,
+  y: Int,
+) {
+  require scale > 0, 0 <= along <= scale, is_in_rect(rect, scale, x, y)
+  claim if leg.is_apart_along(rect, dx, dy) { is_half_width_away(leg, scale, along, x, y) }
+
+  if leg.is_apart_along(rect, dx, dy) {
+    from = dx * leg.from.x + dy * leg.from.y
+    to = dx * leg.to.x + dy * leg.to.y
+    gap = min(dx * rect.west, dx * rect.east)
+      + min(dy * rect.south, dy * rect.north)
+      - max(from, to)
+    east = x - (leg.from.x * (scale - along) + leg.to.x * along)
+    north = y - (leg.from.y * (scale - along) + leg.to.y * along)
+    product_is_least_at_an_end(dx, rect.west, rect.east, scale, x)
+    product_is_least_at_an_end(dy, rect.south, rect.north, scale, y)
+    mix_is_at_most_the_larger(from, to, scale, along)
+    prove dx * east + dy * north == dx * x + dy * y - (from * (scale - along) + to * along)
+    prove dx * east + dy * north >= gap * scale
+    length_is_at_least_its_shadow(dx, dy, east, north, gap * scale, leg.width * scale)
+  }
+}
+
+proof fn product_is_least_at_an_end(factor: Int, low: Int, high: Int, scale: Int, n: Int) {
+  require scale > 0, low * scale <= n <= high * scale
+  claim factor * n >= min(factor * low, factor * high) * scale
+}
+
+proof fn mix_is_at_most_the_larger(a: Int, b: Int, scale: Int, along: Int) {
+  require 0 <= along <= scale
+  claim a * (scale - along) + b * along <= max(a, b) * scale
+}
+
+// The Cauchy-Schwarz inequality, for (x, y) and the direction (dx, dy).
+proof fn length_is_at_least_its_shadow(dx: Int, dy: Int, x: Int, y: Int, gap: Int, width: Int) {
+  require 0 < gap <= dx * x + dy * y, 4 * gap * gap >= width * width * (dx * dx + dy * dy)
+  claim 4 * (x * x + y * y) >= width * width
+
+  dot = dx * x + dy * y
+  cross = dx * y - dy * x
+  prove (x * x + y * y) * (dx * dx + dy * dy) == dot * dot + cross * cross
+  prove dot * dot >= gap * gap
+  prove dx * dx + dy * dy > 0
+  prove 4 * (x * x + y * y) * (dx * dx + dy * dy) >= width * width * (dx * dx + dy * dy)
+}
