@@ -1,0 +1,44 @@
+// Where a site's grid lies on the map, and how its cells are numbered: row by row, from the
+// south-west corner.
+import ./geometry { Distance, Point, Rect, Width, max_extent }
+
+pub type Metres = Decimal(2)
+
+// No map projection comes near a million kilometres, and sums of these can't overflow.
+pub type Coordinate = Metres where -1_000_000_000 <= it <= 1_000_000_000
+
+// A place in the map's own coordinates.
+pub data Place { easting: Coordinate, northing: Coordinate }
+
+pub data Frame { columns: Width, rows: Width, cell_size: Width, corner: Place }
+  where columns * cell_size <= max_extent, rows * cell_size <= max_extent
+
+pub fn Frame.cell_count(self) -> Int { @columns * @rows }
+
+pub fn Frame.width(self) -> Distance { @columns * @cell_size }
+
+pub fn Frame.height(self) -> Distance { @rows * @cell_size }
+
+pub fn Frame.cell(self, column: Int, row: Int) -> Int { row * @columns + column }
+
+pub fn Frame.rect(self, column: Int, row: Int) -> Rect {
+  Rect {
+    west: column * @cell_size,
+    south: row * @cell_size,
+    east: (column + 1) * @cell_size,
+    north: (row + 1) * @cell_size,
+  }
+}
+
+// Returns none for a position that's off the grid.
+pub fn Frame.point(self, x: Int, y: Int) -> Point? {
+  if 0 <= x < @width() and 0 <= y < @height() { Point { x, y } } else { none }
+}
+
+pub fn Frame.point_at(self, place: Place) -> Point? {
+  @point(place.easting.units - @corner.easting.units, place.northing.units - @corner.northing.units)
+}
+
+pub fn Frame.easting(self, point: Point) -> Metres { @corner.easting + Metres.units(point.x) }
+
+pub fn Frame.northing(self, point: Point) -> Metres { @corner.northing + Metres.units(point.y) }

@@ -1,0 +1,2 @@
+// A mistake in what the user supplied, in words for that user.
+pub data Problem { message: Text }

@@ -1,0 +1,123 @@
+// Reads an Esri ASCII grid, which every GIS can export: a few header lines, and then a number for
+// each cell, row by row from the north.
+import ./frame { Coordinate, Frame, Metres, Place }
+import ./geometry { Width, max_extent }
+import ./problem { Problem }
+
+// `cells` is in the frame's order, which starts in the south.
+pub data Raster<T> { frame: Frame, cells: List<T> }
+
+const header_keys: List<Text> = [
+  "ncols", "nrows", "xllcorner", "yllcorner", "xllcenter", "yllcenter", "cellsize", "nodata_value",
+]
+
+type Header { values: Map<Text, Text> = Map() }
+
+// `convert` is given none for a cell with no data. It returns none to refuse a value, and then the
+// problem says what was `expected`.
+pub fn parse<T: Plain>(text: Str, expected: Str, convert: fn(F64?) -> T?) -> Raster<T> {
+  (header, body) = split_header(text.trim_prefix("\u{feff}"))
+  frame = header.frame()
+  no_data = header.values.get("nodata_value")
+  no_data_number = no_data?.to_float()
+
+  var cells = List<T>()
+  for word in body.words() {
+    number = word.to_float()
+    is_missing =
+      no_data is some(mark) and (word == mark or (number is not none and number == no_data_number))
+    cell = if is_missing {
+      convert(none)
+    } else if number is some(n) and n.is_finite() {
+      convert(n)
+    } else {
+      none
+    }
+
+    cells.push(cell else {
+      (row, column) = (cells.size / frame.columns + 1, cells.size % frame.columns + 1)
+      fail Problem { message: "row {row}, column {column}: expected {expected}, but found {word}" }
+    })
+  }
+
+  if cells.size != frame.cell_count() {
+    fail Problem { message: "expected {frame.cell_count()} cells, but found {cells.size}" }
+  }
+
+  // Reversing it all and then each row puts the southern row first.
+  cells.reverse()
+  for row in 0..frame.rows { cells[frame.cell(0, row)..frame.cell(0, row + 1)].reverse() }
+  Raster { frame, cells }
+}
+
+fn split_header(text: Str) -> (Header, Str) {
+  var header = Header {}, rest = text.trim_start()
+  loop {
+    (line, after) = rest.cut('\n')
+    key = (line.words().first() else break).lower_ascii()
+    if not header_keys.has(key) { break }
+    [_, value] = line.words().list() else fail Problem { message: "{key} needs one value" }
+    if header.values.has(key) { fail Problem { message: "{key} is given twice" } }
+    header.values[key] = value
+    rest = (after else "").trim_start()
+  }
+
+  (header, rest)
+}
+
+fn Header.frame(self) -> Frame {
+  columns = @count("ncols")
+  rows = @count("nrows")
+  cell_size = @cell_size()
+  if max(columns, rows) * cell_size > max_extent {
+    fail Problem { message: "the grid is more than 1,000 km across" }
+  }
+
+  corner = Place { easting: @edge("x", cell_size), northing: @edge("y", cell_size) }
+  Frame { columns, rows, cell_size, corner }
+}
+
+fn Header.number(self, key: Str) -> F64 {
+  text = @values.get(key) else fail Problem { message: "the header has no {key}" }
+  text.to_float() else fail Problem { message: "{key} must be a number" }
+}
+
+fn Header.count(self, key: Str) -> Width {
+  number = @number(key)
+  if number.to_int(1, max_extent) is some(count) and F64(count) == number { return count }
+  fail Problem { message: "{key} must be a whole number from 1 to {max_extent.with_commas()}" }
+}
+
+// Rounding the size would shift the far cells, so only a float's own error is forgiven.
+fn Header.cell_size(self) -> Width {
+  centimetres = @number("cellsize") * 100.0
+  if centimetres.round().to_int(1, max_extent) is some(size)
+      and (F64(size) - centimetres).abs() < 1e-7 {
+    return size
+  }
+
+  fail Problem {
+    message: "cellsize must be in metres, from 0.01 to 1,000,000, with at most two decimals",
+  }
+}
+
+// The grid's western or southern edge. A header may give the corner cell's centre in its place.
+fn Header.edge(self, axis: Str, cell_size: Width) -> Coordinate {
+  (corner, centre) = ("{axis}llcorner", "{axis}llcenter")
+  if @values.has(corner) and @values.has(centre) {
+    fail Problem { message: "the header has both {corner} and {centre}" }
+  }
+
+  metres = if @values.has(centre) {
+    @number(centre) - F64(cell_size) / 200.0
+  } else {
+    @number(corner)
+  }
+
+  if Metres.from_float(metres, :half_even) is some(rounded)
+      and Coordinate.of(rounded) is some(edge) {
+    return edge
+  }
+
+  fail Problem { message: "{corner} is out of range" }
+}
