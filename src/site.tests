@@ -1,0 +1,52 @@
+fn grid(cells: Str) -> Text {
+  "ncols 6\nnrows 1\nxllcorner 0\nyllcorner 0\ncellsize 10\nNODATA_value -9\n{cells}\n"
+}
+
+fn sample(input: Input) -> Text {
+  match input {
+    :ground => grid("2 8 2 2 -9 2")
+    :parcel_grid => grid("11 12 11 11 11 -9")
+    :homes => grid("0 -9 40 0 0 0")
+    :wetlands => grid("0 0 0 1 0 0")
+    :roads => grid("-9 1 1 1 1 1")
+    :parcels => "parcel,owner\n11,Bo\n12,Ann\n"
+    :owners => "owner,negotiation_cost\nAnn,5\nBo,6\n"
+  }
+}
+
+fn refusal(changed: Input, text: Str) -> Text {
+  _ = load(input => if input == changed { copy text } else { sample(input) }, 50) catch e {
+    return e.message
+  }
+
+  "accepted"
+}
+
+test "a road is cheaper, but doesn't open forbidden ground" {
+  site = load(sample, 25)
+  expect site.cells == [
+    Cell { cover: :open, cost: 2.0, parcel: 0 },
+    Cell { cover: :road, cost: 2.0, parcel: 1 },
+    Cell { cover: :home },
+    Cell { cover: :wetland },
+    Cell { cover: :unsurveyed },
+    Cell { cover: :unsurveyed },
+  ]
+  expect site.owners[site.owner_of(site.cell(0, 0))].name == "Bo"
+}
+
+test "homes, wetlands and unsurveyed ground are forbidden" {
+  expect Cover.all.filter(cover => cover.is_forbidden) == [:home, :wetland, :unsurveyed]
+}
+
+test "a mistake is named, with its file" {
+  expect refusal(:ground, grid("1 1 -1 1 1 1"))
+    == "ground.asc: row 1, column 3: expected a cost from 0 to 1,000,000, but found -1"
+  expect refusal(:parcel_grid, grid("11 13 11 11 11 11"))
+    == "parcels.asc: row 1, column 2: expected a parcel that's in parcels.csv, but found 13"
+  expect refusal(:parcel_grid, grid("11 11.5 11 11 11 11")).ends_with("but found 11.5")
+  expect refusal(:homes, sample(:homes).replace("xllcorner 0", "xllcorner 10"))
+    == "homes.asc: its size, corner or cellsize differs from ground.asc's"
+  expect refusal(:owners, "owner,negotiation_cost\nAnn,5\n")
+    == `parcels.csv: parcel 11: "Bo" isn't in owners.csv`
+}
