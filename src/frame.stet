@@ -42,3 +42,8 @@ pub fn Frame.point_at(self, place: Place) -> Point? {
 pub fn Frame.easting(self, point: Point) -> Metres { @corner.easting + Metres.units(point.x) }
 
 pub fn Frame.northing(self, point: Point) -> Metres { @corner.northing + Metres.units(point.y) }
+
+// Whether the point is at least half of `width` inside every edge of the grid.
+pub fn Frame.has_room(self, point: Point, width: Width) -> Bool {
+  2 * min(min(point.x, @width() - point.x), min(point.y, @height() - point.y)) >= width
+}

@@ -1,0 +1,96 @@
+// A corridor that has passed every rule, with its measures. Only `Route.new` can make one.
+import ./footprint
+import ./geometry { Point, turn_degrees }
+import ./site { Site }
+import ./strip
+import ./terms { Terms }
+
+// `parcel` is a position in the site's parcels, and `area` is in square metres.
+pub data Taking { parcel: Size, area: Int }
+
+// In whole units of the user's currency.
+pub data Costs { ground: Int, line: Int, bends: Int, negotiation: Int }
+
+pub fn Costs.total(self) -> Int { @ground + @line + @bends + @negotiation }
+
+// What routes are compared by, just as the user sees it. `length` is in whole metres.
+pub data Measures { cost: Int, length: Int, bends: Int, owners: Int }
+
+// `owners` has positions in the site's owners.
+pub type Route {
+  pub readonly points: List<Point>,
+  pub readonly takings: List<Taking>,
+  pub readonly owners: List<Size>,
+  pub readonly costs: Costs,
+  pub readonly measures: Measures,
+}
+
+// Returns none if the corridor through `points` breaks a rule.
+pub fn Route.new(land: Site, asked: Terms, points: [Point]) -> Route? {
+  if not asked.allows_shape(points) { return none }
+  touched = footprint.touched_parcels(land, points, asked.width) catch _ { return none }
+  owners = owners_of(land, touched)
+  (areas, ground_cost) = measure_ground(land, points, asked.width)
+
+  // A sliver still needs its owner's consent, so it's never listed as nothing.
+  var takings = List<Taking>()
+  for parcel, is_touched in touched {
+    if is_touched {
+      takings.push(Taking { parcel, area: max(rounded(areas[parcel]), 1) })
+    }
+  }
+
+  metres = length(points) / 100.0
+  angles = turns(points)
+  costs = Costs {
+    ground: rounded(ground_cost),
+    line: rounded(metres * asked.prices.per_metre),
+    bends: rounded(angles.sum(angle => asked.prices.per_bend + angle * asked.prices.per_degree)),
+    negotiation: owners.sum(owner => land.owners[owner].fee),
+  }
+
+  measures = Measures {
+    cost: costs.total(),
+    length: rounded(metres),
+    bends: angles.size,
+    owners: owners.size,
+  }
+
+  Route { points, takings, owners, costs, measures }
+}
+
+// In centimetres.
+pub fn length(points: [Point]) -> F64 {
+  var total = 0.0
+  for i in 1..points.size { total += points[i - 1].distance(points[i]) }
+  total
+}
+
+// The angle of each bend, in degrees.
+pub fn turns(points: [Point]) -> List<F64> {
+  List.filled_by(points.size - 2, i => turn_degrees(points[i], points[i + 1], points[i + 2]))
+}
+
+fn owners_of(land: Site, touched: [Bool]) -> List<Size> {
+  var owners = List<Size>()
+  for parcel, is_touched in touched {
+    if is_touched { owners.push_unique(land.parcels[parcel].owner) }
+  }
+
+  owners
+}
+
+// Returns the area that's needed from each of the site's parcels, and the cost of all that ground.
+fn measure_ground(land: Site, points: [Point], width: geometry.Width) -> (List<F64>, F64) {
+  var areas = List.filled(land.parcels.size, 0.0), cost = 0.0
+  legs = List.filled_by(points.size - 1, i => footprint.leg_to(points, i + 1, width))
+  strip.each_piece(land.frame, legs, (column, row, area) => {
+    cell = land.cell(column, row)
+    areas[cell.parcel] += area
+    cost += area * F64(cell.cost)
+  })
+
+  (areas, cost)
+}
+
+fn rounded(x: F64) -> Int { strip.whole(x.round()) }

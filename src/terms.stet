@@ -1,0 +1,37 @@
+// What the user asks of a line, and what they pay for its parts.
+import ./geometry { Distance, Point, Width, turn_degrees }
+
+pub type Degrees = F64 where 0.0 <= it < 180.0, "must be at least 0 and less than 180"
+
+// The bound only keeps sums from overflowing.
+pub type Price = F64 where 0.0 <= it <= 1e9, "must be from 0 to 1,000,000,000"
+
+pub data Prices { per_metre: Price, per_bend: Price, per_degree: Price }
+
+// Without `min_span`, two bends a centimetre apart could stand in for one that's too sharp.
+pub data Terms {
+  start: Point,
+  end: Point,
+  width: Width,
+  max_bend: Degrees,
+  min_span: Distance,
+  prices: Prices,
+}
+
+pub fn Terms.allows_turn(self, before: Point, at: Point, after: Point) -> Bool {
+  turn_degrees(before, at, after) <= @max_bend
+}
+
+pub fn Terms.allows_span(self, bend: Point, next_bend: Point) -> Bool {
+  bend.squared_distance(next_bend) >= @min_span * @min_span
+}
+
+// Whether a line through these points is allowed, apart from the ground that it's on.
+pub fn Terms.allows_shape(self, points: [Point]) -> Bool {
+  points.size >= 2
+    and points[0] == @start
+    and points[points.size - 1] == @end
+    and every i in 1..points.size { points[i - 1] != points[i] }
+    and every i in 2..points.size { @allows_turn(points[i - 2], points[i - 1], points[i]) }
+    and every i in 3..points.size { @allows_span(points[i - 2], points[i - 1]) }
+}
