@@ -1,6 +1,7 @@
 // A corridor that has passed every rule, with its measures. Only `Route.new` can make one.
 import ./footprint
-import ./geometry { Point, turn_degrees }
+import ./geometry { Point, Width }
+import ./line
 import ./site { Site }
 import ./strip
 import ./terms { Terms }
@@ -40,8 +41,8 @@ pub fn Route.new(land: Site, asked: Terms, points: [Point]) -> Route? {
     }
   }
 
-  metres = length(points) / 100.0
-  angles = turns(points)
+  metres = line.length(points) / 100.0
+  angles = line.turns(points)
   costs = Costs {
     ground: rounded(ground_cost),
     line: rounded(metres * asked.prices.per_metre),
@@ -59,18 +60,6 @@ pub fn Route.new(land: Site, asked: Terms, points: [Point]) -> Route? {
   Route { points, takings, owners, costs, measures }
 }
 
-// In centimetres.
-pub fn length(points: [Point]) -> F64 {
-  var total = 0.0
-  for i in 1..points.size { total += points[i - 1].distance(points[i]) }
-  total
-}
-
-// The angle of each bend, in degrees.
-pub fn turns(points: [Point]) -> List<F64> {
-  List.filled_by(points.size - 2, i => turn_degrees(points[i], points[i + 1], points[i + 2]))
-}
-
 fn owners_of(land: Site, touched: [Bool]) -> List<Size> {
   var owners = List<Size>()
   for parcel, is_touched in touched {
@@ -81,7 +70,7 @@ fn owners_of(land: Site, touched: [Bool]) -> List<Size> {
 }
 
 // Returns the area that's needed from each of the site's parcels, and the cost of all that ground.
-fn measure_ground(land: Site, points: [Point], width: geometry.Width) -> (List<F64>, F64) {
+fn measure_ground(land: Site, points: [Point], width: Width) -> (List<F64>, F64) {
   var areas = List.filled(land.parcels.size, 0.0), cost = 0.0
   legs = List.filled_by(points.size - 1, i => footprint.leg_to(points, i + 1, width))
   strip.each_piece(land.frame, legs, (column, row, area) => {

@@ -1,0 +1,31 @@
+// Measurements of a centre line, which is a list of points. Distances are in centimetres.
+import ./geometry { Point, turn_degrees }
+
+pub fn length(points: [Point]) -> F64 {
+  var total = 0.0
+  for i in 1..points.size { total += points[i - 1].distance(points[i]) }
+  total
+}
+
+// The angle of each bend, in degrees.
+pub fn turns(points: [Point]) -> List<F64> {
+  List.filled_by(points.size - 2, i => turn_degrees(points[i], points[i + 1], points[i + 2]))
+}
+
+// The position that's `share` of the way from one point to another.
+pub fn between(from: Point, to: Point, share: F64) -> (F64, F64) {
+  (F64(from.x) + share * F64(to.x - from.x), F64(from.y) + share * F64(to.y - from.y))
+}
+
+// How far (x, y) is from the nearest part of the line.
+pub fn distance_from(points: [Point], x: F64, y: F64) -> F64 {
+  var least = F64.infinity()
+  for i in 1..points.size {
+    (from, to) = (points[i - 1], points[i])
+    along = (x - F64(from.x)) * F64(to.x - from.x) + (y - F64(from.y)) * F64(to.y - from.y)
+    (near_x, near_y) = between(from, to, (along / F64(from.squared_distance(to))).clamp(0.0, 1.0))
+    least = min(least, (x - near_x) * (x - near_x) + (y - near_y) * (y - near_y))
+  }
+
+  least.sqrt()
+}

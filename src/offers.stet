@@ -1,0 +1,81 @@
+// Chooses which of the routes that were found to offer.
+import ./geometry { Distance, Point }
+import ./line
+import ./route { Measures, Route }
+import ./site { Percent }
+
+// Two routes are distinct if `percent` of each one's length is at least `separation` from the
+// other.
+pub data Difference { separation: Distance, percent: Percent }
+
+// What a route can be best at.
+pub type Aim = cheapest | fewest_owners | fewest_bends | shortest
+
+// How many points of each leg `share_apart` tries.
+const samples_per_leg = 500
+
+// Returns up to `count` routes, cheapest first. The aims take turns to pick their best route that
+// can still be offered, and once each has had a turn, cost alone decides.
+pub fn choose(found: [Route], count: Int, difference: Difference) -> List<Route> {
+  var offered = List<Route>()
+  while offered.size < count {
+    aim = Aim.all.get(offered.size) else :cheapest
+    next = found
+        .filter(candidate => can_join(offered, candidate, difference))
+        .min_by(candidate => aim.rank(candidate.measures))
+      else break
+    offered.push(next)
+  }
+
+  offered.sort_by(one => Aim.cheapest.rank(one.measures))
+  offered
+}
+
+// Every measure breaks ties, so a route is never picked before one that beats it.
+pub fn Aim.rank(self, measures: Measures) -> (Int, Int, Int, Int) {
+  Measures { cost, length, bends, owners } = measures
+  match self {
+    :cheapest => (cost, owners, bends, length)
+    :fewest_owners => (owners, cost, bends, length)
+    :fewest_bends => (bends, cost, owners, length)
+    :shortest => (length, cost, owners, bends)
+  }
+}
+
+fn can_join(offered: [Route], candidate: Route, difference: Difference) -> Bool {
+  offered.all(
+    other => not beats(other.measures, candidate.measures)
+      and not beats(candidate.measures, other.measures)
+      and are_distinct(other.points, candidate.points, difference)
+  )
+}
+
+fn beats(a: Measures, b: Measures) -> Bool {
+  a != b
+    and a.cost <= b.cost
+    and a.length <= b.length
+    and a.bends <= b.bends
+    and a.owners <= b.owners
+}
+
+fn are_distinct(a: [Point], b: [Point], difference: Difference) -> Bool {
+  a != b and is_enough_apart(a, b, difference) and is_enough_apart(b, a, difference)
+}
+
+fn is_enough_apart(points: [Point], other: [Point], difference: Difference) -> Bool {
+  100.0 * share_apart(points, other, F64(difference.separation)) >= F64(difference.percent)
+}
+
+// The share of the line's length that's at least `separation` from the other line.
+fn share_apart(points: [Point], other: [Point], separation: F64) -> F64 {
+  var apart = 0.0
+  for i in 1..points.size {
+    (from, to) = (points[i - 1], points[i])
+    for sample in 0..samples_per_leg {
+      (x, y) = line.between(from, to, (F64(sample) + 0.5) / F64(samples_per_leg))
+      if line.distance_from(other, x, y) >= separation { apart += from.distance(to) }
+    }
+  }
+
+  apart / F64(samples_per_leg) / line.length(points)
+}

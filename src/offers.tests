@@ -1,0 +1,53 @@
+import ./sketch { at, site_of, terms_of }
+
+const usual = Difference { separation: 1000, percent: 30 }
+
+// The straight way has three owners, and the ways to the north and south have one.
+const drawing = """
+  aaaaaaaaaaaaaaaaaaaa
+  aaaaaaaaaaaaaaaaaaaa
+  aaaaaaaaaaaaaaaaaaaa
+  aaaaaaaaaaaaaaaaaaaa
+  aaaaaaaaabcaaaaaaaaa
+  aaaaaaaaaaaaaaaaaaaa
+  aaaaaaaaaaaaaaaaaaaa
+  aaaaaaaaaaaaaaaaaaaa
+  aaaaaaaaaaaaaaaaaaaa
+  """
+
+// Each route is given by how far north it is halfway along, and 45 is straight.
+fn offered(norths: [Int], count: Int = 9, difference: Difference = usual) -> List<Int> {
+  land = site_of(drawing)
+  asked = terms_of(at(5, 45), at(195, 45))
+  found = norths.map(north => {
+    bends: List<Point> = if north == 45 { [] } else { [at(100, north)] }
+    Route(land, asked, [asked.start] + bends + [asked.end]) else panic("it's allowed")
+  })
+
+  choose(found, count, difference)
+    .map(one => if one.points.size == 2 { 45 } else { one.points[1].y / 100 })
+}
+
+test "routes that trade one measure for another are all offered, cheapest first" {
+  expect offered([45, 70]) == [70, 45]
+  expect offered([45, 70], count: 1) == [70]
+  expect offered([]) == []
+}
+
+test "a route that's beaten isn't offered, however different it is" {
+  expect offered([5, 70, 45]) == [70, 45]
+}
+
+test "routes that tie on every measure are both offered" { expect offered([70, 20]) == [70, 20] }
+
+test "a near copy isn't offered" {
+  expect offered([45, 58]) == [58]
+  expect offered([45, 58], difference: Difference { separation: 500, percent: 30 }) == [58, 45]
+  expect offered([70, 70], difference: Difference { separation: 0, percent: 0 }) == [70]
+}
+
+test "the share that's apart is measured along the line" {
+  straight = [at(0, 0), at(80, 0)]
+  expect share_apart([at(0, 0), at(40, 30), at(80, 0)], straight, 1200.0).is_near(0.6, 1e-9)
+  expect share_apart(straight, straight, 1.0) == 0.0
+}
