@@ -14,11 +14,9 @@ const slices_per_row = 256.0
 const min_slices = 128
 
 pub fn Strip.new(leg: Leg) -> Strip {
-  require leg.from != leg.to
-
   (x1, y1, x2, y2) = (F64(leg.from.x), F64(leg.from.y), F64(leg.to.x), F64(leg.to.y))
   radius = F64(leg.width) / 2.0
-  scale = radius / leg.length()
+  scale = if leg.from == leg.to { 0.0 } else { radius / leg.length() }
   Strip { x1, y1, x2, y2, radius, side_x: (y1 - y2) * scale, side_y: (x2 - x1) * scale }
 }
 
@@ -27,7 +25,7 @@ pub fn Strip.south(self) -> F64 { min(@y1, @y2) - @radius }
 pub fn Strip.north(self) -> F64 { max(@y1, @y2) + @radius }
 
 // Where the line at height y crosses the strip. If it misses, west is more than east.
-pub fn Strip.cut(self, y: F64) -> Span {
+fn Strip.cut(self, y: F64) -> Span {
   var span = Span { west: F64.infinity(), east: -F64.infinity() }
   for (end_x, end_y) in [(@x1, @y1), (@x2, @y2)] {
     squared = @radius * @radius - (y - end_y) * (y - end_y)
@@ -43,6 +41,20 @@ pub fn Strip.cut(self, y: F64) -> Span {
   }
 
   span
+}
+
+// How far west and east the strip reaches between two heights.
+pub fn Strip.reach(self, south: F64, north: F64) -> Span {
+  (low, high) = (@cut(south), @cut(north))
+  var span = Span { west: min(low.west, high.west), east: max(low.east, high.east) }
+  if south <= @y1 <= north { span.include(@x1, @radius) }
+  if south <= @y2 <= north { span.include(@x2, @radius) }
+  span
+}
+
+// How far inside the strip's sides (x, y) is, as if the leg had no ends.
+pub fn Strip.depth(self, x: F64, y: F64) -> F64 {
+  @radius - ((x - @x1) * @side_x + (y - @y1) * @side_y).abs() / @radius
 }
 
 fn Span.include(edit self, x: F64, reach: F64) {
