@@ -10,6 +10,24 @@ pub type Coordinate = Metres where -1_000_000_000 <= it <= 1_000_000_000
 // A place in the map's own coordinates.
 pub data Place { easting: Coordinate, northing: Coordinate }
 
+pub Place is Shown {
+  fn text(self) -> Text { "{short(@easting)},{short(@northing)}" }
+}
+
+pub Place is FromText {
+  misfit = "must be an easting and a northing with at most two decimals, as in 500120,4100350.5"
+
+  fn read(text: Str) -> Place? {
+    (easting, northing) = text.cut(',')
+    Place {
+      easting: try Coordinate.of(try Metres.read(easting.trim())),
+      northing: try Coordinate.of(try Metres.read((try northing).trim())),
+    }
+  }
+}
+
+pub fn short(length: Metres) -> Text { length.text().without_trailing_zeros() }
+
 pub data Frame { columns: Width, rows: Width, cell_size: Width, corner: Place }
   where columns * cell_size <= max_extent, rows * cell_size <= max_extent
 

@@ -1,12 +1,12 @@
 // Chooses which of the routes that were found to offer.
-import ./geometry { Distance, Point }
+import ./geometry { Point }
 import ./line
 import ./route { Measures, Route }
 import ./site { Percent }
 
 // Two routes are distinct if `percent` of each one's length is at least `separation` from the
 // other.
-pub data Difference { separation: Distance, percent: Percent }
+pub data Difference { separation: Size, percent: Percent }
 
 // What a route can be best at.
 pub type Aim = cheapest | fewest_owners | fewest_bends | shortest

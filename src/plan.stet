@@ -1,0 +1,58 @@
+// Runs the searches, and returns the routes to offer.
+import ./geometry { Point, Width }
+import ./network { Network }
+import ./offers { Difference }
+import ./route { Route }
+import ./search
+import ./site { Site }
+import ./terms { Terms }
+import ./weights { Weights }
+
+// `spacing` is the lattice's, and is chosen to suit the site if it's none.
+pub data Request { count: Int, difference: Difference, spacing: Width? = none }
+
+// `cut_off` means that no route exists. After `not_found`, one still may, on a finer lattice.
+pub type NoRoute = cut_off | not_found(spacing: Width)
+
+// Each refinement takes four times the time and memory.
+const max_refinements = 2
+
+pub fn propose(land: Site, asked: Terms, request: Request) -> List<Route> {
+  if not are_connected(land, asked.start, asked.end) { fail NoRoute.cut_off }
+  var spacing = request.spacing else network.usual_spacing(land)
+  var refinements_left = if request.spacing is none { max_refinements } else { 0 }
+  loop {
+    found = explore(land, asked, Network(land, asked, spacing))
+    if not found.is_empty() {
+      return offers.choose(found, request.count, request.difference)
+    }
+
+    half = network.half_cell(land)
+    if refinements_left == 0 or spacing <= half { fail NoRoute.not_found(spacing) }
+    spacing = (spacing / 2).round_up(half)
+    refinements_left -= 1
+  }
+}
+
+fn explore(land: Site, asked: Terms, net: Network) -> List<Route> {
+  points = search.find_line(net, asked, Weights.real(land, asked)) else return []
+  [Route(land, asked, points) else return []]
+}
+
+// Whether allowed cells join the two points. No strip can pass where two cells only share a corner.
+fn are_connected(land: Site, start: Point, end: Point) -> Bool {
+  size = land.frame.cell_size
+  var seen = List.filled(land.cells.size, false), waiting = Deque<(Int, Int)>()
+  waiting.push_back((start.x / size, start.y / size))
+  while waiting.pop_front() is some((column, row)) {
+    if not (0 <= column < land.frame.columns and 0 <= row < land.frame.rows) { continue }
+    if replace(edit seen[land.frame.cell(column, row)], true) { continue }
+    if land.cell(column, row).cover.is_forbidden { continue }
+    if (column, row) == (end.x / size, end.y / size) { return true }
+    for (east, north) in [(1, 0), (0, 1), (-1, 0), (0, -1)] {
+      waiting.push_back((column + east, row + north))
+    }
+  }
+
+  false
+}
