@@ -13,6 +13,7 @@ pub data Link { from: u32, to: u32, bearing: F32, ground_cost: F32 }
 // The links from point p are first_link[p]..first_link[p + 1], and `first_owner` divides up
 // `owners` among the links in the same way.
 pub type Network {
+  pub readonly spacing: Width,
   pub readonly points: List<Point>,
   pub readonly links: List<Link> = [],
   first_link: List<Size> = [0],
@@ -70,7 +71,7 @@ pub fn Network.new(land: Site, asked: Terms, spacing: Width) -> Network {
   }
 
   steps = steps_for(asked, spacing)
-  var network = Network { points: copy points }
+  var network = Network { spacing, points: copy points }
   network.add_links(
     start,
     parallel.filled_by(points.size, to => look(land, asked, points, start, to)),

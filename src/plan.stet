@@ -2,6 +2,7 @@
 import ./geometry { Point, Width }
 import ./network { Network }
 import ./offers { Difference }
+import ./polish
 import ./route { Route }
 import ./search
 import ./site { Site }
@@ -35,8 +36,9 @@ pub fn propose(land: Site, asked: Terms, request: Request) -> List<Route> {
 }
 
 fn explore(land: Site, asked: Terms, net: Network) -> List<Route> {
-  points = search.find_line(net, asked, Weights.real(land, asked)) else return []
-  [Route(land, asked, points) else return []]
+  real = Weights.real(land, asked)
+  points = search.find_line(net, asked, real) else return []
+  [Route(land, asked, polish.polish(land, asked, real, points, net.spacing)) else return []]
 }
 
 // Whether allowed cells join the two points. No strip can pass where two cells only share a corner.
