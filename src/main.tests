@@ -94,6 +94,14 @@ test "a wrong option exits with 2" with scenarios {
   })
 }
 
+test "a spacing that's finer than the grid can use exits with 2" with scenarios {
+  with_site(() => {
+    expect run_command("{along_the_road} --spacing 4.99")
+      == refusal(2, "--spacing is less than half a cell")
+    expect run_command("{along_the_road} --spacing 5").exit_code == 0
+  })
+}
+
 test "a missing or damaged file exits with 2" with scenarios {
   with_site(() => {
     expect run_command(along_the_road.replace("site", "other"))
