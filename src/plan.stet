@@ -1,4 +1,5 @@
 // Runs the searches, and returns the routes to offer.
+import ./explore
 import ./geometry { Point, Width }
 import ./network { Network }
 import ./offers { Difference }
@@ -23,7 +24,8 @@ pub fn propose(land: Site, asked: Terms, request: Request) -> List<Route> {
   var spacing = request.spacing else network.usual_spacing(land)
   var refinements_left = if request.spacing is none { max_refinements } else { 0 }
   loop {
-    found = explore(land, asked, Network(land, asked, spacing))
+    net = Network(land, asked, spacing)
+    found = explore.find_routes(land, asked, net, request.count, request.difference)
     if not found.is_empty() {
       return offers.choose(found, request.count, request.difference)
     }
@@ -33,12 +35,6 @@ pub fn propose(land: Site, asked: Terms, request: Request) -> List<Route> {
     spacing = (spacing / 2).round_up(half)
     refinements_left -= 1
   }
-}
-
-fn explore(land: Site, asked: Terms, net: Network) -> List<Route> {
-  real = Weights.real(land, asked)
-  points = search.find_line(net, asked, real) else return []
-  [Route(land, asked, polish.polish(land, asked, real, points, net.spacing)) else return []]
 }
 
 // Whether allowed cells join the two points. No strip can pass where two cells only share a corner.

@@ -14,3 +14,43 @@ test "a gap that's too narrow isn't called a wall" {
   land = site_of("aa~aa\naaaaa\naa~aa")
   expect propose(land, terms_of(at(10, 15), at(40, 15), width: 11), usual) fails :not_found(500)
 }
+
+test "both ways round a lake are offered, if each has something to offer" {
+  land = site_of("""
+    aaaaaaaaaaaaaaaaaaaa
+    aaaaaaaaaaaaaaaaaaaa
+    aaaaaaaaaaaaaaaaaaaa
+    aaaaaaaa~~~~aaaaaaaa
+    aaaaaaaa~~~~aaaaaaaa
+    aaaaaaaa~~~~aaaaaaaa
+    aaaaaaaa~~~~aaaaaaaa
+    aaaaaaaabbccaaaaaaaa
+    aaaaaaaabbccaaaaaaaa
+    aaaaaaaabbccaaaaaaaa
+    """)
+  [north, south] =
+    propose(land, terms_of(at(5, 40), at(195, 40)), usual) else panic("expected two routes")
+  expect north.owners == [0] and north.points[1].y > 7000
+  expect south.owners == [0, 1, 2] and south.measures.length < north.measures.length
+}
+
+test "a dearer route is offered for having fewer owners" {
+  land = site_of(
+    drawing: """
+      aaaaaaaAAAAAAaaaaaaa
+      aaaaaaaAAAAAAaaaaaaa
+      aaaaaaabbccddaaaaaaa
+      aaaaaaabbccddaaaaaaa
+      aaaaaaabbccddaaaaaaa
+      aaaaaaabbccddaaaaaaa
+      """,
+    fee: 1,
+  )
+  expect propose(land, terms_of(at(5, 5), at(195, 5)), usual).map(one => one.measures.owners)
+    == [4, 1]
+}
+
+test "plain ground has just one route worth offering" {
+  land = site_of("aaaaaaaaaaaa\n".repeat(8))
+  expect propose(land, terms_of(at(5, 15), at(115, 65)), usual).map(one => one.points.size) == [2]
+}
