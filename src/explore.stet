@@ -18,6 +18,9 @@ const strong = 2.0
 // How hard searches are pushed away from the routes that are already chosen.
 const pushes = [0.2, 1.0, 5.0]
 
+// The most searches in one round of `shed_owners`.
+const max_groups = 8
+
 type Explorer { land: read Site, asked: Terms, net: read Network, found: List<Route> = [] }
 
 // Returns no routes if the network has none.
@@ -38,6 +41,9 @@ pub fn find_routes(
     steered.flat_map(aim => [mild, strong].map(strength => real.favouring(aim, strength, typical)))
   )
 
+  explorer.shed_owners(:cheapest, real)
+  explorer.shed_owners(:fewest_owners, real.favouring(:fewest_owners, strong, typical))
+
   // Each round looks for one more route, away from those that would be offered before it.
   for taken in 1..count {
     chosen = offers.choose(explorer.found, taken, difference)
@@ -50,6 +56,31 @@ pub fn find_routes(
   }
 
   explorer.found
+}
+
+// A search can't tell which owners it will have to pay further on. So take the aim's best route,
+// and search again as if its owners were paid already, all but a few. That finds a way to do
+// without those few, by using more of the others' land.
+fn Explorer.shed_owners(edit self, aim: Aim, weighing: Weights) {
+  loop {
+    best = @best_for(aim)
+    groups = min(best.owners.size, max_groups)
+    @try_all(List.filled_by(groups, group => {
+      var trial = weighing
+      for i, owner in best.owners {
+        if i % groups != group { trial.fees[owner] = 0.0 }
+      }
+
+      trial
+    }))
+
+    // The best route's rank only ever falls, so this ends.
+    if Set.of(@best_for(aim).owners) == Set.of(best.owners) { return }
+  }
+}
+
+fn Explorer.best_for(self, aim: Aim) -> Route {
+  @found.min_by(one => aim.rank(one.measures)) else panic("the first search found a route")
 }
 
 // Searches with each of the weights, and keeps each new line that passes the exact check.

@@ -54,3 +54,20 @@ test "plain ground has just one route worth offering" {
   land = site_of("aaaaaaaaaaaa\n".repeat(8))
   expect propose(land, terms_of(at(5, 15), at(115, 65)), usual).map(one => one.points.size) == [2]
 }
+
+// At the pond, b's ground is the cheaper way. The two ways then join in a narrow gap, and only
+// after that does it turn out that h has to be paid anyway.
+test "an owner who will be needed later is preferred to one who won't" {
+  drawing = """
+    aaaaHHHHaaaaa#####aahhaa
+    aaaaHHHHaaaaa#####aahhaa
+    aaaa~~~~aaaaa#####aahhaa
+    aaaa~~~~aaaaaaaaaaaahhaa
+    aaaa~~~~aaaaa#####aahhaa
+    aaaabbbbaaaaa#####aahhaa
+    aaaabbbbaaaaa#####aahhaa
+    """
+  asked = terms_of(at(5, 25), at(235, 65))
+  routes = propose(site_of(drawing, fee: 5000), asked, Request { ..usual, count: 1 })
+  expect routes.map(one => one.owners.sorted()) == [[0, 7]]
+}
