@@ -1,0 +1,127 @@
+// Plans routes across generated sites, and checks the spec's rules by plain arithmetic of its own.
+import random
+import ./geometry { Point }
+import ./offers { Difference }
+import ./plan { Request }
+import ./route { Route }
+import ./site { Site }
+import ./sketch { at, site_of, terms_of }
+import ./terms { Terms }
+
+type StripWidth = Int where 1 <= it <= 16
+type BendLimit = Int where 0 <= it <= 179
+
+const request = Request { count: 3, difference: Difference { separation: 1500, percent: 30 } }
+
+// 120 m by 80 m, with parcels of 20 m square, and obstacles everywhere but at the sides.
+fn random_site(seed: u64) -> Site {
+  var rng = random.new(seed), drawing = ""
+  parcels = List.filled_by(24, _ => "abcdABCD".bytes[rng.below(8)])
+  for row in 0..8 {
+    for column in 0..12 {
+      is_blocked = 2 <= column < 10 and rng.below(9) == 0
+      drawing.push_char(
+        Char(if is_blocked { "#~?".bytes[rng.below(3)] } else { parcels[row / 2 * 6 + column / 2] })
+      )
+    }
+
+    drawing.add("\n")
+  }
+
+  site_of(drawing, fee: 300)
+}
+
+fn routes_across(land: Site, asked: Terms) -> List<Route> {
+  plan.propose(land, asked, request) catch _ { [] }
+}
+
+// The cells that come nearer than half the width, less `margin`, to a point of the centre line. The
+// points are at most 7 cm apart, and the cells include a ring around the grid.
+fn cells_near(points: [Point], width: Int, margin: F64) -> Set<(Int, Int)> {
+  var cells = Set<(Int, Int)>()
+  for i in 1..points.size {
+    for step in 0..=2000 {
+      x = F64(points[i - 1].x) + F64((points[i].x - points[i - 1].x) * step) / 2000.0
+      y = F64(points[i - 1].y) + F64((points[i].y - points[i - 1].y) * step) / 2000.0
+      (own_column, own_row) = (x.to_int_clamped() / 1000, y.to_int_clamped() / 1000)
+      for column in own_column - 1..=own_column + 1 {
+        for row in own_row - 1..=own_row + 1 {
+          east = x - x.clamp(F64(column * 1000), F64(column * 1000 + 1000))
+          north = y - y.clamp(F64(row * 1000), F64(row * 1000 + 1000))
+          if east.hypot(north) < F64(width) / 2.0 - margin { cells.add((column, row)) }
+        }
+      }
+    }
+  }
+
+  cells
+}
+
+fn owners_in(land: Site, cells: Set<(Int, Int)>) -> Set<Int> {
+  Set.of(
+    cells
+      .filter(((column, row)) => 0 <= column < 12 and 0 <= row < 8)
+      .map(((column, row)) => Int(land.cells[row * 12 + column].parcel) % 8)
+  )
+}
+
+fn bearing(from: Point, to: Point) -> F64 {
+  F64(to.y - from.y).atan2(F64(to.x - from.x)).to_degrees()
+}
+
+fn expect_allowed(land: Site, asked: Terms, one: Route) {
+  expect one.points.first() == asked.start and one.points.last() == asked.end
+  for i in 2..one.points.size {
+    change = (
+      bearing(one.points[i - 2], one.points[i - 1]) - bearing(one.points[i - 1], one.points[i])
+    ).abs()
+    expect min(change, 360.0 - change) <= asked.max_bend + 1e-9
+  }
+
+  surely_under = cells_near(one.points, asked.width, 1e-6)
+  for (column, row) in surely_under {
+    expect 0 <= column < 12 and 0 <= row < 8
+    expect land.cells[row * 12 + column].cover == :open
+  }
+
+  listed = Set.of(one.owners.map(owner => Int(owner)))
+  expect listed.has_all(owners_in(land, surely_under))
+  expect owners_in(land, cells_near(one.points, asked.width, -4.0)).has_all(listed)
+  expect one.measures.owners == listed.size and one.costs.negotiation == 300 * listed.size
+}
+
+test "every offered route keeps the rules" (seed: u64, width: StripWidth, limit: BendLimit) {
+  set_time_limit(120s)
+  land = random_site(seed)
+  asked = terms_of(at(10, 23), at(110, 52), width, F64(limit))
+  routes = routes_across(land, asked)
+  expect routes.size <= 3
+  for one in routes {
+    expect_allowed(land, asked, one)
+    for other in routes {
+      (a, b) = (one.measures, other.measures)
+      expect a == b
+        or a.cost < b.cost
+        or a.length < b.length
+        or a.bends < b.bends
+        or a.owners < b.owners
+    }
+  }
+}
+
+// The search only estimates the ground's cost, so it may be a little out.
+test "no route with one bend on the lattice is much cheaper than the first" (
+  seed: u64,
+  width: StripWidth,
+) {
+  set_time_limit(120s)
+  land = random_site(seed)
+  asked = terms_of(at(10, 23), at(110, 52), width)
+  cheapest = routes_across(land, asked).first()?.measures.cost
+  for x in 0..120 by 10 {
+    for y in 0..80 by 5 {
+      rival = Route(land, asked, [asked.start, at(x, y), asked.end]) else continue
+      expect cheapest is some(cost) and 100 * cost <= 105 * rival.measures.cost
+    }
+  }
+}
