@@ -36,6 +36,13 @@ test "the whole report" with scenarios {
 
     Route 1
 
+    +------+
+    | H  ~ |
+    |A****B|
+    +------+
+    A start  B end  O bend  * line  . property line  = road  H home  ~ wetland  ? no data
+    North is up. Each character is 10 m wide and 20 m tall.
+
     Point  Easting  Northing  Turn (°)
     start  1005.00   2005.00
     end    1055.00   2005.00

@@ -5,6 +5,7 @@ import ./line
 import ./route { Measures, Route }
 import ./site { Site }
 import ./terms { Terms }
+import ./text_map
 
 pub fn text(land: Site, asked: Terms, routes: [Route], wanted: Int) -> Text {
   var out =
@@ -14,8 +15,10 @@ pub fn text(land: Site, asked: Terms, routes: [Route], wanted: Int) -> Text {
     out.add("\nEvery other route that was found is too like one of these, or is beaten by one.\n")
   }
 
+  backdrop = text_map.Backdrop(land)
   for index, one in routes {
-    out.add("\nRoute {index + 1}\n\n{towers(land, one)}\n{parcels(land, one)}\n{costs(land, one)}")
+    out.add("\nRoute {index + 1}\n\n{backdrop.with_route(one.points)}")
+    out.add("\n{towers(land, one)}\n{parcels(land, one)}\n{costs(land, one)}")
   }
 
   out

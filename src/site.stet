@@ -37,6 +37,19 @@ pub fn Site.cell(self, column: Int, row: Int) -> Cell { @cells[@frame.cell(colum
 
 pub fn Site.owner_of(self, cell: Cell) -> Size { @parcels[cell.parcel].owner }
 
+// Whether two cells are known to be in different parcels. The second may be past the north or east.
+pub fn Site.is_property_line(
+  self,
+  column: Int,
+  row: Int,
+  other_column: Int,
+  other_row: Int,
+) -> Bool {
+  if other_column >= @frame.columns or other_row >= @frame.rows { return false }
+  (here, there) = (@cell(column, row), @cell(other_column, other_row))
+  not here.cover.is_forbidden and not there.cover.is_forbidden and here.parcel != there.parcel
+}
+
 // Ground on a road is priced at `road_percent` of its cost in the grid.
 pub fn load<E>(read: fn(Input) -> Text fails E, road_percent: Percent) -> Site {
   owners = parse_input(:owners, read, text => register.parse_owners(text))
