@@ -10,16 +10,31 @@ import ./plan { NoRoute }
 import ./problem { Problem }
 import ./report
 import ./site
+import ./svg_map
 
 type OutputLost { reason: Text }
 
 fn run(given: Options) {
   folder = given.site.path()
+  if given.map is some(map) { refuse_input_as_output("--map", map.path(), folder) }
   land = site.load(input => io.read_text("{folder}/{input.file_name}"), given.road_percent)
   asked = given.terms(land)
   routes = plan.propose(land, asked, given.request(land, asked))
+  if given.map is some(map) { save(map.path(), svg_map.draw(land, asked.width, routes)) }
   text = report.text(land, asked, routes, given.routes)
   io.with_stdout(print => print(text)) catch e { fail OutputLost { reason: "{e}" } }
+}
+
+fn refuse_input_as_output(option: Str, output: Path, folder: Path) {
+  for input in site.Input.all {
+    if io.is_same_file(output, "{folder}/{input.file_name}") {
+      fail Problem { message: "{option} would overwrite {input.file_name}" }
+    }
+  }
+}
+
+fn save(path: Path, text: Str) {
+  io.save_or_print(path, add => add(text)) catch e { fail OutputLost { reason: e.unquoted() } }
 }
 
 fn explain(failure: NoRoute) -> Text {

@@ -67,6 +67,25 @@ test "the whole report" with scenarios {
   })
 }
 
+test "the map shows the strip to scale, and escapes names" with scenarios {
+  with_site(() => {
+    expect run_command("{along_the_road} --map out.svg").exit_code == 0
+    map = scenarios.read_file("out.svg") else panic("it was saved")
+    expect map.contains("points='80.00,400.00 880.00,400.00'")
+      and map.contains("stroke-width='160'")
+    expect map.contains("<path d='M4 1H6v1H4zM4 2H5v1H4z' fill='#6db3d9'/>")
+    expect map.contains("8 Bo &amp; Co: 200 m²")
+  })
+}
+
+test "an output can't replace an input, and one that can't be saved exits with 3" with scenarios {
+  with_site(() => {
+    expect run_command("{along_the_road} --map site/homes.asc")
+      == refusal(2, "--map would overwrite homes.asc")
+    expect run_command("{along_the_road} --map missing/out.svg").exit_code == 3
+  })
+}
+
 test "no route exits with 1" with scenarios {
   with_site(() => {
     expect run_command("site --from 1005,2005 --to 1055,2025 --width 10")

@@ -21,6 +21,7 @@ pub data Options {
   from: Place,                  // where the line starts
   to: Place,                    // where the line ends
   width: PositiveLength,        // the width of the strip
+  map: cli.File?,               // save maps to scale, as SVG
   max_bend: Degrees = 60.0,     // the sharpest turn that's allowed
   min_span: Length?,            // the least distance between bends (default: the width)
   line_cost: Price = 500.0,     // the cost of a metre of line
@@ -40,6 +41,7 @@ pub Options is cli.Cli {
   from as "--from EAST,NORTH",
   to as "--to EAST,NORTH",
   width as "--width METRES",
+  map as "--map FILE",
   max_bend as "--max-bend DEGREES",
   min_span as "--min-span METRES",
   line_cost as "--line-cost COST",
