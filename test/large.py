@@ -1,0 +1,111 @@
+#!/usr/bin/env python3
+# Plans across a generated site, 1,000 cells square unless an argument says otherwise, and checks
+# the printed routes against the site with arithmetic of its own.
+import math
+import os
+import random
+import re
+import subprocess
+import sys
+import xml.etree.ElementTree
+
+SIDE = int(sys.argv[1]) if len(sys.argv) > 1 else 1000
+CELL, WIDTH, MAX_BEND, PARCEL_SIDE = 10, 45, 40, 40
+PER_ROW = SIDE // PARCEL_SIDE + 2
+rng = random.Random(1)
+
+
+def parcel_at(column, row):
+    band = row // PARCEL_SIDE
+    return band * PER_ROW + (column + band * 17 % PARCEL_SIDE) // PARCEL_SIDE
+
+
+def scatter(count, largest):
+    cells = set()
+    for _ in range(count):
+        x, y, r = rng.randrange(80, SIDE - 80), rng.randrange(SIDE), rng.randint(1, largest)
+        reach = range(-r, r + 1)
+        cells.update((x + i, y + j) for i in reach for j in reach if i * i + j * j <= r * r)
+    return cells
+
+
+def write_grid(name, value):
+    with open(f"site/{name}.asc", "w") as out:
+        out.write(f"ncols {SIDE}\nnrows {SIDE}\nxllcorner 0\nyllcorner 0\ncellsize {CELL}\n")
+        for row in reversed(range(SIDE)):
+            out.write(" ".join(str(int(value(column, row))) for column in range(SIDE)) + "\n")
+
+
+homes, wetlands = scatter(SIDE * SIDE // 2500, 2), scatter(SIDE * SIDE // 25000, 40)
+fees = [rng.randrange(10_000, 150_000) for _ in range(PER_ROW * PER_ROW // 3)]
+owner_of = [rng.randrange(len(fees)) for _ in range(PER_ROW * PER_ROW)]
+os.makedirs("site", exist_ok=True)
+write_grid("ground", lambda x, y: 8 + 6 * math.sin(x / 70) * math.cos(y / 90))
+write_grid("parcels", parcel_at)
+write_grid("homes", lambda x, y: (x, y) in homes)
+write_grid("wetlands", lambda x, y: (x, y) in wetlands)
+write_grid("roads", lambda x, y: x % 300 < 2 or y % 350 < 2)
+with open("site/owners.csv", "w") as out:
+    out.write("owner,negotiation_cost\n" + "".join(f"o{n},{fee}\n" for n, fee in enumerate(fees)))
+with open("site/parcels.csv", "w") as out:
+    out.write("parcel,owner\n" + "".join(f"{n},o{owner}\n" for n, owner in enumerate(owner_of)))
+
+options = (
+    f"site --from 200,{SIDE * 3} --to {SIDE * CELL - 200},{SIDE * 7} "
+    f"--width {WIDTH} --max-bend {MAX_BEND} --map map.svg"
+)
+report = subprocess.check_output([os.environ["PROGRAM"], *options.split()], text=True)
+xml.etree.ElementTree.parse("map.svg")
+
+
+def numbers(pattern, text):
+    found = re.findall(pattern, text, re.MULTILINE)
+    return [tuple(float(n.replace(",", "")) for n in row) for row in found]
+
+
+def cells_under(points):
+    """The cells within half the width of the line, which is tried every metre."""
+    cells = set()
+    for a, b in zip(points, points[1:]):
+        steps = int(math.dist(a, b)) + 1
+        for step in range(steps + 1):
+            x, y = (p + (q - p) * step / steps for p, q in zip(a, b))
+            for column in range(int(x // CELL) - 3, int(x // CELL) + 4):
+                for row in range(int(y // CELL) - 3, int(y // CELL) + 4):
+                    east = max(column * CELL - x, 0, x - (column + 1) * CELL)
+                    north = max(row * CELL - y, 0, y - (row + 1) * CELL)
+                    if math.hypot(east, north) < WIDTH / 2 - 1e-6:
+                        cells.add((column, row))
+    return cells
+
+
+summary, *sections = re.split(r"^Route \d+$", report, flags=re.MULTILINE)
+print(summary)
+measures = numbers(r"^\d+ +([\d,]+) +([\d,]+) +(\d+) +(\d+)", summary)
+assert len(measures) == len(sections) >= 3
+for (cost, length, bends, owner_count), section in zip(measures, sections):
+    points = numbers(r"^(?:start|end|bend \d+) +([\d.]+) +([\d.]+)", section)
+    legs = list(zip(points, points[1:]))
+    assert bends == len(points) - 2
+    assert abs(length - sum(math.dist(a, b) for a, b in legs)) <= 0.501
+    bearings = [math.degrees(math.atan2(b[1] - a[1], b[0] - a[0])) for a, b in legs]
+    for first, second in zip(bearings, bearings[1:]):
+        assert abs((second - first + 180) % 360 - 180) <= MAX_BEND + 1e-9
+
+    cells = cells_under(points)
+    assert not cells & (homes | wetlands)
+    assert all(0 <= column < SIDE and 0 <= row < SIDE for column, row in cells)
+    areas = dict(numbers(r"^(\d+) +o\d+ +([\d,]+)$", section))
+    assert {parcel_at(*cell) for cell in cells} <= areas.keys()
+    assert abs(sum(areas.values()) / (length * WIDTH + math.pi * WIDTH**2 / 4) - 1) < 0.001
+
+    owners = {owner_of[int(parcel)] for parcel in areas}
+    paid = numbers(r"^Negotiating with o(\d+) +([\d,]+)$", section)
+    assert sorted(paid) == sorted((owner, fees[owner]) for owner in owners)
+    assert owner_count == len(owners)
+    [works] = numbers(r"^Ground +([\d,]+)\nLine +([\d,]+)\nBends +([\d,]+)$", section)
+    assert cost == sum(works) + sum(fees[owner] for owner in owners)
+
+for a in measures:
+    for b in measures:
+        assert a == b or any(p < q for p, q in zip(a, b))
