@@ -99,7 +99,7 @@ fn Explorer.try_all(edit self, trials: [Weights]) {
 // A line that was pushed aside also comes as it settles once the push is gone, which is better if
 // an obstacle keeps it apart from the others.
 fn Explorer.lines_for(self, weighing: Weights) -> List<List<Point>> {
-  rough = search.find_line(@net, @asked, weighing) else return []
+  rough = search.find_line(@net, @asked, weighing.for_lattice()) else return []
   points = polish(@land, @asked, weighing, rough, @net.spacing)
   if weighing.avoided is none { return [points] }
   [polish(@land, @asked, Weights { ..weighing, avoided: none }, points, @net.spacing), points]

@@ -51,6 +51,12 @@ pub fn Weights.avoiding(
   self
 }
 
+// The lattice has to zigzag to follow most bearings, and polishing takes those bends out again. At
+// their full price, the search would pass over good routes that only look crooked.
+pub fn Weights.for_lattice(self) -> Weights {
+  Weights { ..self, per_bend: 0.4 * @per_bend, per_degree: 0.6 * @per_degree }
+}
+
 // Never 0, so that there's something to steer with even if everything is free.
 fn whole_cost(typical: Measures) -> F64 { F64(typical.cost + 1) }
 

@@ -22,7 +22,11 @@ valley=$(dirname "$0")/../examples/valley
 ends="--from 500075,4100550 --to 501725,4100575"
 
 expect_exit 0 "$PROGRAM" "$valley" $ends --width 30
-expect_text out 'Route 1'
+expect_text out '4 corridors'
+
+# The best route that's known costs about 1,347,000, and the next-best way through 1,362,000.
+cheapest=$(awk '$1 == "1" { gsub(",", "", $2); print $2; exit }' out)
+[ "$cheapest" -le 1350000 ] || { echo "the cheapest route costs $cheapest"; exit 1; }
 
 expect_exit 1 "$PROGRAM" "$valley" $ends --width 150 --max-bend 0
 expect_text err 'no route was found'
