@@ -15,18 +15,86 @@ pub fn touches_cell(frame: Frame, points: [Point], width: Width, column: Int, ro
   any i in 1..points.size { leg_to(points, i, width).touches(rect) }
 }
 
+// The strip is on the grid, and touches no forbidden cell.
+pub spec fn is_clear(land: Site, points: [Point], width: Width) -> Bool {
+  every point in points { land.frame.has_room(point, width) } and every row in 0..land.frame.rows {
+    is_row_clear(land, points, width, row, land.frame.columns)
+  }
+}
+
+// The strip touches a cell of this parcel.
+pub spec fn needs_parcel(land: Site, points: [Point], width: Width, parcel: Int) -> Bool {
+  any row in 0..land.frame.rows {
+    row_needs(land, points, width, parcel, row, land.frame.columns)
+  }
+}
+
+spec fn is_row_clear(land: Site, points: [Point], width: Width, row: Int, columns: Int) -> Bool {
+  every column in 0..columns {
+    not (touches_cell(land.frame, points, width, column, row)
+      and land.cell(column, row).cover.is_forbidden)
+  }
+}
+
+spec fn row_needs(
+  land: Site,
+  points: [Point],
+  width: Width,
+  parcel: Int,
+  row: Int,
+  columns: Int,
+) -> Bool {
+  any column in 0..columns {
+    touches_cell(land.frame, points, width, column, row) and land.cell(column, row).parcel == parcel
+  }
+}
+
 // Returns, for each of the site's parcels, whether the corridor through `points` touches it.
 pub fn touched_parcels(land: Site, points: [Point], width: Width) -> List<Bool> {
-  if not points.all(point => land.frame.has_room(point, width)) { fail Trespass { cover: none } }
-  var touched = List.filled(land.parcels.size, false)
-  for row in 0..land.frame.rows {
-    for column in 0..land.frame.columns {
-      if not touches_cell(land.frame, points, width, column, row) { continue }
-      cell = land.cell(column, row)
-      if cell.cover.is_forbidden { fail Trespass { cover: cell.cover } }
-      touched[cell.parcel] = true
+  claim succeeds == is_clear(land, points, width)
+  claim if succeeds {
+    result.size == land.parcels.size and every parcel in 0..result.size {
+      result[parcel] == needs_parcel(land, points, width, parcel)
     }
   }
 
+  if not points.all(point => land.frame.has_room(point, width)) { fail Trespass { cover: none } }
+  var touched = List.filled(land.parcels.size, false)
+  for row in 0..land.frame.rows {
+    invariant touched.size == land.parcels.size
+    invariant every done in 0..row { is_row_clear(land, points, width, done, land.frame.columns) }
+    invariant every parcel in 0..touched.size {
+      touched[parcel] == any done in 0..row {
+        row_needs(land, points, width, parcel, done, land.frame.columns)
+      }
+    }
+
+    mark_row(land, points, width, row, edit touched)
+  }
+
   touched
+}
+
+fn mark_row(land: Site, points: [Point], width: Width, row: Int, edit touched: [Bool]) {
+  claim succeeds == is_row_clear(land, points, width, row, land.frame.columns)
+  claim if succeeds {
+    every parcel in 0..touched.size {
+      touched[parcel]
+        == ((old touched)[parcel]
+          or row_needs(land, points, width, parcel, row, land.frame.columns))
+    }
+  }
+
+  for column in 0..land.frame.columns {
+    invariant is_row_clear(land, points, width, row, column)
+    invariant every parcel in 0..touched.size {
+      touched[parcel]
+        == ((old touched)[parcel] or row_needs(land, points, width, parcel, row, column))
+    }
+
+    if not touches_cell(land.frame, points, width, column, row) { continue }
+    cell = land.cell(column, row)
+    if cell.cover.is_forbidden { fail Trespass { cover: cell.cover } }
+    touched[cell.parcel] = true
+  }
 }
