@@ -14,11 +14,38 @@ pub type Aim = cheapest | fewest_owners | fewest_bends | shortest
 // How many points of each leg `share_apart` tries.
 const samples_per_leg = 500
 
+// The spec's words, from the user's side.
+pub spec fn is_worse_on_every_measure(a: Measures, b: Measures) -> Bool {
+  a.cost > b.cost and a.length > b.length and a.bends > b.bends and a.owners > b.owners
+}
+
+// A route that isn't just as good as another is better than it at something.
+pub spec fn has_an_edge(a: Measures, b: Measures) -> Bool {
+  a == b or a.cost < b.cost or a.length < b.length or a.bends < b.bends or a.owners < b.owners
+}
+
+pub spec fn is_fair_choice(routes: [Route]) -> Bool {
+  every a in routes {
+    every b in routes {
+      has_an_edge(a.measures, b.measures) and not is_worse_on_every_measure(a.measures, b.measures)
+    }
+  }
+}
+
 // Returns up to `count` routes, cheapest first. The aims take turns to pick their best route that
 // can still be offered, and once each has had a turn, cost alone decides.
 pub fn choose(found: [Route], count: Int, difference: Difference) -> List<Route> {
+  claim is_fair_choice(result)
+  claim every one in result { found.has(one) }
+  claim if count > 0 {
+    result.size <= count and result.is_empty() == found.is_empty()
+  }
+
   var offered = List<Route>()
   while offered.size < count {
+    invariant is_fair_choice(offered)
+    invariant every one in offered { found.has(one) }
+
     aim = Aim.all.get(offered.size) else :cheapest
     next = found
         .filter(candidate => can_join(offered, candidate, difference))

@@ -26,8 +26,41 @@ pub type Route {
   pub readonly measures: Measures,
 }
 
+// The route joins the two ends, within the limit on bends, and its strip is clear.
+pub spec fn is_allowed(land: Site, asked: Terms, points: [Point]) -> Bool {
+  asked.is_good_shape(points) and footprint.is_clear(land, points, asked.width)
+}
+
+// The strip touches a parcel of this owner's.
+pub spec fn needs_owner(land: Site, points: [Point], width: Width, owner: Int) -> Bool {
+  any parcel in 0..land.parcels.size {
+    land.parcels[parcel].owner == owner and footprint.needs_parcel(land, points, width, parcel)
+  }
+}
+
+// The route lists just the owners whose land it touches, once each, and its cost has each one's
+// fee.
+pub spec fn Route.pays_owners_once(self, land: Site, width: Width) -> Bool {
+  every owner: Size {
+    @owners.has(owner) == needs_owner(land, @points, width, owner)
+  }
+    and every i in 0..@owners.size {
+      every j in 0..i { @owners[i] != @owners[j] }
+    }
+    and @measures.owners == @owners.size
+    and @costs.negotiation == @owners.sum(owner => land.owners[owner].fee)
+    and @measures.cost == @costs.ground + @costs.line + @costs.bends + @costs.negotiation
+}
+
+pub spec fn Route.keeps_rules(self, land: Site, asked: Terms) -> Bool {
+  is_allowed(land, asked, @points) and @pays_owners_once(land, asked.width)
+}
+
 // Returns none if the corridor through `points` breaks a rule.
 pub fn Route.new(land: Site, asked: Terms, points: [Point]) -> Route? {
+  claim (result is not none) == is_allowed(land, asked, points)
+  claim if result is some(route) { route.points == points and route.keeps_rules(land, asked) }
+
   if not asked.allows_shape(points) { return none }
   touched = footprint.touched_parcels(land, points, asked.width) catch _ { return none }
   owners = owners_of(land, touched)
@@ -61,6 +94,16 @@ pub fn Route.new(land: Site, asked: Terms, points: [Point]) -> Route? {
 }
 
 fn owners_of(land: Site, touched: [Bool]) -> List<Size> {
+  require touched.size == land.parcels.size
+  claim every owner: Size {
+    result.has(owner)
+      == any parcel in 0..touched.size { touched[parcel] and land.parcels[parcel].owner == owner }
+  }
+
+  claim every i in 0..result.size {
+    every j in 0..i { result[i] != result[j] }
+  }
+
   var owners = List<Size>()
   for parcel, is_touched in touched {
     if is_touched { owners.push_unique(land.parcels[parcel].owner) }

@@ -26,12 +26,46 @@ pub fn Terms.allows_span(self, bend: Point, next_bend: Point) -> Bool {
   bend.squared_distance(next_bend) >= @min_span * @min_span
 }
 
-// Whether a line through these points is allowed, apart from the ground that it's on.
-pub fn Terms.allows_shape(self, points: [Point]) -> Bool {
+// The line joins the two ends, no bend is over the limit, and no two in a row are too close.
+pub spec fn Terms.is_good_shape(self, points: [Point]) -> Bool {
   points.size >= 2
     and points[0] == @start
     and points[points.size - 1] == @end
     and every i in 1..points.size { points[i - 1] != points[i] }
-    and every i in 2..points.size { @allows_turn(points[i - 2], points[i - 1], points[i]) }
-    and every i in 3..points.size { @allows_span(points[i - 2], points[i - 1]) }
+    and every i in 2..points.size {
+      turn_degrees(points[i - 2], points[i - 1], points[i]) <= @max_bend
+    }
+    and every i in 3..points.size {
+      points[i - 2].squared_distance(points[i - 1]) >= @min_span * @min_span
+    }
+}
+
+// Whether a line through these points is allowed, apart from the ground that it's on.
+pub fn Terms.allows_shape(self, points: [Point]) -> Bool {
+  claim result == @is_good_shape(points)
+
+  if points.size < 2 or points[0] != @start or points[points.size - 1] != @end { return false }
+  for i in 1..points.size {
+    invariant every j in 1..i { points[j - 1] != points[j] }
+
+    if points[i - 1] == points[i] { return false }
+  }
+
+  for i in 2..points.size {
+    invariant every j in 2..i {
+      turn_degrees(points[j - 2], points[j - 1], points[j]) <= @max_bend
+    }
+
+    if not @allows_turn(points[i - 2], points[i - 1], points[i]) { return false }
+  }
+
+  for i in 3..points.size {
+    invariant every j in 3..i {
+      points[j - 2].squared_distance(points[j - 1]) >= @min_span * @min_span
+    }
+
+    if not @allows_span(points[i - 2], points[i - 1]) { return false }
+  }
+
+  true
 }
