@@ -21,7 +21,7 @@ const pushes = [0.2, 1.0, 5.0]
 // The most searches in one round of `shed_owners`.
 const max_groups = 8
 
-type Explorer { land: read Site, asked: Terms, net: read Network, found: List<Route> = [] }
+type Explorer { land: read Site, asked: Terms, net: read Network }
 
 // Returns no routes if the network has none.
 pub fn find_routes(
@@ -31,69 +31,99 @@ pub fn find_routes(
   count: Int,
   difference: Difference,
 ) -> List<Route> {
-  var explorer = Explorer { land, asked, net }
+  claim every one in result { one.keeps_rules(land, asked) }
+
+  explorer = Explorer { land, asked, net }
   real = Weights.real(land, asked)
-  explorer.try_all([real])
-  typical = (explorer.found.first() else return []).measures
+  var found = List<Route>()
+  explorer.try_all([real], edit found)
+  typical = (found.first() else return []).measures
 
   steered = Aim.all.filter(aim => aim != :cheapest)
   explorer.try_all(
-    steered.flat_map(aim => [mild, strong].map(strength => real.favouring(aim, strength, typical)))
+    steered.flat_map(aim => {
+      [mild, strong].map(strength => real.favouring(aim, strength, typical))
+    }),
+    edit found,
   )
 
-  explorer.shed_owners(:cheapest, real)
-  explorer.shed_owners(:fewest_owners, real.favouring(:fewest_owners, strong, typical))
+  explorer.shed_owners(:cheapest, real, edit found)
+  explorer.shed_owners(:fewest_owners, real.favouring(:fewest_owners, strong, typical), edit found)
 
   // Each round looks for one more route, away from those that would be offered before it.
   for taken in 1..count {
-    chosen = offers.choose(explorer.found, taken, difference)
+    invariant every one in found { one.keeps_rules(land, asked) }
+
+    chosen = offers.choose(found, taken, difference)
     if chosen.size < taken { break }
-    crowded =
-      Crowding(land.frame, net.spacing, chosen.map(one => one.points), difference.separation)
-    explorer.try_all(Aim.all.flat_map(aim => pushes.map(push => {
-      real.favouring(aim, mild, typical).avoiding(crowded, push, typical)
-    })))
+    lines = chosen.map(one => one.points)
+    crowded = Crowding(land.frame, net.spacing, lines, difference.separation)
+    explorer.try_all(
+      Aim.all.flat_map(aim => pushes.map(push => {
+        real.favouring(aim, mild, typical).avoiding(crowded, push, typical)
+      })),
+      edit found,
+    )
   }
 
-  explorer.found
+  found
 }
 
 // A search can't tell which owners it will have to pay further on. So take the aim's best route,
 // and search again as if its owners were paid already, all but a few. That finds a way to do
 // without those few, by using more of the others' land.
-fn Explorer.shed_owners(edit self, aim: Aim, weighing: Weights) {
-  loop {
-    best = @best_for(aim)
-    groups = min(best.owners.size, max_groups)
-    @try_all(List.filled_by(groups, group => {
-      var trial = weighing
-      for i, owner in best.owners {
-        if i % groups != group { trial.fees[owner] = 0.0 }
-      }
+fn Explorer.shed_owners(self, aim: Aim, weighing: Weights, edit found: List<Route>) {
+  proved require every one in found { one.keeps_rules(@land, @asked) }
+  claim every one in found { one.keeps_rules(@land, @asked) }
 
-      trial
-    }))
+  loop {
+    invariant every one in found { one.keeps_rules(@land, @asked) }
+
+    owners = best_owners(found, aim)
+    groups = min(owners.size, max_groups)
+    @try_all(
+      List.filled_by(groups, group => {
+        var trial = weighing
+        for i, owner in owners {
+          if i % groups != group { trial.fees[owner] = 0.0 }
+        }
+
+        trial
+      }),
+      edit found,
+    )
 
     // The best route's rank only ever falls, so this ends.
-    if Set.of(@best_for(aim).owners) == Set.of(best.owners) { return }
+    if Set.of(best_owners(found, aim)) == Set.of(owners) { return }
   }
 }
 
-fn Explorer.best_for(self, aim: Aim) -> Route {
-  @found.min_by(one => aim.rank(one.measures)) else panic("the first search found a route")
+fn best_owners(found: [Route], aim: Aim) -> List<Size> {
+  best = found.min_by(one => aim.rank(one.measures)) else panic("the first search found a route")
+  best.owners
 }
 
 // Searches with each of the weights, and keeps each new line that passes the exact check.
-fn Explorer.try_all(edit self, trials: [Weights]) {
+fn Explorer.try_all(self, trials: [Weights], edit found: List<Route>) {
+  proved require every one in found { one.keeps_rules(@land, @asked) }
+  claim every one in found { one.keeps_rules(@land, @asked) }
+
+  for checked in parallel.map(@new_lines(trials, found), points => Route(@land, @asked, points)) {
+    invariant every one in found { one.keeps_rules(@land, @asked) }
+
+    if checked is some(one) { found.push(one) }
+  }
+}
+
+fn Explorer.new_lines(self, trials: [Weights], found: [Route]) -> List<List<Point>> {
   var lines = List<List<Point>>()
-  for points in parallel
-      .map(trials, weighing => @lines_for(weighing))
-      .flat_map(some_lines => some_lines) {
-    if not @found.any(known => known.points == points) { lines.push_unique(points) }
+  for results in parallel.map(trials, weighing => @lines_for(weighing)) {
+    for points in results {
+      if not found.any(known => known.points == points) { lines.push_unique(points) }
+    }
   }
 
-  routes = parallel.map(lines, points => Route(@land, @asked, points))
-  @found.append(routes.filter_map(maybe => maybe))
+  lines
 }
 
 // A line that was pushed aside also comes as it settles once the push is gone, which is better if

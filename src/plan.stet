@@ -20,6 +20,13 @@ pub type NoRoute = cut_off | not_found(spacing: Width)
 const max_refinements = 2
 
 pub fn propose(land: Site, asked: Terms, request: Request) -> List<Route> {
+  claim if succeeds {
+    every one in result { one.keeps_rules(land, asked) }
+  }
+
+  claim if succeeds { offers.is_fair_choice(result) }
+  claim if succeeds and request.count > 0 { 1 <= result.size <= request.count }
+
   if not are_connected(land, asked.start, asked.end) { fail NoRoute.cut_off }
   var spacing = request.spacing else network.usual_spacing(land)
   var refinements_left = if request.spacing is none { max_refinements } else { 0 }

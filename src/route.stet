@@ -38,6 +38,11 @@ pub spec fn needs_owner(land: Site, points: [Point], width: Width, owner: Int) -
   }
 }
 
+// A spec needs a value for every input, but the code never adds up an owner who isn't listed.
+pub spec fn total_fees(land: Site, owners: [Size]) -> Int {
+  owners.sum(owner => if owner < land.owners.size { land.owners[owner].fee } else { 0 })
+}
+
 // The route lists just the owners whose land it touches, once each, and its cost has each one's
 // fee.
 pub spec fn Route.pays_owners_once(self, land: Site, width: Width) -> Bool {
@@ -48,7 +53,7 @@ pub spec fn Route.pays_owners_once(self, land: Site, width: Width) -> Bool {
       every j in 0..i { @owners[i] != @owners[j] }
     }
     and @measures.owners == @owners.size
-    and @costs.negotiation == @owners.sum(owner => land.owners[owner].fee)
+    and @costs.negotiation == total_fees(land, @owners)
     and @measures.cost == @costs.ground + @costs.line + @costs.bends + @costs.negotiation
 }
 
@@ -64,6 +69,10 @@ pub fn Route.new(land: Site, asked: Terms, points: [Point]) -> Route? {
   if not asked.allows_shape(points) { return none }
   touched = footprint.touched_parcels(land, points, asked.width) catch _ { return none }
   owners = owners_of(land, touched)
+  prove every owner: Size {
+    owners.has(owner) == needs_owner(land, points, asked.width, owner)
+  }
+
   (areas, ground_cost) = measure_ground(land, points, asked.width)
 
   // A sliver still needs its owner's consent, so it's never listed as nothing.
@@ -80,7 +89,7 @@ pub fn Route.new(land: Site, asked: Terms, points: [Point]) -> Route? {
     ground: rounded(ground_cost),
     line: rounded(metres * asked.prices.per_metre),
     bends: rounded(angles.sum(angle => asked.prices.per_bend + angle * asked.prices.per_degree)),
-    negotiation: owners.sum(owner => land.owners[owner].fee),
+    negotiation: negotiation_cost(land, owners),
   }
 
   measures = Measures {
@@ -110,6 +119,19 @@ fn owners_of(land: Site, touched: [Bool]) -> List<Size> {
   }
 
   owners
+}
+
+fn negotiation_cost(land: Site, owners: [Size]) -> Int {
+  claim result == total_fees(land, owners)
+
+  var total = 0
+  for at, owner in owners {
+    invariant total == total_fees(land, owners[..at])
+
+    total += land.owners[owner].fee
+  }
+
+  total
 }
 
 // Returns the area that's needed from each of the site's parcels, and the cost of all that ground.
