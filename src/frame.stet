@@ -1,6 +1,6 @@
 // Where a site's grid lies on the map, and how its cells are numbered: row by row, from the
 // south-west corner.
-import ./geometry { Distance, Point, Rect, Width, max_extent }
+import ./geometry { Distance, Leg, Point, Rect, Width, max_extent }
 
 pub type Metres = Decimal(2)
 
@@ -64,4 +64,17 @@ pub fn Frame.northing(self, point: Point) -> Metres { @corner.northing + Metres.
 // Whether the point is at least half of `width` inside every edge of the grid.
 pub fn Frame.has_room(self, point: Point, width: Width) -> Bool {
   2 * min(min(point.x, @width() - point.x), min(point.y, @height() - point.y)) >= width
+}
+
+// If both ends of a leg have room, so does the point that's `along / scale` of the way between
+// them.
+pub proof fn room_lasts_along_a_leg(frame: Frame, leg: Leg, scale: Int, along: Int) {
+  require scale > 0, 0 <= along <= scale
+  require frame.has_room(leg.from, leg.width), frame.has_room(leg.to, leg.width)
+  claim leg.width * scale
+    <= 2 * (leg.from.x * (scale - along) + leg.to.x * along)
+    <= (2 * frame.columns * frame.cell_size - leg.width) * scale
+  claim leg.width * scale
+    <= 2 * (leg.from.y * (scale - along) + leg.to.y * along)
+    <= (2 * frame.rows * frame.cell_size - leg.width) * scale
 }
