@@ -19,6 +19,9 @@ pub type NoRoute = cut_off | not_found(spacing: Width)
 // Each refinement takes four times the time and memory.
 const max_refinements = 2
 
+// A lattice with this many points across the strip's width seldom gains from more, and is slow.
+const enough_points_across = 8
+
 pub fn propose(land: Site, asked: Terms, request: Request) -> List<Route> {
   claim if succeeds {
     every one in result { one.keeps_rules(land, asked) }
@@ -38,7 +41,8 @@ pub fn propose(land: Site, asked: Terms, request: Request) -> List<Route> {
     }
 
     half = network.half_cell(land)
-    if refinements_left == 0 or spacing <= half { fail NoRoute.not_found(spacing) }
+    is_fine = spacing <= max(half, asked.width / enough_points_across)
+    if refinements_left == 0 or is_fine { fail NoRoute.not_found(spacing) }
     spacing = (spacing / 2).round_up(half)
     refinements_left -= 1
   }

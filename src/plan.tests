@@ -71,3 +71,20 @@ test "an owner who will be needed later is preferred to one who won't" {
   routes = propose(site_of(drawing, fee: 5000), asked, Request { ..usual, count: 1 })
   expect routes.map(one => one.owners.sorted()) == [[0, 7]]
 }
+
+// The site is large enough that its usual lattice is coarser than half a cell.
+test "the lattice is refined before giving up, but not for a strip that dwarfs it" {
+  land = site_of(
+    "{"a".repeat(120)}\n".repeat(30)
+      + "{"a".repeat(60)}#{"a".repeat(59)}\n"
+      + "{"a".repeat(120)}\n".repeat(30)
+  )
+  expect network.usual_spacing(land) == 1000
+  narrow = terms_of(at(100, 305), at(1100, 305), width: 10, max_bend: 0.0)
+  expect propose(land, Terms { ..narrow, min_span: 1_000_000 }, usual) fails :not_found(500)
+  expect propose(
+    land,
+    Terms { ..narrow, min_span: 1_000_000, width: 8000 },
+    usual,
+  ) fails :not_found(1000)
+}
