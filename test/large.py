@@ -79,12 +79,28 @@ def cells_under(points):
     return cells
 
 
+def stations(points):
+    """Points about every 10 m along the line, each with the length that it stands for."""
+    for a, b in zip(points, points[1:]):
+        steps = int(math.dist(a, b) / 10) + 1
+        for step in range(steps):
+            yield [p + (q - p) * (step + 0.5) / steps for p, q in zip(a, b)], math.dist(a, b) / steps
+
+
+def share_apart(line, other, separation):
+    others = [point for point, _ in stations(other)]
+    weighed = [(all(math.dist(p, q) >= separation for q in others), n) for p, n in stations(line)]
+    return sum(n for is_apart, n in weighed if is_apart) / sum(n for _, n in weighed)
+
+
+lines = []
 summary, *sections = re.split(r"^Route \d+$", report, flags=re.MULTILINE)
 print(summary)
 measures = numbers(r"^\d+ +([\d,]+) +([\d,]+) +(\d+) +(\d+)", summary)
 assert len(measures) == len(sections) >= 3
 for (cost, length, bends, owner_count), section in zip(measures, sections):
     points = numbers(r"^(?:start|end|bend \d+) +([\d.]+) +([\d.]+)", section)
+    lines.append(points)
     legs = list(zip(points, points[1:]))
     assert bends == len(points) - 2
     assert abs(length - sum(math.dist(a, b) for a, b in legs)) <= 0.501
@@ -109,3 +125,8 @@ for (cost, length, bends, owner_count), section in zip(measures, sections):
 for a in measures:
     for b in measures:
         assert a == b or any(p < q for p, q in zip(a, b))
+
+# The default is 30%, and these stations can be out by a fraction of a percent.
+for line in lines:
+    for other in lines:
+        assert line is other or share_apart(line, other, math.dist(line[0], line[-1]) / 20) > 0.295
