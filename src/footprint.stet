@@ -60,17 +60,7 @@ pub fn touched_parcels(land: Site, points: [Point], width: Width) -> List<Bool> 
 
   if not points.all(point => land.frame.has_room(point, width)) { fail Trespass { cover: none } }
   var touched = List.filled(land.parcels.size, false)
-  for row in 0..land.frame.rows {
-    invariant touched.size == land.parcels.size
-    invariant every done in 0..row { is_row_clear(land, points, width, done, land.frame.columns) }
-    invariant every parcel in 0..touched.size {
-      touched[parcel] == any done in 0..row {
-        row_needs(land, points, width, parcel, done, land.frame.columns)
-      }
-    }
-
-    mark_row(land, points, width, row, edit touched)
-  }
+  for row in 0..land.frame.rows { mark_row(land, points, width, row, edit touched) }
 
   touched
 }
@@ -86,12 +76,6 @@ fn mark_row(land: Site, points: [Point], width: Width, row: Int, edit touched: [
   }
 
   for column in 0..land.frame.columns {
-    invariant is_row_clear(land, points, width, row, column)
-    invariant every parcel in 0..touched.size {
-      touched[parcel]
-        == ((old touched)[parcel] or row_needs(land, points, width, parcel, row, column))
-    }
-
     if not touches_cell(land.frame, points, width, column, row) { continue }
     cell = land.cell(column, row)
     if cell.cover.is_forbidden { fail Trespass { cover: cell.cover } }

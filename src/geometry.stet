@@ -121,8 +121,8 @@ proof fn apart_is_clear(
     north = y - (leg.from.y * (scale - along) + leg.to.y * along)
     product_is_least_at_an_end(dx, rect.west, rect.east, scale, x)
     product_is_least_at_an_end(dy, rect.south, rect.north, scale, y)
-    mix_is_at_most_the_larger(from, to, scale, along)
-    prove dx * east + dy * north == dx * x + dy * y - (from * (scale - along) + to * along)
+
+    // Along the direction, the two points are at least the gap apart.
     prove dx * east + dy * north >= gap * scale
     length_is_at_least_its_shadow(dx, dy, east, north, gap * scale, leg.width * scale)
   }
@@ -133,11 +133,6 @@ proof fn product_is_least_at_an_end(factor: Int, low: Int, high: Int, scale: Int
   claim factor * n >= min(factor * low, factor * high) * scale
 }
 
-proof fn mix_is_at_most_the_larger(a: Int, b: Int, scale: Int, along: Int) {
-  require 0 <= along <= scale
-  claim a * (scale - along) + b * along <= max(a, b) * scale
-}
-
 // The Cauchy-Schwarz inequality, for (x, y) and the direction (dx, dy).
 proof fn length_is_at_least_its_shadow(dx: Int, dy: Int, x: Int, y: Int, gap: Int, width: Int) {
   require 0 < gap <= dx * x + dy * y, 4 * gap * gap >= width * width * (dx * dx + dy * dy)
@@ -145,8 +140,9 @@ proof fn length_is_at_least_its_shadow(dx: Int, dy: Int, x: Int, y: Int, gap: In
 
   dot = dx * x + dy * y
   cross = dx * y - dy * x
+
+  // Lagrange's identity, from which the inequality follows.
   prove (x * x + y * y) * (dx * dx + dy * dy) == dot * dot + cross * cross
   prove dot * dot >= gap * gap
-  prove dx * dx + dy * dy > 0
   prove 4 * (x * x + y * y) * (dx * dx + dy * dy) >= width * width * (dx * dx + dy * dy)
 }

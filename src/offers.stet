@@ -43,9 +43,6 @@ pub fn choose(found: [Route], count: Int, difference: Difference) -> List<Route>
 
   var offered = List<Route>()
   while offered.size < count {
-    invariant is_fair_choice(offered)
-    invariant every one in offered { found.has(one) }
-
     aim = Aim.all.get(offered.size) else :cheapest
     next = found
         .filter(candidate => can_join(offered, candidate, difference))

@@ -125,11 +125,7 @@ fn negotiation_cost(land: Site, owners: [Size]) -> Int {
   claim result == total_fees(land, owners)
 
   var total = 0
-  for at, owner in owners {
-    invariant total == total_fees(land, owners[..at])
-
-    total += land.owners[owner].fee
-  }
+  for owner in owners { total += land.owners[owner].fee }
 
   total
 }

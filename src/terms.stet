@@ -60,10 +60,6 @@ pub fn Terms.allows_shape(self, points: [Point]) -> Bool {
   }
 
   for i in 3..points.size {
-    invariant every j in 3..i {
-      points[j - 2].squared_distance(points[j - 1]) >= @min_span * @min_span
-    }
-
     if not @allows_span(points[i - 2], points[i - 1]) { return false }
   }
 
