@@ -13,3 +13,19 @@
 4. No offered route is worse than another offered route on every measure.
 5. No two offered routes are near copies of each other.
 6. The areas listed for the parcels are the corridor's area, with no ground missed or counted twice.
+
+## Other rules
+- A corridor is all the ground nearer than half its width to the centre line. So its ends and corners are round, and the two ends need half a width of room all around.
+- A corridor may run exactly along the edge of a cell without touching it.
+- Bends are at least `--min-span` apart so that one sharp turn can't pass as two gentle ones. The first and last legs may be shorter.
+- A line that crosses itself isn't refused, and the ground there counts once.
+- Routes are compared by their measures as printed, in whole metres and whole units of money. Routes that tie on all four may both be offered.
+- The cheapest route that was found is always offered. Then come those with the fewest owners, the fewest bends and the least length, among the ones that may still be offered, and after that the cheapest. So a shorter route may be left out for being too like a cheaper one.
+- Fewer routes than `--routes` are offered if no more are distinct and unbeaten. That isn't an error.
+- Areas are rounded to whole square metres, and a parcel that's touched at all is listed with at least 1.
+- A home or a wetland is forbidden even where a road crosses it.
+- Owners' names are matched without regard to case or to spaces at their ends.
+- Positions are whole centimetres. A grid's corner is rounded to that, and a cell size that isn't whole centimetres is refused.
+- To keep the arithmetic from overflowing, a site is at most 1,000 km across, ground costs at most a million a square metre, and a negotiation at most a trillion.
+- If no route is found and `--spacing` wasn't given, the spacing is halved up to twice, until it's half a cell or an eighth of the width. `--spacing` can't be less than half a cell.
+- `--map` may replace an existing file, but not one of the site's.
