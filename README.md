@@ -55,4 +55,4 @@ The search tries a lattice of bends under many different weights, and then moves
 - A route lists just the owners of the cells that its strip touches, each once, and its cost has each one's fee once. That a cell isn't called touched when it's clear is only tested.
 - No route is worse than another on all of cost, length, bends and owners.
 
-**Only tested:** reading the files and placing their cells, the areas, the length and the other costs, that routes are far enough apart, that the search finds a good route when there is one, and the report and maps. Areas are integrated numerically, and in tests their total is within 0.1%.
+**Only tested:** reading the files and placing their cells, the areas, the length, the number of bends and the other costs, that routes are far enough apart, that the search finds a good route when there is one, and the report and maps. Areas are integrated numerically, and in tests their total is within 0.1%.
