@@ -53,7 +53,40 @@ pub Options is cli.Cli {
   spacing as "--spacing METRES"
 }
 
+// The point is that place on the map.
+spec fn is_at(land: Site, point: Point, place: Place) -> Bool {
+  land.frame.corner.easting.units + point.x == place.easting.units
+    and land.frame.corner.northing.units + point.y == place.northing.units
+}
+
+// The terms are the ones on the command line.
+pub spec fn Options.sets_terms(self, land: Site, asked: Terms) -> Bool {
+  is_at(land, asked.start, @from)
+    and is_at(land, asked.end, @to)
+    and asked.width == @width.units
+    and asked.max_bend == @max_bend
+    and asked.min_span == (@min_span else @width).units
+    and asked.prices.per_metre == @line_cost
+    and asked.prices.per_bend == @bend_cost
+    and asked.prices.per_degree == @degree_cost
+}
+
+// The request is the one on the command line. Unless it's given, the separation is at least two
+// widths.
+pub spec fn Options.sets_request(self, request: Request) -> Bool {
+  request.count == @routes
+    and request.difference.percent == @difference
+    and request.spacing == @spacing?.units
+    and if @separation is some(separation) {
+      request.difference.separation == separation.units
+    } else {
+      request.difference.separation >= 2 * @width.units
+    }
+}
+
 pub fn Options.terms(self, land: Site) -> Terms {
+  claim if succeeds { @sets_terms(land, result) }
+
   start = @end_point(land, "--from", @from)
   end = @end_point(land, "--to", @to)
   if start == end {
@@ -71,6 +104,8 @@ pub fn Options.terms(self, land: Site) -> Terms {
 }
 
 pub fn Options.request(self, land: Site, asked: Terms) -> Request {
+  claim if succeeds and @sets_terms(land, asked) { @sets_request(result) }
+
   if @spacing is some(spacing) and 2 * spacing.units < land.frame.cell_size {
     fail Problem { message: "--spacing is less than half a cell" }
   }
