@@ -1,0 +1,22 @@
+import ./sketch { at, site_of, terms_of }
+
+// A metre is 12 pixels, and the map is 360 high.
+test "each panel has its own route, measures and parcels" {
+  land = site_of("aaaaaaaa\naaaaaaaa\naaabbaaa")
+  asked = terms_of(at(5, 5), at(75, 5))
+  bent =
+    Route(land, asked, [asked.start, at(25, 20), at(55, 20), asked.end]) else panic("it's allowed")
+  straight = Route(land, asked, [asked.start, asked.end]) else panic("it's allowed")
+  [_, first, second] = draw(land, asked.width, [bent, straight]).split_text(">Route ").list()
+    else panic("expected two panels")
+
+  expect first.starts_with("1: cost 2,465, 80 m, 2 bends, 1 owner<")
+  expect first.contains("points='60.00,300.00 300.00,120.00 660.00,120.00 900.00,300.00'")
+  expect first.contains(`<path d="M0 0H3v1H0zM5 0H8v1H5zM0 1H8v1H0zM0 2H8v1H0z"`)
+  expect first.contains(">0 a: 878 m²<") and not first.contains(">1 b:")
+
+  expect second.starts_with("2: cost 2,989, 70 m, 0 bends, 2 owners<")
+  expect second.contains("points='60.00,300.00 900.00,300.00'")
+  expect second.contains(`<path d="M0 0H8v1H0zM0 1H8v1H0zM0 2H8v1H0z"`)
+  expect second.contains(">0 a: 579 m²<") and second.contains(">1 b: 200 m²<")
+}
