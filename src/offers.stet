@@ -32,17 +32,55 @@ pub spec fn is_fair_choice(routes: [Route]) -> Bool {
   }
 }
 
+// The lines are the same, or one of them has too little of its length away from the other.
+pub spec fn is_near_copy(a: Route, b: Route, difference: Difference) -> Bool {
+  separation = F64(difference.separation)
+  not (a.points != b.points
+    and 100.0 * share_apart(a.points, b.points, separation) >= F64(difference.percent)
+    and 100.0 * share_apart(b.points, a.points, separation) >= F64(difference.percent))
+}
+
+pub spec fn has_no_near_copies(routes: [Route], difference: Difference) -> Bool {
+  every i in 0..routes.size {
+    every j in 0..routes.size { i == j or not is_near_copy(routes[i], routes[j], difference) }
+  }
+}
+
+// The route is a near copy of an offered one, which may be itself, or is worse than one of them and
+// better at nothing.
+spec fn is_needless(one: Route, offered: [Route], difference: Difference) -> Bool {
+  any other in offered {
+    is_near_copy(one, other, difference) or not has_an_edge(one.measures, other.measures)
+  }
+}
+
 // Returns up to `count` routes, cheapest first. The aims take turns to pick their best route that
 // can still be offered, and once each has had a turn, cost alone decides.
 pub fn choose(found: [Route], count: Int, difference: Difference) -> List<Route> {
   claim is_fair_choice(result)
+  claim has_no_near_copies(result, difference)
   claim every one in result { found.has(one) }
   claim if count > 0 {
     result.size <= count and result.is_empty() == found.is_empty()
   }
 
+  // Nothing is held back: the cheapest route comes first, and a place is only left empty if every
+  // route is needless.
+  claim if count > 0 {
+    every one in found { result[0].measures.cost <= one.measures.cost }
+  }
+
+  claim if result.size < count {
+    every one in found { is_needless(one, result, difference) }
+  }
+
   var offered = List<Route>()
   while offered.size < count {
+    // No route is left out for beating an offered one, since it would have been picked first.
+    invariant every one in found {
+      can_join(offered, one, difference) or is_needless(one, offered, difference)
+    }
+
     aim = Aim.all.get(offered.size) else :cheapest
     next = found
         .filter(candidate => can_join(offered, candidate, difference))

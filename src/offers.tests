@@ -1,3 +1,5 @@
+import random
+import ./model
 import ./sketch { at, site_of, terms_of }
 
 const usual = Difference { separation: 1000, percent: 30 }
@@ -50,4 +52,29 @@ test "the share that's apart is measured along the line" {
   straight = [at(0, 0), at(80, 0)]
   expect share_apart([at(0, 0), at(40, 30), at(80, 0)], straight, 1200.0).is_near(0.6, 1e-9)
   expect share_apart(straight, straight, 1.0) == 0.0
+}
+
+// 73% of the spike is 10 m or more from the straight line, but only 10% of that from the spike.
+test "each of two routes has to be apart from the other" {
+  straight = [at(0, 0), at(100, 0)]
+  spike = [at(0, 0), at(35, 0), at(50, 130), at(65, 0), at(100, 0)]
+  expect not are_distinct(straight, spike, usual) and not are_distinct(spike, straight, usual)
+  lenient = Difference { ..usual, percent: 9 }
+  expect are_distinct(straight, spike, lenient) and are_distinct(spike, straight, lenient)
+}
+
+// Up to three bends, anywhere in 100 m by 60 m.
+fn random_line(edit rng: random.Rng) -> List<Point> {
+  bends = List.filled_by(rng.below(4), _ => Point { x: 1 + rng.below(9999), y: rng.below(6000) })
+  [at(0, 30)] + bends + [at(100, 30)]
+}
+
+test "the share that's apart agrees with a model" (seed: u64) {
+  var rng = random.new(seed)
+  (a, b) = (random_line(edit rng), random_line(edit rng))
+  separation = 1 + rng.below(2000)
+  expect (100.0 * share_apart(a, b, F64(separation))).is_near(
+    model.percent_apart(a, b, separation),
+    0.5,
+  )
 }

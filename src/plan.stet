@@ -28,6 +28,7 @@ pub fn propose(land: Site, asked: Terms, request: Request) -> List<Route> {
   }
 
   claim if succeeds { offers.is_fair_choice(result) }
+  claim if succeeds { offers.has_no_near_copies(result, request.difference) }
   claim if succeeds and request.count > 0 { 1 <= result.size <= request.count }
 
   if not are_connected(land, asked.start, asked.end) { fail NoRoute.cut_off }

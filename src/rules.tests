@@ -1,6 +1,7 @@
 // Plans routes across generated sites, and checks the spec's rules by plain arithmetic of its own.
 import random
 import ./geometry { Point }
+import ./model
 import ./offers { Difference }
 import ./plan { Request }
 import ./route { Route }
@@ -96,9 +97,11 @@ test "every offered route keeps the rules" (seed: u64, width: StripWidth, limit:
   asked = terms_of(at(10, 23), at(110, 52), width, F64(limit))
   routes = routes_across(land, asked)
   expect routes.size <= 3
-  for one in routes {
+  for i, one in routes {
     expect_allowed(land, asked, one)
-    for other in routes {
+    for j, other in routes {
+      // The planner samples each leg, so it can be out by a fraction of a percent.
+      expect i == j or model.percent_apart(one.points, other.points, 1500) >= 29.5
       (a, b) = (one.measures, other.measures)
       expect a == b
         or a.cost < b.cost

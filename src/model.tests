@@ -1,0 +1,39 @@
+// Slow, plain measurements of a line, to compare the program's with. They share no code with it.
+// Positions are in centimetres.
+import ./geometry { Point }
+
+pub fn gap(a: Point, b: Point) -> F64 { F64(b.x - a.x).hypot(F64(b.y - a.y)) }
+
+// How far (x, y) is from the line: from one of its points, or straight across from one of its legs.
+pub fn distance_to(points: [Point], x: F64, y: F64) -> F64 {
+  var least = F64.infinity()
+  for i, a in points {
+    (east, north) = (x - F64(a.x), y - F64(a.y))
+    least = min(least, (east * east + north * north).sqrt())
+    b = points.get(i + 1) else break
+    (dx, dy) = (F64(b.x - a.x), F64(b.y - a.y))
+    if 0.0 < east * dx + north * dy < dx * dx + dy * dy {
+      least = min(least, (east * dy - north * dx).abs() / (dx * dx + dy * dy).sqrt())
+    }
+  }
+
+  least
+}
+
+// The percentage of the line that's at least `separation` from the other, in steps of about 2 cm.
+pub fn percent_apart(points: [Point], other: [Point], separation: Int) -> F64 {
+  var apart = 0.0, total = 0.0
+  for i in 1..points.size {
+    (a, b) = (points[i - 1], points[i])
+    steps = gap(a, b).to_int_clamped() / 2 + 1
+    step_length = gap(a, b) / F64(steps)
+    for step in 0..steps {
+      share = (F64(step) + 0.5) / F64(steps)
+      (x, y) = (F64(a.x) + share * F64(b.x - a.x), F64(a.y) + share * F64(b.y - a.y))
+      total += step_length
+      if distance_to(other, x, y) >= F64(separation) { apart += step_length }
+    }
+  }
+
+  100.0 * apart / total
+}
