@@ -37,3 +37,17 @@ pub fn percent_apart(points: [Point], other: [Point], separation: Int) -> F64 {
 
   100.0 * apart / total
 }
+
+// How many square metres of a square are under the strip. A square that the strip's edge may cross
+// is quartered, until it's so small that the edge is nearly straight.
+pub fn area_under(points: [Point], width: Int, west: F64, south: F64, side: F64) -> F64 {
+  half = side / 2.0
+  depth = F64(width) / 2.0 - distance_to(points, west + half, south + half)
+  if depth.abs() > 0.71 * side or side < min(20.0, F64(width) / 8.0) {
+    return (0.5 + depth / side).clamp(0.0, 1.0) * side * side / 10_000.0
+  }
+
+  [(0.0, 0.0), (half, 0.0), (0.0, half), (half, half)].sum(
+    ((east, north)) => area_under(points, width, west + east, south + north, half)
+  )
+}

@@ -57,8 +57,19 @@ pub spec fn Route.pays_owners_once(self, land: Site, width: Width) -> Bool {
     and @measures.cost == @costs.ground + @costs.line + @costs.bends + @costs.negotiation
 }
 
+// The route lists just the parcels that its strip touches, once each, and none with no area.
+pub spec fn Route.lists_parcels_once(self, land: Site, width: Width) -> Bool {
+  every taking in @takings { taking.parcel < land.parcels.size and taking.area >= 1 }
+    and every parcel in 0..land.parcels.size {
+      @takings.count(taking => taking.parcel == parcel)
+        == if footprint.needs_parcel(land, @points, width, parcel) { 1 } else { 0 }
+    }
+}
+
 pub spec fn Route.keeps_rules(self, land: Site, asked: Terms) -> Bool {
-  is_allowed(land, asked, @points) and @pays_owners_once(land, asked.width)
+  is_allowed(land, asked, @points)
+    and @pays_owners_once(land, asked.width)
+    and @lists_parcels_once(land, asked.width)
 }
 
 // Returns none if the corridor through `points` breaks a rule.
@@ -74,15 +85,7 @@ pub fn Route.new(land: Site, asked: Terms, points: [Point]) -> Route? {
   }
 
   (areas, ground_cost) = measure_ground(land, points, asked.width)
-
-  // A sliver still needs its owner's consent, so it's never listed as nothing.
-  var takings = List<Taking>()
-  for parcel, is_touched in touched {
-    if is_touched {
-      takings.push(Taking { parcel, area: max(rounded(areas[parcel]), 1) })
-    }
-  }
-
+  takings = takings_of(touched, areas)
   metres = line.length(points) / 100.0
   angles = line.turns(points)
   costs = Costs {
@@ -119,6 +122,23 @@ fn owners_of(land: Site, touched: [Bool]) -> List<Size> {
   }
 
   owners
+}
+
+fn takings_of(touched: [Bool], areas: [F64]) -> List<Taking> {
+  claim every taking in result { taking.parcel < touched.size and taking.area >= 1 }
+  claim every parcel in 0..touched.size {
+    result.count(taking => taking.parcel == parcel) == if touched[parcel] { 1 } else { 0 }
+  }
+
+  // A sliver still needs its owner's consent, so it's never listed as nothing.
+  var takings = List<Taking>()
+  for parcel, is_touched in touched {
+    if is_touched {
+      takings.push(Taking { parcel, area: max(rounded(areas[parcel]), 1) })
+    }
+  }
+
+  takings
 }
 
 fn negotiation_cost(land: Site, owners: [Size]) -> Int {

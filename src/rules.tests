@@ -1,11 +1,12 @@
 // Plans routes across generated sites, and checks the spec's rules by plain arithmetic of its own.
 import random
+import ./frame { Frame }
 import ./geometry { Point }
 import ./model
 import ./offers { Difference }
 import ./plan { Request }
 import ./route { Route }
-import ./site { Site }
+import ./site { Cell, Site }
 import ./sketch { at, site_of, terms_of }
 import ./terms { Terms }
 
@@ -91,6 +92,29 @@ fn expect_allowed(land: Site, asked: Terms, one: Route) {
   expect one.measures.owners == listed.size and one.costs.negotiation == 300 * listed.size
 }
 
+// A figure may be out by its rounding, and by 0.2% for the slices and the model's squares.
+fn is_close(listed: Int, modelled: F64) -> Bool {
+  F64(listed).is_near(modelled, 0.6 + 0.002 * modelled)
+}
+
+fn expect_true_areas(land: Site, width: Int, one: Route) {
+  side = F64(land.frame.cell_size)
+  var areas = List.filled(land.parcels.size, 0.0), ground_cost = 0.0
+  for i, cell in land.cells {
+    area = model.area_under(one.points, width, F64(i % 12) * side, F64(i / 12) * side, side)
+    areas[cell.parcel] += area
+    ground_cost += area * F64(cell.cost)
+  }
+
+  for parcel, area in areas {
+    listed = one.takings.filter(taking => taking.parcel == parcel)
+
+    expect if listed is [taking] { is_close(taking.area, max(area, 1.0)) } else { area < 1e-9 }
+  }
+
+  expect is_close(one.costs.ground, ground_cost)
+}
+
 test "every offered route keeps the rules" (seed: u64, width: StripWidth, limit: BendLimit) {
   set_time_limit(120s)
   land = random_site(seed)
@@ -99,6 +123,7 @@ test "every offered route keeps the rules" (seed: u64, width: StripWidth, limit:
   expect routes.size <= 3
   for i, one in routes {
     expect_allowed(land, asked, one)
+    expect_true_areas(land, asked.width, one)
     for j, other in routes {
       // The planner samples each leg, so it can be out by a fraction of a percent.
       expect i == j or model.percent_apart(one.points, other.points, 1500) >= 29.5
@@ -110,6 +135,31 @@ test "every offered route keeps the rules" (seed: u64, width: StripWidth, limit:
         or a.owners < b.owners
     }
   }
+}
+
+// The planner seldom offers a line that doubles back or crosses itself, so these are drawn freely.
+test "any line is measured truly, whatever the size of the cells" (seed: u64) {
+  set_time_limit(120s)
+  var rng = random.new(seed)
+  cell_size = 200 + rng.below(1800)
+  var land = site_of("aaaaaaaaaaaa\n".repeat(8))
+  land.frame = Frame { ..land.frame, cell_size }
+  for edit cell in land.cells {
+    cell = Cell { cover: :open, cost: F32(rng.below(40)) / 4.0, parcel: u32(rng.below(16)) }
+  }
+
+  points = List.filled_by(2 + rng.below(5), _ => {
+    Point { x: cell_size + rng.below(10 * cell_size), y: cell_size + rng.below(6 * cell_size) }
+  })
+
+  asked = Terms {
+    ..terms_of(points[0], points[points.size - 1], max_bend: 179.999_999_999),
+    width: 50 + rng.below(2 * cell_size - 50),
+    min_span: 0,
+  }
+
+  one = Route(land, asked, points) else return
+  expect_true_areas(land, asked.width, one)
 }
 
 // The search only estimates the ground's cost, so it may be a little out.
