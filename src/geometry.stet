@@ -25,9 +25,35 @@ pub fn Point.distance(self, other: Point) -> F64 { F64(@squared_distance(other))
 // The change of direction at `at`, from 0 for straight on to 180 for turning back. The products are
 // exact, so a turn of just 45, 90 or 135 degrees gives just that number.
 pub fn turn_degrees(before: Point, at: Point, after: Point) -> F64 {
+  claim identical(result, bend_angle(before, at, after))
+  tested claim is_angle_of_bend(result, before, at, after)
+
   cross = (at.x - before.x) * (after.y - at.y) - (at.y - before.y) * (after.x - at.x)
   dot = (at.x - before.x) * (after.x - at.x) + (at.y - before.y) * (after.y - at.y)
   F64(cross.abs()).atan2(F64(dot)).to_degrees()
+}
+
+pub spec fn squared_length(a: Point, b: Point) -> Int {
+  (a.x - b.x) * (a.x - b.x) + (a.y - b.y) * (a.y - b.y)
+}
+
+// The angle of a bend, from the triangle that its three points make. Times the lengths of the two
+// legs, its sine is twice the area, by the shoelace formula, and its cosine follows from the sides,
+// by the law of cosines.
+pub spec fn bend_angle(a: Point, b: Point, c: Point) -> F64 {
+  sine = (a.x * (b.y - c.y) + b.x * (c.y - a.y) + c.x * (a.y - b.y)).abs()
+  cosine = (squared_length(a, c) - squared_length(a, b) - squared_length(b, c)) / 2
+  F64(sine).atan2(F64(cosine)).to_degrees()
+}
+
+// Turning the first leg's heading by `degrees`, to the left or the right, gives the second's.
+spec fn is_angle_of_bend(degrees: F64, a: Point, b: Point, c: Point) -> Bool {
+  if a == b or b == c { return true }
+  (x, y) = (F64(b.x - a.x) / a.distance(b), F64(b.y - a.y) / a.distance(b))
+  0.0 <= degrees <= 180.0 and any turn in [degrees.to_radians(), -degrees.to_radians()] {
+    (x * turn.cos() - y * turn.sin()).is_near(F64(c.x - b.x) / b.distance(c), 1e-12)
+      and (x * turn.sin() + y * turn.cos()).is_near(F64(c.y - b.y) / b.distance(c), 1e-12)
+  }
 }
 
 pub fn Leg.length(self) -> F64 { @from.distance(@to) }

@@ -1,5 +1,5 @@
 // What the user asks of a line, and what they pay for its parts.
-import ./geometry { Distance, Point, Width, turn_degrees }
+import ./geometry { Distance, Point, Width, bend_angle, squared_length, turn_degrees }
 
 pub type Degrees = F64 where 0.0 <= it < 180.0, "must be at least 0 and less than 180"
 
@@ -33,10 +33,10 @@ pub spec fn Terms.is_good_shape(self, points: [Point]) -> Bool {
     and points[points.size - 1] == @end
     and every i in 1..points.size { points[i - 1] != points[i] }
     and every i in 2..points.size {
-      turn_degrees(points[i - 2], points[i - 1], points[i]) <= @max_bend
+      bend_angle(points[i - 2], points[i - 1], points[i]) <= @max_bend
     }
     and every i in 3..points.size {
-      points[i - 2].squared_distance(points[i - 1]) >= @min_span * @min_span
+      squared_length(points[i - 2], points[i - 1]) >= @min_span * @min_span
     }
 }
 
@@ -53,7 +53,7 @@ pub fn Terms.allows_shape(self, points: [Point]) -> Bool {
 
   for i in 2..points.size {
     invariant every j in 2..i {
-      turn_degrees(points[j - 2], points[j - 1], points[j]) <= @max_bend
+      bend_angle(points[j - 2], points[j - 1], points[j]) <= @max_bend
     }
 
     if not @allows_turn(points[i - 2], points[i - 1], points[i]) { return false }
