@@ -1,14 +1,33 @@
 // Measurements of a centre line, which is a list of points. Distances are in centimetres.
-import ./geometry { Point, turn_degrees }
+import ./geometry { Point, bend_angle, squared_length, turn_degrees }
+
+// The legs' lengths by Pythagoras, added up from the start.
+pub spec fn sum_of_legs(points: [Point]) -> F64 {
+  if points.size < 2 { return 0.0 }
+  last = points.size - 1
+  sum_of_legs(points[..last]) + F64(squared_length(points[last - 1], points[last])).sqrt()
+}
 
 pub fn length(points: [Point]) -> F64 {
+  claim identical(result, sum_of_legs(points))
+
   var total = 0.0
-  for i in 1..points.size { total += points[i - 1].distance(points[i]) }
+  for i in 1..points.size {
+    invariant if i <= points.size { identical(total, sum_of_legs(points[..i])) }
+
+    total += points[i - 1].distance(points[i])
+  }
+
   total
 }
 
 // The angle of each bend, in degrees.
 pub fn turns(points: [Point]) -> List<F64> {
+  claim result.size == points.size - 2
+  claim every i in 0..result.size {
+    identical(result[i], bend_angle(points[i], points[i + 1], points[i + 2]))
+  }
+
   List.filled_by(points.size - 2, i => turn_degrees(points[i], points[i + 1], points[i + 2]))
 }
 

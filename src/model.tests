@@ -4,6 +4,22 @@ import ./geometry { Point }
 
 pub fn gap(a: Point, b: Point) -> F64 { F64(b.x - a.x).hypot(F64(b.y - a.y)) }
 
+pub fn metres(points: [Point]) -> F64 {
+  List.filled_by(points.size - 1, i => gap(points[i], points[i + 1])).sum() / 100.0
+}
+
+// The change of bearing at each bend, in degrees.
+pub fn angles(points: [Point]) -> List<F64> {
+  List.filled_by(points.size - 2, i => {
+    change = (bearing(points[i], points[i + 1]) - bearing(points[i + 1], points[i + 2])).abs()
+    min(change, 360.0 - change)
+  })
+}
+
+fn bearing(from: Point, to: Point) -> F64 {
+  F64(to.y - from.y).atan2(F64(to.x - from.x)).to_degrees()
+}
+
 // How far (x, y) is from the line: from one of its points, or straight across from one of its legs.
 pub fn distance_to(points: [Point], x: F64, y: F64) -> F64 {
   var least = F64.infinity()

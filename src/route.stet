@@ -52,9 +52,15 @@ pub spec fn Route.pays_owners_once(self, land: Site, width: Width) -> Bool {
     and every i in 0..@owners.size {
       every j in 0..i { @owners[i] != @owners[j] }
     }
-    and @measures.owners == @owners.size
     and @costs.negotiation == total_fees(land, @owners)
-    and @measures.cost == @costs.ground + @costs.line + @costs.bends + @costs.negotiation
+}
+
+// All four measures that routes are compared by are the route's own.
+pub spec fn Route.has_true_measures(self) -> Bool {
+  @measures.cost == @costs.ground + @costs.line + @costs.bends + @costs.negotiation
+    and (line.sum_of_legs(@points) / 100.0).round().to_int() == @measures.length
+    and @measures.bends == @points.size - 2
+    and @measures.owners == @owners.size
 }
 
 // The route lists just the parcels that its strip touches, once each, and none with no area.
@@ -70,6 +76,7 @@ pub spec fn Route.keeps_rules(self, land: Site, asked: Terms) -> Bool {
   is_allowed(land, asked, @points)
     and @pays_owners_once(land, asked.width)
     and @lists_parcels_once(land, asked.width)
+    and @has_true_measures()
 }
 
 // Returns none if the corridor through `points` breaks a rule.
@@ -163,4 +170,6 @@ fn measure_ground(land: Site, points: [Point], width: Width) -> (List<F64>, F64)
   (areas, cost)
 }
 
-fn rounded(x: F64) -> Int { strip.whole(x.round()) }
+fn rounded(x: F64) -> Int {
+  x.round().to_int() else panic("a site's measurements fit in an Int")
+}

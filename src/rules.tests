@@ -67,17 +67,11 @@ fn owners_in(land: Site, cells: Set<(Int, Int)>) -> Set<Int> {
   )
 }
 
-fn bearing(from: Point, to: Point) -> F64 {
-  F64(to.y - from.y).atan2(F64(to.x - from.x)).to_degrees()
-}
-
 fn expect_allowed(land: Site, asked: Terms, one: Route) {
   expect one.points.first() == asked.start and one.points.last() == asked.end
-  for i in 2..one.points.size {
-    change = (
-      bearing(one.points[i - 2], one.points[i - 1]) - bearing(one.points[i - 1], one.points[i])
-    ).abs()
-    expect min(change, 360.0 - change) <= asked.max_bend + 1e-9
+  expect model.angles(one.points).all(angle => 0.0 < angle <= asked.max_bend + 1e-9)
+  for i in 3..one.points.size {
+    expect model.gap(one.points[i - 2], one.points[i - 1]) >= F64(asked.min_span) - 1e-9
   }
 
   surely_under = cells_near(one.points, asked.width, 1e-6)
@@ -115,6 +109,14 @@ fn expect_true_areas(land: Site, width: Int, one: Route) {
   expect is_close(one.costs.ground, ground_cost)
 }
 
+// The prices are the sketch's: 3 a metre, 100 a bend and 2 a degree.
+fn expect_true_measures(one: Route) {
+  (metres, angles) = (model.metres(one.points), model.angles(one.points))
+  expect F64(one.measures.length).is_near(metres, 0.500_001) and one.measures.bends == angles.size
+  expect F64(one.costs.line).is_near(3.0 * metres, 0.500_001)
+  expect F64(one.costs.bends).is_near(100.0 * F64(angles.size) + 2.0 * angles.sum(), 0.500_001)
+}
+
 test "every offered route keeps the rules" (seed: u64, width: StripWidth, limit: BendLimit) {
   set_time_limit(120s)
   land = random_site(seed)
@@ -124,6 +126,7 @@ test "every offered route keeps the rules" (seed: u64, width: StripWidth, limit:
   for i, one in routes {
     expect_allowed(land, asked, one)
     expect_true_areas(land, asked.width, one)
+    expect_true_measures(one)
     for j, other in routes {
       // The planner samples each leg, so it can be out by a fraction of a percent.
       expect i == j or model.percent_apart(one.points, other.points, 1500) >= 29.5
@@ -160,6 +163,7 @@ test "any line is measured truly, whatever the size of the cells" (seed: u64) {
 
   one = Route(land, asked, points) else return
   expect_true_areas(land, asked.width, one)
+  expect_true_measures(one)
 }
 
 // The search only estimates the ground's cost, so it may be a little out.
