@@ -1,6 +1,6 @@
 // Exactly which ground a corridor touches. Whatever the search believes, this decides.
 import ./frame { Frame }
-import ./geometry { Leg, Point, Width }
+import ./geometry { Leg, Point, Rect, Width }
 import ./site { Site }
 
 // `cover` is the kind of forbidden ground that the corridor touches, or none if it leaves the grid.
@@ -81,4 +81,53 @@ fn mark_row(land: Site, points: [Point], width: Width, row: Int, edit touched: [
     if cell.cover.is_forbidden { fail Trespass { cover: cell.cover } }
     touched[cell.parcel] = true
   }
+}
+
+// A point of the centre line and a point of the ground, in `scale`ths of a centimetre. The first is
+// `along / scale` of the way down the leg that ends at point number `leg`. The second is (x, y),
+// and lies in the cell at `column` and `row`.
+pub spec data Sighting { leg: Int, scale: Int, along: Int, x: Int, y: Int, column: Int, row: Int }
+
+// The sighting shows that the strip covers some of its cell.
+pub spec fn Sighting.is_under_strip(self, frame: Frame, points: [Point], width: Width) -> Bool {
+  size = frame.cell_size * @scale
+  1 <= @leg < points.size
+    and @scale > 0
+    and 0 <= @along <= @scale
+    and 0 <= @column < frame.columns
+    and 0 <= @row < frame.rows
+    and @column * size <= @x <= (@column + 1) * size
+    and @row * size <= @y <= (@row + 1) * size
+    and not geometry.is_half_width_away(
+      Leg { from: points[@leg - 1], to: points[@leg], width },
+      @scale,
+      @along,
+      @x,
+      @y,
+    )
+}
+
+// What `is_clear` and `needs_parcel` mean on the ground, said without the code that they call.
+// Whatever is nearer than half the width to a clear line is open ground or a road, and its parcel
+// is needed.
+pub proof fn ground_under_a_clear_strip(land: Site, points: [Point], width: Width, seen: Sighting) {
+  require land.cells.size == land.frame.columns * land.frame.rows
+  require is_clear(land, points, width), seen.is_under_strip(land.frame, points, width)
+  claim land.cells[seen.row * land.frame.columns + seen.column].cover is :open | :road
+  claim needs_parcel(
+    land,
+    points,
+    width,
+    land.cells[seen.row * land.frame.columns + seen.column].parcel,
+  )
+
+  geometry.untouched_is_clear(
+    leg_to(points, seen.leg, width),
+    land.frame.rect(seen.column, seen.row),
+    seen.scale,
+    seen.along,
+    seen.x,
+    seen.y,
+  )
+  prove touches_cell(land.frame, points, width, seen.column, seen.row)
 }
