@@ -83,51 +83,75 @@ fn mark_row(land: Site, points: [Point], width: Width, row: Int, edit touched: [
   }
 }
 
-// A point of the centre line and a point of the ground, in `scale`ths of a centimetre. The first is
-// `along / scale` of the way down the leg that ends at point number `leg`. The second is (x, y),
-// and lies in the cell at `column` and `row`.
-pub spec data Sighting { leg: Int, scale: Int, along: Int, x: Int, y: Int, column: Int, row: Int }
+// The rest says what `is_clear` and `needs_parcel` mean on the ground, without the code that they
+// call.
 
-// The sighting shows that the strip covers some of its cell.
-pub spec fn Sighting.is_under_strip(self, frame: Frame, points: [Point], width: Width) -> Bool {
-  size = frame.cell_size * @scale
-  1 <= @leg < points.size
-    and @scale > 0
-    and 0 <= @along <= @scale
-    and 0 <= @column < frame.columns
-    and 0 <= @row < frame.rows
-    and @column * size <= @x <= (@column + 1) * size
-    and @row * size <= @y <= (@row + 1) * size
-    and not geometry.is_half_width_away(
-      Leg { from: points[@leg - 1], to: points[@leg], width },
-      @scale,
-      @along,
-      @x,
-      @y,
-    )
+// Some point of the cell is nearer than half the width to some point of the centre line.
+pub spec fn covers_cell(
+  frame: Frame,
+  points: [Point],
+  width: Width,
+  column: Int,
+  row: Int,
+) -> Bool {
+  if not (0 <= column < frame.columns and 0 <= row < frame.rows) { return false }
+  size = frame.cell_size
+  square = Rect {
+    west: column * size,
+    south: row * size,
+    east: column * size + size,
+    north: row * size + size,
+  }
+
+  any i in 1..points.size {
+    geometry.covers_some(Leg { from: points[i - 1], to: points[i], width }, square)
+  }
 }
 
-// What `is_clear` and `needs_parcel` mean on the ground, said without the code that they call.
-// Whatever is nearer than half the width to a clear line is open ground or a road, and its parcel
-// is needed.
-pub proof fn ground_under_a_clear_strip(land: Site, points: [Point], width: Width, seen: Sighting) {
+// A clear strip covers nothing but open ground and roads.
+pub proof fn clear_is_off_forbidden_ground(
+  land: Site,
+  points: [Point],
+  width: Width,
+  column: Int,
+  row: Int,
+) {
   require land.cells.size == land.frame.columns * land.frame.rows
-  require is_clear(land, points, width), seen.is_under_strip(land.frame, points, width)
-  claim land.cells[seen.row * land.frame.columns + seen.column].cover is :open | :road
-  claim needs_parcel(
-    land,
-    points,
-    width,
-    land.cells[seen.row * land.frame.columns + seen.column].parcel,
-  )
+  require is_clear(land, points, width), covers_cell(land.frame, points, width, column, row)
+  claim land.cells[row * land.frame.columns + column].cover is :open | :road
 
-  geometry.untouched_is_clear(
-    leg_to(points, seen.leg, width),
-    land.frame.rect(seen.column, seen.row),
-    seen.scale,
-    seen.along,
-    seen.x,
-    seen.y,
-  )
-  prove touches_cell(land.frame, points, width, seen.column, seen.row)
+  touching_is_covering(land.frame, points, width, column, row)
+}
+
+// A parcel is needed just when the strip covers some of one of its cells.
+pub proof fn needed_is_covered(land: Site, points: [Point], width: Width, parcel: Int) {
+  require land.cells.size == land.frame.columns * land.frame.rows
+  claim needs_parcel(land, points, width, parcel) == any row in 0..land.frame.rows {
+    any column in 0..land.frame.columns {
+      covers_cell(land.frame, points, width, column, row)
+        and land.cells[row * land.frame.columns + column].parcel == parcel
+    }
+  }
+
+  prove every row in 0..land.frame.rows {
+    every column in 0..land.frame.columns {
+      touches_cell(land.frame, points, width, column, row)
+        == covers_cell(land.frame, points, width, column, row)
+    }
+  } by {
+    touching_is_covering(land.frame, points, width, column, row)
+  }
+}
+
+proof fn touching_is_covering(frame: Frame, points: [Point], width: Width, column: Int, row: Int) {
+  require 0 <= column < frame.columns, 0 <= row < frame.rows
+  claim touches_cell(frame, points, width, column, row)
+    == covers_cell(frame, points, width, column, row)
+
+  rect = frame.rect(column, row)
+  prove every i in 1..points.size {
+    leg_to(points, i, width).touches(rect) == geometry.covers_some(leg_to(points, i, width), rect)
+  } by {
+    geometry.touching_is_exact(leg_to(points, i, width), rect)
+  }
 }
