@@ -5,16 +5,37 @@ import cli
 import io
 import system
 import ./frame { Metres }
+import ./offers
 import ./options { Options }
-import ./plan { NoRoute }
+import ./plan { NoRoute, Request }
 import ./problem { Problem }
 import ./report
-import ./site
+import ./route { Route }
+import ./site { Site }
 import ./svg_map
+import ./terms { Terms }
 
 type OutputLost { reason: Text }
 
+spec fn is_right_offer(given: Options, land: Site, asked: Terms, routes: [Route]) -> Bool {
+  given.sets_terms(land, asked)
+    and 1 <= routes.size <= given.routes
+    and every one in routes { one.keeps_rules(land, asked) }
+    and offers.is_fair_choice(routes)
+    and any request: Request {
+      given.sets_request(request) and offers.has_no_near_copies(routes, request.difference)
+    }
+}
+
 fn run(given: Options) {
+  // What's reported and drawn keeps the rules, under the options that were given.
+  claim before report.text(land, asked, routes, _) { is_right_offer(given, land, asked, routes) }
+  claim before svg_map.draw(land, width, routes) {
+    width == given.width.units and any asked: Terms { is_right_offer(given, land, asked, routes) }
+  }
+
+  claim before site.load(_, road_percent) { road_percent == given.road_percent }
+
   folder = given.site.path()
   if given.map is some(map) { refuse_input_as_output("--map", map.path(), folder) }
   land = site.load(input => io.read_text("{folder}/{input.file_name}"), given.road_percent)
