@@ -67,6 +67,63 @@ test "the whole report" with scenarios {
   })
 }
 
+// Replaces one of the site's grids with one of 2 m cells. `value` is given a column and a row.
+fn write_grid(name: Str, columns: Int, rows: Int, value: fn(Int, Int) -> Int) {
+  header = "ncols {columns}\nnrows {rows}\nxllcorner 0\nyllcorner 0\ncellsize 2\n"
+  cells = List.filled_by(columns * rows, i => "{value(i % columns, rows - 1 - i / columns)}")
+  scenarios.write_file("site/{name}.asc", header + cells.join(" "))
+}
+
+fn write_one_parcel(columns: Int, rows: Int, is_home: fn(Int, Int) -> Bool) {
+  write_grid("homes", columns, rows, (column, row) => Int(is_home(column, row)))
+  for (name, value) in [("ground", 1), ("parcels", 7), ("wetlands", 0), ("roads", 0)] {
+    write_grid(name, columns, rows, (_, _) => value)
+  }
+}
+
+// The lane is 10 m wide, and turns a right angle. Two bends only fit if they're close together.
+test "a sharp turn can't pass as two gentle ones, unless --min-span allows it" with scenarios {
+  with_site(() => {
+    write_one_parcel(15, 15, (column, row) => column < 10 and row >= 5)
+    corner = "site --from 5,5 --to 25,25 --width 9 --max-bend 46"
+    expect run_command(corner).stderr.contains("no route was found")
+    expect run_command("{corner} --min-span 2").stdout.contains("bend 2")
+  })
+}
+
+// The way north of the homes is cheaper, and the way south is shorter. They're up to 13 m apart.
+test "the options decide whether a second route is offered" with scenarios {
+  with_site(() => {
+    write_one_parcel(20, 12, (column, row) => 9 <= column < 11 and 4 <= row < 9)
+    write_grid("ground", 20, 12, (_, row) => if row < 4 { 1000 } else { 1 })
+    for (more, heading) in [
+      ("", "2 corridors"),
+      ("--separation 11", "1 corridor"),
+      ("--separation 11 --difference 1", "2 corridors"),
+      ("--difference 90", "1 corridor"),
+      ("--routes 1", "1 corridor"),
+    ] {
+      report = run_command("site --from 2,12 --to 38,12 --width 2 {more}").stdout
+      expect (more, report.cut(',').0) == (more, heading)
+    }
+  })
+}
+
+// The route's only bend is of 90 degrees. Its 40 m start on the road and end on open ground.
+test "the prices on the command line are the ones that are charged" with scenarios {
+  with_site(() => {
+    scenarios.write_file("site/homes.asc", grid("0 1 1 1 1 1\n0 1 1 1 1 1\n0 0 0 0 0 0"))
+    report = run_command(
+      "site --from 1025,2005 --to 1005,2025 --width 10 --max-bend 90 "
+        + "--line-cost 7 --bend-cost 1000 --degree-cost 3 --road-percent 25"
+    ).stdout
+    costs = report.lines().last_items(6).map(row => row.words().list().join(" "))
+    expect costs.join(", ")
+      == "Ground 521, Line 280, Bends 1,270, Negotiating with Ann 3,000, "
+        + "Negotiating with Bo & Co 4,000, Total 9,071"
+  })
+}
+
 test "the map shows the strip to scale, and escapes names" with scenarios {
   with_site(() => {
     expect run_command("{along_the_road} --map out.svg").exit_code == 0
