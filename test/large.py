@@ -1,6 +1,7 @@
 #!/usr/bin/env python3
 # Plans across a generated site, 1,000 cells square unless an argument says otherwise, and checks
 # the printed routes against the site with arithmetic of its own.
+import collections
 import math
 import os
 import random
@@ -18,6 +19,14 @@ rng = random.Random(1)
 def parcel_at(column, row):
     band = row // PARCEL_SIDE
     return band * PER_ROW + (column + band * 17 % PARCEL_SIDE) // PARCEL_SIDE
+
+
+def ground_at(column, row):
+    return int(8 + 6 * math.sin(column / 70) * math.cos(row / 90))
+
+
+def is_road(column, row):
+    return column % 300 < 2 or row % 350 < 2
 
 
 def scatter(count, largest):
@@ -40,11 +49,11 @@ homes, wetlands = scatter(SIDE * SIDE // 2500, 2), scatter(SIDE * SIDE // 25000,
 fees = [rng.randrange(10_000, 150_000) for _ in range(PER_ROW * PER_ROW // 3)]
 owner_of = [rng.randrange(len(fees)) for _ in range(PER_ROW * PER_ROW)]
 os.makedirs("site", exist_ok=True)
-write_grid("ground", lambda x, y: 8 + 6 * math.sin(x / 70) * math.cos(y / 90))
+write_grid("ground", ground_at)
 write_grid("parcels", parcel_at)
 write_grid("homes", lambda x, y: (x, y) in homes)
 write_grid("wetlands", lambda x, y: (x, y) in wetlands)
-write_grid("roads", lambda x, y: x % 300 < 2 or y % 350 < 2)
+write_grid("roads", is_road)
 with open("site/owners.csv", "w") as out:
     out.write("owner,negotiation_cost\n" + "".join(f"o{n},{fee}\n" for n, fee in enumerate(fees)))
 with open("site/parcels.csv", "w") as out:
@@ -79,6 +88,24 @@ def cells_under(points):
     return cells
 
 
+def distance_to(leg, x, y):
+    (ax, ay), (bx, by) = leg
+    along = ((x - ax) * (bx - ax) + (y - ay) * (by - ay)) / math.dist(*leg) ** 2
+    along = min(max(along, 0), 1)
+    return math.hypot(ax + along * (bx - ax) - x, ay + along * (by - ay) - y)
+
+
+def area_under(legs, west, south, side):
+    """The strip's area in a square, which is quartered wherever the strip's edge may cross it."""
+    half = side / 2
+    distances = [distance_to(leg, west + half, south + half) for leg in legs]
+    depth = WIDTH / 2 - min(distances)
+    if abs(depth) > 0.71 * side or side < 1:
+        return min(max(0.5 + depth / side, 0), 1) * side * side
+    near = [leg for leg, distance in zip(legs, distances) if distance < WIDTH / 2 + side]
+    return sum(area_under(near, west + i, south + j, half) for i in (0, half) for j in (0, half))
+
+
 def stations(points):
     """Points about every 10 m along the line, each with the length that it stands for."""
     for a, b in zip(points, points[1:]):
@@ -103,23 +130,41 @@ for (cost, length, bends, owner_count), section in zip(measures, sections):
     lines.append(points)
     legs = list(zip(points, points[1:]))
     assert bends == len(points) - 2
-    assert abs(length - sum(math.dist(a, b) for a, b in legs)) <= 0.501
+    metres = sum(math.dist(a, b) for a, b in legs)
+    assert abs(length - metres) <= 0.501
+    assert all(math.dist(a, b) >= WIDTH - 1e-9 for a, b in legs[1:-1])
     bearings = [math.degrees(math.atan2(b[1] - a[1], b[0] - a[0])) for a, b in legs]
-    for first, second in zip(bearings, bearings[1:]):
-        assert abs((second - first + 180) % 360 - 180) <= MAX_BEND + 1e-9
+    angles = [abs((b - a + 180) % 360 - 180) for a, b in zip(bearings, bearings[1:])]
+    assert all(angle <= MAX_BEND + 1e-9 for angle in angles)
+    printed = numbers(r"^bend (\d+) +[\d.]+ +[\d.]+ +([\d.]+)$", section)
+    assert [number for number, _ in printed] == list(range(1, len(angles) + 1))
+    assert all(abs(turn - angle) <= 0.0501 for (_, turn), angle in zip(printed, angles))
 
     cells = cells_under(points)
     assert not cells & (homes | wetlands)
     assert all(0 <= column < SIDE and 0 <= row < SIDE for column, row in cells)
-    areas = dict(numbers(r"^(\d+) +o\d+ +([\d,]+)$", section))
+    takings = numbers(r"^(\d+) +o(\d+) +([\d,]+)$", section)
+    assert all(owner == owner_of[int(parcel)] for parcel, owner, _ in takings)
+    areas = {parcel: area for parcel, _, area in takings}
+    assert len(areas) == len(takings)
     assert {parcel_at(*cell) for cell in cells} <= areas.keys()
     assert abs(sum(areas.values()) / (length * WIDTH + math.pi * WIDTH**2 / 4) - 1) < 0.001
+
+    modelled, ground_cost = collections.Counter(), 0
+    for column, row in cells:
+        area = area_under(legs, column * CELL, row * CELL, CELL)
+        modelled[parcel_at(column, row)] += area
+        ground_cost += area * ground_at(column, row) * (0.5 if is_road(column, row) else 1)
+    assert all(abs(area - modelled[parcel]) <= 1 + 0.001 * area for parcel, area in areas.items())
 
     owners = {owner_of[int(parcel)] for parcel in areas}
     paid = numbers(r"^Negotiating with o(\d+) +([\d,]+)$", section)
     assert sorted(paid) == sorted((owner, fees[owner]) for owner in owners)
     assert owner_count == len(owners)
     [works] = numbers(r"^Ground +([\d,]+)\nLine +([\d,]+)\nBends +([\d,]+)$", section)
+    assert abs(works[0] / ground_cost - 1) < 0.001
+    assert abs(works[1] - 500 * metres) <= 0.501
+    assert abs(works[2] - sum(20_000 + 1000 * angle for angle in angles)) <= 0.501
     assert cost == sum(works) + sum(fees[owner] for owner in owners)
 
 for a in measures:
