@@ -137,8 +137,11 @@ test "the map shows the strip to scale, and escapes names" with scenarios {
 
 test "an output can't replace an input, and one that can't be saved exits with 3" with scenarios {
   with_site(() => {
-    expect run_command("{along_the_road} --map site/homes.asc")
-      == refusal(2, "--map would overwrite homes.asc")
+    for input in site.Input.all {
+      expect run_command("{along_the_road} --map site/{input.file_name}")
+        == refusal(2, "--map would overwrite {input.file_name}")
+    }
+
     expect run_command("{along_the_road} --map missing/out.svg").exit_code == 3
   })
 }

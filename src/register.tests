@@ -19,6 +19,13 @@ test "an owner's parcels are matched to them however the name is typed" {
   ]
 }
 
+test "a name with accents is one owner too, in either case" {
+  owners = parse_owners("owner,negotiation_cost\nBo,1\nÉva Öst,2\n")
+  expect parse_parcels("parcel,owner\n1,ÉVA ÖST\n2,éva öst\n", owners).map(one => one.owner)
+    == [1, 1]
+  expect refusal("Éva,1\néva,2\n", "") == "éva is listed twice"
+}
+
 test "a mistake is named" {
   expect refusal("Ann,1\nann,2\n", "") == "ann is listed twice"
   expect refusal(" ,1\n", "") == "an owner has no name"

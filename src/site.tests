@@ -35,6 +35,25 @@ test "a road is cheaper, but doesn't open forbidden ground" {
   expect site.owners[site.owner_of(site.cell(0, 0))].name == "Bo"
 }
 
+test "any value but 0 or no data marks forbidden ground" {
+  marked = grid("{each("-1", "0.001", "255")} 0 0 0 0 0")
+  (layer, cover) = each((Input.homes, Cover.home), (:wetlands, :wetland))
+  site = load(input => if input == layer { copy marked } else { sample(input) }, 50)
+  expect site.cells[0].cover == cover
+}
+
+// Such a grid would put its homes or parcels in the wrong places.
+test "a grid with another shape, corner or cell size is refused" {
+  layer = each(Input.parcel_grid, :homes, :wetlands, :roads)
+  (usual, other) = each(
+    ("ncols 6\nnrows 1", "ncols 3\nnrows 2"),
+    ("yllcorner 0", "yllcorner 0.01"),
+    ("cellsize 10", "cellsize 10.01"),
+  )
+  expect refusal(layer, sample(layer).replace(usual, other))
+    == "{layer.file_name}: its size, corner or cellsize differs from ground.asc's"
+}
+
 test "homes, wetlands and unsurveyed ground are forbidden" {
   expect Cover.all.filter(cover => cover.is_forbidden) == [:home, :wetland, :unsurveyed]
 }
