@@ -103,8 +103,11 @@ test "the options decide whether a second route is offered" with scenarios {
       ("--difference 90", "1 corridor"),
       ("--routes 1", "1 corridor"),
     ] {
-      report = run_command("site --from 2,12 --to 38,12 --width 2 {more}").stdout
+      report = run_command("site --from 2,12 --to 38,12 --width 2 --map out.svg {more}").stdout
       expect (more, report.cut(',').0) == (more, heading)
+      expect report.contains("Every other route") == (more != "--routes 1")
+      map = scenarios.read_file("out.svg") else panic("it was saved")
+      expect map.contains("Route 2:") == (heading == "2 corridors")
     }
   })
 }

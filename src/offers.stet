@@ -64,6 +64,8 @@ pub fn choose(found: [Route], count: Int, difference: Difference) -> List<Route>
     result.size <= count and result.is_empty() == found.is_empty()
   }
 
+  claim every i in 1..result.size { result[i - 1].measures.cost <= result[i].measures.cost }
+
   // Nothing is held back: the cheapest route comes first, and a place is only left empty if every
   // route is needless.
   claim if count > 0 {

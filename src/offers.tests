@@ -36,6 +36,34 @@ test "routes that trade one measure for another are all offered, cheapest first"
   expect offered([]) == []
 }
 
+test "places go to the cheapest, then fewest owners, fewest bends and least length" {
+  land = site_of(
+    drawing: """
+      aaaaaaaaacdaaaaaaaaa
+      aaaaaaaaaaaaaaaaaaaa
+      aaaaaaaaAAAAaaaaaaaa
+      aaaaaaaaaaaaaaaaaaaa
+      aaaaaaaEEEFFFaaaaaaa
+      aaaaaaaaaaaaaaaaaaaa
+      aaaaaaaaabbaaaaaaaaa
+      aaaaaaaaaaaaaaaaaaaa
+      """,
+    fee: 100,
+  )
+  asked = terms_of(at(5, 35), at(195, 35))
+  [shortest, fewest_bends, fewest_owners, cheapest] = [36, 75, 55, 15].map(north => {
+    bends: List<Point> = if north == 75 { [at(100, 75)] } else { [at(70, north), at(130, north)] }
+    Route(land, asked, [asked.start] + bends + [asked.end]) else panic("it's allowed")
+  }) else panic("that's four routes")
+
+  any_difference = Difference { separation: 0, percent: 0 }
+  found = [shortest, fewest_bends, fewest_owners, cheapest]
+  expect choose(found, 1, any_difference) == [cheapest]
+  expect choose(found, 2, any_difference) == [cheapest, fewest_owners]
+  expect choose(found, 3, any_difference) == [cheapest, fewest_bends, fewest_owners]
+  expect choose(found, 4, any_difference) == [cheapest, fewest_bends, fewest_owners, shortest]
+}
+
 test "a route that's beaten isn't offered, however different it is" {
   expect offered([5, 70, 45]) == [70, 45]
 }

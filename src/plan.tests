@@ -15,6 +15,12 @@ test "a gap that's too narrow isn't called a wall" {
   expect propose(land, terms_of(at(10, 15), at(40, 15), width: 11), usual) fails :not_found(500)
 }
 
+test "a spacing that's given is used, and isn't refined" {
+  land = site_of("aa~aa\naaaaa\naa~aa")
+  asked = terms_of(at(10, 15), at(40, 15), width: 11)
+  expect propose(land, asked, Request { ..usual, spacing: 2000 }) fails :not_found(2000)
+}
+
 test "both ways round a lake are offered, if each has something to offer" {
   land = site_of("""
     aaaaaaaaaaaaaaaaaaaa
