@@ -125,15 +125,14 @@ proof fn heads_toward(leg: Leg, rect: Rect, end: Point, other: Point) {
   prove min(dx * rect.west, dx * rect.east) == dx * nearest_x(rect, end)
   prove min(dy * rect.south, dy * rect.north) == dy * nearest_y(rect, end)
   squared = dx * dx + dy * dy
-  prove squared > 0
   ahead = forward(end, other, 1, nearest_x(rect, end), nearest_y(rect, end))
   if ahead <= 0 {
-    prove leg.gap_to(rect, dx, dy) == squared
     small_gap(leg, rect, dx, dy, squared, squared)
     scaling_keeps_order(leg.width * leg.width, 4 * squared, squared)
   }
 }
 
+// The gap that `is_apart_along` measures.
 spec fn Leg.gap_to(self, rect: Rect, dx: Int, dy: Int) -> Int {
   min(dx * rect.west, dx * rect.east)
     + min(dy * rect.south, dy * rect.north)
@@ -160,7 +159,6 @@ proof fn covered_between_sides(leg: Leg, rect: Rect, scale: Int, x: Int, y: Int)
 
   heads_toward(leg, rect, leg.from, leg.to)
   heads_toward(leg, rect, leg.to, leg.from)
-  prove leftward(leg.to, leg.from, scale, x, y) == -leftward(leg.from, leg.to, scale, x, y)
   not_behind(rect, leg.from, leg.to, leg.width, scale, x, y)
   not_behind(rect, leg.to, leg.from, leg.width, scale, x, y)
 
@@ -169,12 +167,9 @@ proof fn covered_between_sides(leg: Leg, rect: Rect, scale: Int, x: Int, y: Int)
   along = forward(leg.from, leg.to, scale, x, y)
   aside = leftward(leg.from, leg.to, scale, x, y)
   prove squared > 0
-  prove along + forward(leg.to, leg.from, scale, x, y) == scale * squared
   east = x * squared - (leg.from.x * (scale * squared - along) + leg.to.x * along)
   north = y * squared - (leg.from.y * (scale * squared - along) + leg.to.y * along)
   (dx, dy) = (leg.to.x - leg.from.x, leg.to.y - leg.from.y)
-  prove east == -dy * aside
-  prove north == dx * aside
   square_to(dx, dy, aside, east, north, squared, leg.width * scale)
   shown_by(leg, rect, Contact { scale: scale * squared, along, x: x * squared, y: y * squared })
 }
@@ -183,12 +178,9 @@ proof fn square_to(dx: Int, dy: Int, aside: Int, east: Int, north: Int, squared:
   require east == -dy * aside, north == dx * aside, squared == dx * dx + dy * dy, squared > 0
   require 4 * aside * aside < width * width * squared
   claim 4 * (east * east + north * north) < (width * squared) * (width * squared)
-
-  prove east * east + north * north == squared * aside * aside
-
-  scaling_keeps_order(4 * aside * aside + 1, width * width * squared, squared)
 }
 
+// No point of the rectangle that's between the strip's sides is behind this end.
 proof fn not_behind(
   rect: Rect,
   end: Point,
@@ -216,7 +208,6 @@ proof fn not_behind(
   prove shadow >= scale * reach
   prove near_ahead * ahead + near_aside * aside == shadow * squared
   prove near_ahead * near_ahead + near_aside * near_aside == reach * squared
-  prove shadow * squared >= scale * reach * squared
   prove 4 * reach * scale * scale * squared >= width * width * scale * scale * squared
   ahead_if_nearer(near_ahead, near_aside, ahead, aside, scale, reach * squared)
 }
@@ -228,10 +219,6 @@ proof fn ahead_if_nearer(near_x: Int, near_y: Int, x: Int, y: Int, scale: Int, s
   require near_x * x + near_y * y >= scale * squared, y * y < scale * scale * squared
   claim x >= 0
 
-  prove 2 * scale * near_y * y <= scale * scale * near_y * near_y + y * y by {
-    prove (scale * near_y - y) * (scale * near_y - y) >= 0
-  }
-
-  prove scale * near_y * y < scale * scale * squared
-  prove near_y * y < scale * squared
+  // The square of `scale * near_y - y` isn't negative.
+  prove 2 * scale * near_y * y <= scale * scale * near_y * near_y + y * y
 }

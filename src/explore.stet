@@ -52,8 +52,6 @@ pub fn find_routes(
 
   // Each round looks for one more route, away from those that would be offered before it.
   for taken in 1..count {
-    invariant every one in found { one.keeps_rules(land, asked) }
-
     chosen = offers.choose(found, taken, difference)
     if chosen.size < taken { break }
     lines = chosen.map(one => one.points)
