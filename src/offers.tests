@@ -58,6 +58,8 @@ test "places go to the cheapest, then fewest owners, fewest bends and least leng
 
   any_difference = Difference { separation: 0, percent: 0 }
   found = [shortest, fewest_bends, fewest_owners, cheapest]
+  expect Aim.all.filter_map(aim => found.min_by(one => aim.rank(one.measures))?.points)
+    == [cheapest, fewest_owners, fewest_bends, shortest].map(one => one.points)
   expect choose(found, 1, any_difference) == [cheapest]
   expect choose(found, 2, any_difference) == [cheapest, fewest_owners]
   expect choose(found, 3, any_difference) == [cheapest, fewest_bends, fewest_owners]
