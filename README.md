@@ -47,12 +47,26 @@ A site is a folder of seven files. The grids are Esri ASCII grids in metres, all
 ## How far to trust it
 The search tries a lattice of bends under many different weights, and then moves the bends freely. It finds good routes, but **not always the best**, and it can miss one through a very tight gap or with a limit on bends under about 7°. It says "no route exists" only when forbidden ground cuts the ends off. On four cores, the example takes 3 seconds, and a grid of 2,000 by 2,000 cells about 30 seconds and 150 MB.
 
-**Checked on every route.** Whatever the search proposes goes through an exact check. It's proved that the planner returns only routes that passed, and that passing means:
-- The strip is on the grid, and no point of a forbidden cell is nearer than half the width to any point of the centre line.
-- The route joins the two ends, and no bend's computed angle is over the limit. Computing an angle is only tested.
+The proofs start from the options as they were parsed and the site as it was loaded. They end at the routes that are handed to the report and the map.
 
-**Proved** of the routes that the planner returns:
-- A route lists just the owners of the cells that its strip touches, each once, and its cost has each one's fee once. That a cell isn't called touched when it's clear is only tested.
+**Checked on every route.** Whatever the search proposes goes through a check. It's proved that only routes that passed are handed on, that the check uses your options, and that passing means:
+- The strip is on the grid, and no point of a home, a wetland or ground with no data is nearer than half the width to any point of the centre line.
+- The route joins the two ends, and its bends are at least `--min-span` apart.
+- No bend is over `--max-bend`. The proof goes as far as the sine and cosine that are given to the standard arctangent. That this returns the true angle is only tested.
+- No two routes are the same line, and each is measured to have `--difference` percent of its length at least `--separation` from each other one. That measuring samples each leg, and is only tested, to half a percentage point. Of the default separation, it's only proved that it's at least two widths.
+
+**Proved** of those routes:
+- A route lists just the parcels that its strip covers some of, each once, with at least a square metre.
+- It lists just the owners of those parcels, each once, and its cost has each one's fee once.
+- Its length is the sum of its legs, in floating point and rounded to a metre. Its number of bends is the number of points between its ends, and its cost is the sum of its four parts.
 - No route is worse than another on all of cost, length, bends and owners.
+- There are from one to `--routes` of them.
 
-**Only tested:** reading the files and placing their cells, the areas, the length, the number of bends and the other costs, that routes are far enough apart, that the search finds a good route when there is one, and the report and maps. Areas are integrated numerically, and in tests their total is within 0.1%.
+It's also proved that choosing among the routes that were found holds none back. They're listed cheapest first, starting with the cheapest of all. If there are fewer than `--routes`, every other one is too like an offered route or is beaten by one.
+
+**Only tested:**
+- Parsing the options, most of their defaults, reading the files, placing their cells and matching owners' names.
+- The size of each area, and so that no ground is missed or counted twice. Areas are integrated numerically. In tests, each parcel's area and the ground's cost are within 0.2% of a separate calculation, apart from rounding.
+- The costs of the line and its bends, and that the line really turns at each bend.
+- That the search finds a good route when there is one, and that "no route exists" is true.
+- All that's printed or drawn, including the angles.
