@@ -69,3 +69,21 @@ test "a mistake is named, with its file" {
   expect refusal(:owners, "owner,negotiation_cost\nAnn,5\n")
     == `parcels.csv: parcel 11: "Bo" isn't in owners.csv`
 }
+
+// The owners of the first two cells, where Bo has the `first` parcel and Ann has the next.
+fn owners_in(cells: Str, first: Int) -> List<Text> {
+  site = load(
+    input => match input {
+      :parcel_grid => grid(cells)
+      :parcels => "parcel,owner\n{first},Bo\n{first + 1},Ann\n"
+      else => sample(input)
+    },
+    50,
+  )
+  site.cells[..2].map(cell => site.owners[site.owner_of(cell)].name)
+}
+
+test "neighbouring parcels with 17-digit numbers keep their own owners" {
+  expect owners_in("12345678901234560 12345678901234561 -9 -9 -9 -9", 12_345_678_901_234_560)
+    == ["Bo", "Ann"]
+}
