@@ -87,3 +87,14 @@ test "neighbouring parcels with 17-digit numbers keep their own owners" {
   expect owners_in("12345678901234560 12345678901234561 -9 -9 -9 -9", 12_345_678_901_234_560)
     == ["Bo", "Ann"]
 }
+
+type Digits = Int where 1 <= it <= 19
+
+test "a cell has just the parcel that's written, whatever its length" (digits: Digits, more: u16) {
+  first = 10.pow(digits - 1) + Int(more)
+  ending = each("", ".0", ".00000000000000000000", "e0")
+  expect owners_in("{first + 1}{ending} {first}{ending} -9 -9 -9 -9", first) == ["Ann", "Bo"]
+
+  unlisted = each("{first + 2}", "{first}.00000000000000000001")
+  expect owners_in("{first} {unlisted} -9 -9 -9 -9", first) fails Problem { .. }
+}
