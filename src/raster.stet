@@ -1,11 +1,18 @@
 // Reads an Esri ASCII grid, which every GIS can export: a few header lines, and then a number for
 // each cell, row by row from the north.
+import decimal
 import ./frame { Coordinate, Frame, Metres, Place }
 import ./geometry { Width, max_extent }
 import ./problem { Problem }
 
 // `cells` is in the frame's order, which starts in the south.
 pub data Raster<T> { frame: Frame, cells: List<T> }
+
+// A finite number in a grid, as it's written and as the nearest float.
+pub type Number { text: Str, pub readonly value: F64 }
+
+// Returns none if there's a fraction. A float would round a long id to its neighbour's.
+pub fn Number.whole(self) -> Int? { decimal.read(@text, 0) }
 
 const header_keys: List<Text> = [
   "ncols", "nrows", "xllcorner", "yllcorner", "xllcenter", "yllcenter", "cellsize", "nodata_value",
@@ -15,7 +22,7 @@ type Header { values: Map<Text, Text> = Map() }
 
 // `convert` is given none for a cell with no data. It returns none to refuse a value, and then the
 // problem says what was `expected`.
-pub fn parse<T: Plain>(text: Str, expected: Str, convert: fn(F64?) -> T?) -> Raster<T> {
+pub fn parse<T: Plain>(text: Str, expected: Str, convert: fn(Number?) -> T?) -> Raster<T> {
   (header, body) = split_header(text.trim_prefix("\u{feff}"))
   frame = header.frame()
   no_data = header.values.get("nodata_value")
@@ -28,8 +35,8 @@ pub fn parse<T: Plain>(text: Str, expected: Str, convert: fn(F64?) -> T?) -> Ras
       no_data is some(mark) and (word == mark or (number is not none and number == no_data_number))
     cell = if is_missing {
       convert(none)
-    } else if number is some(n) and n.is_finite() {
-      convert(n)
+    } else if number is some(value) and value.is_finite() {
+      convert(Number { text: word, value })
     } else {
       none
     }

@@ -2,7 +2,7 @@ const header =
   "ncols 3\nnrows 2\nxllcorner 1000.5\nyllcorner -20\ncellsize 2.5\nNODATA_value -9999\n"
 
 // Reads no data as -1.
-fn read(text: Str) -> Raster<F64> { parse(text, "a number", value => value else -1.0) }
+fn read(text: Str) -> Raster<F64> { parse(text, "a number", number => number?.value else -1.0) }
 
 fn refusal(text: Str) -> Text {
   _ = read(text) catch e { return e.message }

@@ -1,7 +1,7 @@
 // The land that a line has to cross, put together from the surveyor's files.
 import ./frame { Frame }
 import ./problem { Problem }
-import ./raster
+import ./raster { Number }
 import ./register { Owner, Parcel }
 
 pub table Cover | is_forbidden: Bool | label: Str {
@@ -92,8 +92,8 @@ fn parse_input<T: Owned, E>(
 
 type Reading<T> = known(T) | no_data
 
-fn ground_cost(value: F64?) -> Reading<F32>? {
-  cost = value else return :no_data
+fn ground_cost(number: Number?) -> Reading<F32>? {
+  cost = number?.value else return :no_data
   if 0.0 <= cost <= max_ground_cost { :known(F32(cost)) } else { none }
 }
 
@@ -108,22 +108,21 @@ fn parse_parcel_grid(text: Str, frame: Frame, parcels: [Parcel]) -> List<Reading
   )
 }
 
-fn parcel_position(value: F64?, positions: Map<Int, u32>) -> Reading<u32>? {
+fn parcel_position(value: Number?, positions: Map<Int, u32>) -> Reading<u32>? {
   number = value else return :no_data
-  if number != number.trunc() { return none }
-  :known(try positions.get(try number.to_int()))
+  :known(try positions.get(try number.whole()))
 }
 
 // A GIS writes either 0 or no data where it has no feature to draw.
 fn parse_mask(text: Str, frame: Frame) -> List<Bool> {
-  parse_layer(text, frame, "a number", value => value is some(number) and number != 0.0)
+  parse_layer(text, frame, "a number", value => value is some(number) and number.value != 0.0)
 }
 
 fn parse_layer<T: Plain>(
   text: Str,
   frame: Frame,
   expected: Str,
-  convert: fn(F64?) -> T?,
+  convert: fn(Number?) -> T?,
 ) -> List<T> {
   layer = raster.parse(text, expected, convert)
   if layer.frame != frame {
