@@ -98,3 +98,12 @@ test "a cell has just the parcel that's written, whatever its length" (digits: D
   unlisted = each("{first + 2}", "{first}.00000000000000000001")
   expect owners_in("{first} {unlisted} -9 -9 -9 -9", first) fails Problem { .. }
 }
+
+test "the blank cells of a road layer aren't roads" {
+  roads = each(
+    grid("-9999 1 1 1 1 1").replace("NODATA_value -9\n", ""),
+    grid("-3.4028235e+38 1 1 1 1 1").replace("value -9", "value -3.4028234663852886e+38"),
+  )
+  site = load(input => if input == :roads { copy roads } else { sample(input) }, 50)
+  expect site.cells[0] == Cell { cover: :open, cost: 2.0, parcel: 0 }
+}
