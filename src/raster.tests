@@ -51,3 +51,33 @@ test "a damaged file is read or refused, with no panic" (position: u8, new_byte:
   if new_byte is some(byte) { bytes[index] = byte } else { bytes.truncate(index) }
   _ = refusal(bytes.utf8_lossy())
 }
+
+// Each group has spellings of one mark.
+const marks = [
+  "-9999 -9999.000 -9.999e3",
+  "0 0.0 -0",
+  "-0.5 -.50",
+  "nan NaN -nan",
+  "-3.4028234663852886e+38 -3.4028235e+38 -3.402823e+038 -3.4E38",
+  "3.4028234663852886e+38 3.40282e+38",
+  "-2147483648 -2147483648.0",
+  "-2147483647",
+  "99999999999999999 99999999999999999.0",
+  "99999999999999998",
+]
+
+test "a cell has no data just when it's the header's mark, which is -9999 if there's none" {
+  (in_header, in_cell) = (each(marks), each(marks))
+  for cell in in_cell.words() {
+    for mark in in_header.words() {
+      expect (mark, cell, has_no_data(header.replace("-9999", mark), cell))
+        == (mark, cell, in_header == in_cell)
+    }
+
+    expect has_no_data(header.replace("NODATA_value -9999\n", ""), cell) == (in_cell == marks[0])
+  }
+}
+
+fn has_no_data(heading: Str, cell: Str) -> Bool {
+  (read("{heading}1 2 3 {cell} 5 6").cells[0] == -1.0) catch _ { false }
+}
