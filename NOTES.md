@@ -27,6 +27,7 @@
 - Angles are printed to a tenth of a degree, but the limit applies to the unrounded angle.
 - A home or a wetland is forbidden even where a road crosses it.
 - Owners' names are matched without regard to case or to spaces at their ends.
+- A cell has no data if it has the header's `NODATA_value`, or -9999 if the header gives none. All spellings of NaN are one mark, and so are all numbers from 3.4e38 up, or from -3.4e38 down.
 - Positions are whole centimetres. A grid's corner is rounded to that, and a cell size that isn't whole centimetres is refused.
 - To keep the arithmetic from overflowing, a site is at most 1,000 km across, ground costs at most a million a square metre, and a negotiation at most a trillion.
 - If no route is found and `--spacing` wasn't given, the spacing is halved up to twice, until it's half a cell or an eighth of the width. `--spacing` can't be less than half a cell.

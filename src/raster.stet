@@ -8,11 +8,28 @@ import ./problem { Problem }
 // `cells` is in the frame's order, which starts in the south.
 pub data Raster<T> { frame: Frame, cells: List<T> }
 
-// A finite number in a grid, as it's written and as the nearest float.
+// A number in a grid, as it's written and as the nearest float.
 pub type Number { text: Str, pub readonly value: F64 }
+
+fn Number.new(text: Str) -> Number? {
+  Number { text, value: try (text.to_float() else text.to_inf_or_nan()) }
+}
 
 // Returns none if there's a fraction. A float would round a long id to its neighbour's.
 pub fn Number.whole(self) -> Int? { decimal.read(@text, 0) }
+
+// A float layer's usual mark for no data is an F32's limit, which is printed to any length.
+const near_f32_limit = 3.4e38
+
+fn Number.is_same_mark(self, other: Number) -> Bool {
+  if @value.is_nan() { return other.value.is_nan() }
+  if @value <= -near_f32_limit { return other.value <= -near_f32_limit }
+  if @value >= near_f32_limit { return other.value >= near_f32_limit }
+  @value == other.value and @whole() == other.whole()
+}
+
+// The format's mark for no data, if the header gives none.
+const default_no_data = "-9999"
 
 const header_keys: List<Text> = [
   "ncols", "nrows", "xllcorner", "yllcorner", "xllcenter", "yllcenter", "cellsize", "nodata_value",
@@ -20,23 +37,23 @@ const header_keys: List<Text> = [
 
 type Header { values: Map<Text, Text> = Map() }
 
-// `convert` is given none for a cell with no data. It returns none to refuse a value, and then the
-// problem says what was `expected`.
+// `convert` is given a finite number, or none for a cell with no data. It returns none to refuse a
+// value, and then the problem says what was `expected`.
 pub fn parse<T: Plain>(text: Str, expected: Str, convert: fn(Number?) -> T?) -> Raster<T> {
   (header, body) = split_header(text.trim_prefix("\u{feff}"))
   frame = header.frame()
-  no_data = header.values.get("nodata_value")
-  no_data_number = no_data?.to_float()
+  no_data = header.values.get("nodata_value") else default_no_data
+  no_data_number = Number(no_data)
 
   var cells = List<T>()
   for word in body.words() {
-    number = word.to_float()
-    is_missing =
-      no_data is some(mark) and (word == mark or (number is not none and number == no_data_number))
+    number = Number(word)
+    is_missing = word == no_data
+      or (no_data_number is some(mark) and number is some(found) and mark.is_same_mark(found))
     cell = if is_missing {
       convert(none)
-    } else if number is some(value) and value.is_finite() {
-      convert(Number { text: word, value })
+    } else if number is some(found) and found.value.is_finite() {
+      convert(found)
     } else {
       none
     }
