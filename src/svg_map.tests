@@ -20,3 +20,11 @@ test "each panel has its own route, measures and parcels" {
   expect second.contains(`<path d="M0 0H8v1H0zM0 1H8v1H0zM0 2H8v1H0z"`)
   expect second.contains(">0 a: 579 m²<") and second.contains(">1 b: 200 m²<")
 }
+
+test "no character of an owner's name can make the map unreadable as XML" {
+  var land = site_of("aaaa")
+  land.owners[0].name = "A{each("\u{0}", "\u{1b}", "\u{fffe}", "\u{ffff}")}n"
+  asked = terms_of(at(5, 5), at(35, 5))
+  straight = Route(land, asked, [asked.start, asked.end]) else panic("it's allowed")
+  expect draw(land, asked.width, [straight]).contains(">0 A\u{fffd}n: 379 m²<")
+}
