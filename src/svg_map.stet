@@ -49,7 +49,7 @@ pub fn draw(land: Site, width: Width, routes: [Route]) -> Text {
     </svg>
 
     """
-  page.text()
+  page.xml()
 }
 
 fn legend() -> List<Html> {
