@@ -58,3 +58,12 @@ test "a route has to join the two ends" {
   expect Route(site_of("aaaa"), asked, [at(15, 5), at(35, 5)]) is none
   expect Route(site_of("aaaa"), asked, []) is none
 }
+
+// The cells are 250 m, and the line drifts 240 m north in 98 km.
+test "a thin strip that runs nearly east takes its true area from each parcel" {
+  var land = site_of("{"a".repeat(200)}bcdefgh{"a".repeat(193)}\n".repeat(3))
+  land.frame.cell_size = 25_000
+  asked = terms_of(at(750, 250), at(99_250, 490), width: 6)
+  route = Route(land, asked, [asked.start, asked.end]) else panic("it's allowed")
+  expect route.takings[1..].map(taking => taking.area) == List.filled(7, 6 * 250)
+}
