@@ -1,4 +1,5 @@
 import math { pi }
+import random
 import ./frame { Place }
 import ./geometry { Point, Width }
 
@@ -66,4 +67,27 @@ test "each cell's area agrees with a count of points" (x: Inside, y: Inside) {
   }
 
   for cell, area in cell_areas(legs) { expect (area - F64(counts[cell]) / 16.0).abs() < 2.5 }
+}
+
+// A band that's crossed from side to side holds a parallelogram of the strip.
+test "each column or row that a leg crosses has its true area, at any slant and scale" (seed: u64) {
+  var rng = random.new(seed)
+  cell_size = 100 + rng.below(30_000)
+  width = 1 + (rng.below(2 * cell_size) >> rng.below(8))
+  start = cell_size + rng.below(cell_size)
+  (run, drift) = (38 * cell_size, rng.below(37 * cell_size) >> rng.below(14))
+  is_eastward = each(true, false)
+  [from, to] = [(cell_size, start), (cell_size + run, start + drift)].map(
+    ((x, y)) => if is_eastward { Point { x, y } } else { Point { x: y, y: x } }
+  ) else panic("that's two ends")
+
+  var areas = List.filled(40, 0.0)
+  each_piece(
+    Frame { ..square, columns: 40, rows: 40, cell_size },
+    [Leg { from, to, width }],
+    (column, row, area) => areas[if is_eastward { column } else { row }] += area,
+  )
+
+  expected = F64(cell_size * width) * F64(run).hypot(F64(drift)) / F64(run) / 10_000.0
+  for area in areas[2..38] { expect area.is_near(expected, 1e-6 * expected) }
 }
