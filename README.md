@@ -66,7 +66,7 @@ It's also proved that choosing among the routes that were found holds none back.
 
 **Only tested:**
 - Parsing the options, most of their defaults, reading the files, placing their cells and matching owners' names.
-- The size of each area, and so that no ground is missed or counted twice. Areas are integrated numerically. In tests, each parcel's area and the ground's cost are within 0.2% of a separate calculation, apart from rounding.
+- The size of each area, and so that no ground is missed or counted twice. Areas are worked out directly along a leg, and in thin slices around its ends. In tests, each parcel's area and the ground's cost are within 0.2% of a separate calculation, apart from rounding, and areas along a leg are within a millionth.
 - The costs of the line and its bends, and that the line really turns at each bend.
 - That the search finds a good route when there is one, and that "no route exists" is true.
 - All that's printed or drawn, including the angles.

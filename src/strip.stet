@@ -9,9 +9,8 @@ pub data Span { west: F64, east: F64 }
 // (side_x, side_y) leads from the centre line straight to the strip's edge.
 pub type Strip { x1: F64, y1: F64, x2: F64, y2: F64, radius: F64, side_x: F64, side_y: F64 }
 
-// How finely `each_piece` slices a row of cells, and how finely at least it slices a thinner band.
-const slices_per_row = 256.0
-const min_slices = 128
+// How finely `area_under` slices a band in which the edge of the strips curves or has a corner.
+const curved_slices = 256
 
 pub fn Strip.new(leg: Leg) -> Strip {
   (x1, y1, x2, y2) = (F64(leg.from.x), F64(leg.from.y), F64(leg.to.x), F64(leg.to.y))
@@ -62,63 +61,99 @@ fn Span.include(edit self, x: F64, reach: F64) {
   @east = max(@east, x + reach)
 }
 
-// Slices the ground under `legs` into thin pieces, and passes `visit` each one's column, row and
-// area in square metres. Ground under several legs is passed once. The strips have to be on the
-// grid.
+// Passes `visit` the column and row of each cell under `legs`, and how many square metres of it
+// they cover. Ground under several legs counts once. The strips have to be on the grid.
 pub fn each_piece(frame: Frame, legs: [Leg], visit: fn(Int, Int, F64)) {
   size = F64(frame.cell_size)
   strips = legs.map(leg => Strip(leg))
+  for row in 0..frame.rows {
+    (south, north) = (F64(row) * size, F64(row + 1) * size)
+    var by_column = Map<Int, List<Strip>>()
+    for strip in strips {
+      if north <= strip.south() or strip.north() <= south { continue }
+      span = strip.reach(south, north)
 
-  // No band crosses a row's edge or a strip's, so a leg that runs due east is measured exactly.
-  var edges = List.filled_by(frame.rows + 1, row => F64(row) * size)
-  for strip in strips {
-    edges.extend([
-      strip.y1 - strip.radius,
-      strip.y1 + strip.radius,
-      strip.y2 - strip.radius,
-      strip.y2 + strip.radius,
-    ])
-  }
+      // A strip may end just on the grid's edge.
+      for column in max(whole(span.west / size), 0)..min(
+        whole(span.east / size) + 1,
+        frame.columns,
+      ) {
+        by_column.get_or_insert(column, []).push(strip)
+      }
+    }
 
-  edges.sort_by(y => y)
-  edges.dedup()
-
-  var spans = List<Span>()
-  for band in 1..edges.size {
-    (south, north) = (edges[band - 1], edges[band])
-    crossing = strips.filter(strip => strip.south() < north and south < strip.north())
-    if crossing.is_empty() { continue }
-    row = whole((south + north) / 2.0 / size)
-    slices = max(whole((north - south) / size * slices_per_row), min_slices)
-    height = (north - south) / F64(slices)
-    for slice in 0..slices {
-      spans.clear()
-      for strip in crossing { spans.push(strip.cut(south + (F64(slice) + 0.5) * height)) }
-      each_length(
-        frame,
-        edit spans,
-        (column, length) => visit(column, row, length * height / 10_000.0),
-      )
+    for column, crossing in by_column {
+      cell = Square { west: F64(column) * size, south, east: F64(column + 1) * size, north }
+      visit(column, row, area_under(crossing, cell) / 10_000.0)
     }
   }
 }
 
-// Passes `visit` each column under the spans, and how much of it they cover together.
-fn each_length(frame: Frame, edit spans: [Span], visit: fn(Int, F64)) {
-  size = F64(frame.cell_size)
-  spans.sort_by(span => span.west)
-  var done = 0.0
-  for span in spans {
-    west = max(span.west, done)
-    if west >= span.east { continue }
+type Square { west: F64, south: F64, east: F64, north: F64 }
 
-    // A strip may end just on the grid's eastern edge.
-    for column in whole(west / size)..min(whole(span.east / size) + 1, frame.columns) {
-      visit(column, min(span.east, F64(column + 1) * size) - max(west, F64(column) * size))
+// Adds up slices that run from west to east. Under the straight part of one strip, each band holds
+// a trapezium, which a single slice measures exactly.
+fn area_under(strips: [Strip], cell: Square) -> F64 {
+  is_straight =
+    strips.any(strip => strip.fills(cell)) or (strips is [only] and not only.has_end_near(cell))
+  slices = if is_straight { 1 } else { curved_slices }
+  edges = band_edges(strips, cell)
+
+  var area = 0.0
+  for band in 1..edges.size {
+    height = (edges[band] - edges[band - 1]) / F64(slices)
+    for slice in 0..slices {
+      y = edges[band - 1] + (F64(slice) + 0.5) * height
+      area += height * length_covered(strips.map(strip => strip.cut(y)), cell.west, cell.east)
     }
-
-    done = span.east
   }
+
+  area
+}
+
+// Divides the cell at each height where a round end stops, or a strip's side enters or leaves it.
+fn band_edges(strips: [Strip], cell: Square) -> List<F64> {
+  var edges: List<F64> = [cell.south, cell.north]
+  for strip in strips {
+    Strip { x1, y1, x2, y2, radius, side_x, side_y } = strip
+    for side in [-1.0, 1.0] {
+      edges.extend([y1 + side * radius, y2 + side * radius])
+      if x1 == x2 { continue }
+      for x in [cell.west, cell.east] {
+        edges.push(y1 + side * side_y + (x - x1 - side * side_x) / (x2 - x1) * (y2 - y1))
+      }
+    }
+  }
+
+  edges.filter(y => cell.south <= y <= cell.north).sorted_by(y => y)
+}
+
+fn Strip.fills(self, cell: Square) -> Bool {
+  [@cut(cell.south), @cut(cell.north)].all(
+    span => span.west <= cell.west and cell.east <= span.east
+  )
+}
+
+// Whether the cell overlaps the square around either round end.
+fn Strip.has_end_near(self, cell: Square) -> Bool {
+  [(@x1, @y1), (@x2, @y2)].any(((x, y)) => {
+    cell.west - @radius < x < cell.east + @radius
+      and cell.south - @radius < y < cell.north + @radius
+  })
+}
+
+// How much of the stretch from `west` to `east` the spans cover together.
+fn length_covered(take spans: List<Span>, west: F64, east: F64) -> F64 {
+  spans.sort_by(span => span.west)
+  var length = 0.0, done = west
+  for span in spans {
+    (start, end) = (max(span.west, done), min(span.east, east))
+    if start >= end { continue }
+    length += end - start
+    done = end
+  }
+
+  length
 }
 
 // Rounds down.
