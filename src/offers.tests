@@ -108,3 +108,12 @@ test "the share that's apart agrees with a model" (seed: u64) {
     0.5,
   )
 }
+
+test "with no separation, all of a route is apart from another" {
+  expect offered([45, 70], difference: Difference { separation: 0, percent: 100 }) == [70, 45]
+}
+
+// Only 29.93% of the straight way is this far from the other.
+test "a route that's just short of the difference isn't offered" {
+  expect offered([45, 70], difference: Difference { separation: 1694, percent: 30 }) == [70]
+}
