@@ -105,7 +105,25 @@ test "the share that's apart agrees with a model" (seed: u64) {
   separation = 1 + rng.below(2000)
   expect (100.0 * share_apart(a, b, F64(separation))).is_near(
     model.percent_apart(a, b, separation),
-    0.5,
+    0.05,
+  )
+  expect share_apart(a, b, 0.0) == 1.0
+  expect 0.0 <= share_apart(a, a, F64(separation)) < 1e-12
+}
+
+// Its legs are on a 10 m lattice, so they often run along another line's, or just 10 m from them.
+fn stepped_line(edit rng: random.Rng) -> List<Point> {
+  (east, north) = (10 + 10 * rng.below(9), 10 + 10 * rng.below(3))
+  [at(0, 0), at(0, north), at(east, north), at(east, 0), at(100, 0)]
+}
+
+test "a leg that's just the separation away is apart" (seed: u64) {
+  var rng = random.new(seed)
+  (a, b) = (stepped_line(edit rng), stepped_line(edit rng))
+  separation = each(0, 1000, 2000)
+  expect (100.0 * share_apart(a, b, F64(separation))).is_near(
+    model.percent_apart(a, b, separation),
+    0.05,
   )
 }
 

@@ -128,8 +128,8 @@ test "every offered route keeps the rules" (seed: u64, width: StripWidth, limit:
     expect_true_areas(land, asked.width, one)
     expect_true_measures(one)
     for j, other in routes {
-      // The planner samples each leg, so it can be out by a fraction of a percent.
-      expect i == j or model.percent_apart(one.points, other.points, 1500) >= 29.5
+      // The model samples each leg, so it can be out by a few hundredths of a percent.
+      expect i == j or model.percent_apart(one.points, other.points, 1500) >= 29.95
       (a, b) = (one.measures, other.measures)
       expect a == b
         or a.cost < b.cost
