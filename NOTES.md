@@ -23,7 +23,6 @@
 - The cheapest route that was found is always offered. Then come those with the fewest owners, the fewest bends and the least length, among the ones that may still be offered, and after that the cheapest. So a shorter route may be left out for being too like a cheaper one.
 - Fewer routes than `--routes` are offered if no more are distinct and unbeaten. That isn't an error.
 - Areas are rounded to whole square metres, and a parcel that's touched at all is listed with at least 1.
-- The share of a route that's apart from another is measured at 500 points of each leg, so it can be a fraction of a percent over or under `--difference`.
 - Angles are printed to a tenth of a degree, but the limit applies to the unrounded angle.
 - A home or a wetland is forbidden even where a road crosses it.
 - Owners' names are matched without regard to case or to spaces at their ends.

@@ -53,7 +53,7 @@ The proofs start from the options as they were parsed and the site as it was loa
 - The strip is on the grid, and no point of a home, a wetland or ground with no data is nearer than half the width to any point of the centre line.
 - The route joins the two ends, and its bends are at least `--min-span` apart.
 - No bend is over `--max-bend`. The proof goes as far as the sine and cosine that are given to the standard arctangent. That this returns the true angle is only tested.
-- No two routes are the same line, and each is measured to have `--difference` percent of its length at least `--separation` from each other one. That measuring samples each leg, and is only tested, to half a percentage point. Of the default separation, it's only proved that it's at least two widths.
+- No two routes are the same line, and each is measured to have `--difference` percent of its length at least `--separation` from each other one. That measuring is only tested, to a twentieth of a percentage point. Of the default separation, it's only proved that it's at least two widths.
 
 **Proved** of those routes:
 - A route lists just the parcels that its strip covers some of, each once, with at least a square metre.

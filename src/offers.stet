@@ -3,6 +3,7 @@ import ./geometry { Point }
 import ./line
 import ./route { Measures, Route }
 import ./site { Percent }
+import ./strip
 
 // Two routes are distinct if `percent` of each one's length is at least `separation` from the
 // other.
@@ -10,9 +11,6 @@ pub data Difference { separation: Size, percent: Percent }
 
 // What a route can be best at.
 pub type Aim = cheapest | fewest_owners | fewest_bends | shortest
-
-// How many points of each leg `share_apart` tries.
-const samples_per_leg = 500
 
 // The spec's words, from the user's side.
 pub spec fn is_worse_on_every_measure(a: Measures, b: Measures) -> Bool {
@@ -134,12 +132,8 @@ fn is_enough_apart(points: [Point], other: [Point], difference: Difference) -> B
 fn share_apart(points: [Point], other: [Point], separation: F64) -> F64 {
   var apart = 0.0
   for i in 1..points.size {
-    (from, to) = (points[i - 1], points[i])
-    for sample in 0..samples_per_leg {
-      (x, y) = line.between(from, to, (F64(sample) + 0.5) / F64(samples_per_leg))
-      if line.distance_from(other, x, y) >= separation { apart += from.distance(to) }
-    }
+    apart += strip.length_outside(points[i - 1], points[i], other, separation)
   }
 
-  apart / F64(samples_per_leg) / line.length(points)
+  apart / line.length(points)
 }

@@ -1,7 +1,7 @@
 // A leg's strip in floating point, for measuring. Whether a strip is allowed is decided exactly, by
 // `Leg.touches`.
 import ./frame { Frame }
-import ./geometry { Leg }
+import ./geometry { Leg, Point }
 
 // A stretch from west to east.
 pub data Span { west: F64, east: F64 }
@@ -13,9 +13,13 @@ pub type Strip { x1: F64, y1: F64, x2: F64, y2: F64, radius: F64, side_x: F64, s
 const curved_slices = 256
 
 pub fn Strip.new(leg: Leg) -> Strip {
-  (x1, y1, x2, y2) = (F64(leg.from.x), F64(leg.from.y), F64(leg.to.x), F64(leg.to.y))
   radius = F64(leg.width) / 2.0
-  scale = if leg.from == leg.to { 0.0 } else { radius / leg.length() }
+  Strip.between(F64(leg.from.x), F64(leg.from.y), F64(leg.to.x), F64(leg.to.y), radius)
+}
+
+fn Strip.between(x1: F64, y1: F64, x2: F64, y2: F64, radius: F64) -> Strip {
+  length = ((x2 - x1) * (x2 - x1) + (y2 - y1) * (y2 - y1)).sqrt()
+  scale = if length == 0.0 { 0.0 } else { radius / length }
   Strip { x1, y1, x2, y2, radius, side_x: (y1 - y2) * scale, side_y: (x2 - x1) * scale }
 }
 
@@ -140,6 +144,27 @@ fn Strip.has_end_near(self, cell: Square) -> Bool {
     cell.west - @radius < x < cell.east + @radius
       and cell.south - @radius < y < cell.north + @radius
   })
+}
+
+// How much of the way between two different points is at least `radius` from the `other` line.
+pub fn length_outside(from: Point, to: Point, other: [Point], radius: F64) -> F64 {
+  (dx, dy, length) = (to.x - from.x, to.y - from.y, from.distance(to))
+
+  // Turn the map so that the way runs due east from the origin.
+  turned = other.map(point => {
+    (x, y) = (point.x - from.x, point.y - from.y)
+    (F64(x * dx + y * dy) / length, F64(y * dx - x * dy) / length)
+  })
+
+  var near = List<Span>()
+  for i in 1..turned.size {
+    ((x1, y1), (x2, y2)) = (turned[i - 1], turned[i])
+    strip = Strip.between(x1, y1, x2, y2, radius)
+    if strip.south() < 0.0 < strip.north() { near.push(strip.cut(0.0)) }
+  }
+
+  // Rounding can make the parts add up to more than the whole.
+  max(length - length_covered(near, 0.0, length), 0.0)
 }
 
 // How much of the stretch from `west` to `east` the spans cover together.
