@@ -94,3 +94,10 @@ test "the lattice is refined before giving up, but not for a strip that dwarfs i
     usual,
   ) fails :not_found(1000)
 }
+
+// The lane is three times the width, and its middle leg has to be from 100 to 141 m long.
+test "a leg may be longer than the least span, and not just a multiple of it" {
+  land = site_of("###aaaaaa\n".repeat(3) + "###aaa###\n".repeat(9) + "aaaaaa###\n".repeat(3))
+  asked = Terms { ..terms_of(at(5, 15), at(85, 135)), min_span: 8000 }
+  expect propose(land, asked, usual).map(one => one.measures.bends) == [2]
+}
