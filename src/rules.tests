@@ -182,3 +182,28 @@ test "no route with one bend on the lattice is much cheaper than the first" (
     }
   }
 }
+
+// The middle leg follows the lattice, and there's a home on every cell that the route doesn't need.
+test "a route with two bends is found, whatever its middle leg and the least span" (seed: u64) {
+  set_time_limit(120s)
+  var rng = random.new(seed)
+  (east, north) = (rng.below(7) - 3, rng.below(7) - 3)
+  steps = 1 + rng.below(50 / max(max(east.abs(), north.abs()), 1))
+  bends = [at(300, 300), at(300 + 5 * east * steps, 300 + 5 * north * steps)]
+  start = at(10 + rng.below(580), 10 + rng.below(280))
+  end = at(10 + rng.below(580), 310 + rng.below(280))
+  asked = Terms {
+    ..terms_of(start, end, width: 1 + rng.below(16), max_bend: 150.0),
+    min_span: rng.below(model.gap(bends[0], bends[1]).to_int_clamped() + 1),
+  }
+
+  var land = site_of("{"a".repeat(60)}\n".repeat(60))
+  planted = Route(land, asked, [start, bends[0], bends[1], end]) else return
+  needed = cells_near(planted.points, asked.width, -20.0)
+  for i in 0..land.cells.size {
+    if not needed.has((i % 60, i / 60)) { land.cells[i] = Cell { cover: :home } }
+  }
+
+  sharpest = model.angles(planted.points).max() else panic("it has two bends")
+  expect not routes_across(land, Terms { ..asked, max_bend: sharpest + 0.01 }).is_empty()
+}
