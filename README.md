@@ -10,10 +10,10 @@ That saves maps to scale in tmp/valley.svg, and prints this, followed by each ro
     4 corridors, 30 m wide, with no bend over 60°
 
     Route       Cost  Length (m)  Bends  Owners  Best for
-    1      1,347,056       1,771      3       6  cost
-    2      1,377,993       1,897      2       6  a compromise
+    1      1,347,548       1,771      3       6  cost
+    2      1,378,056       1,898      2       6  a compromise
     3      1,412,489       1,650      0       8  length, bends
-    4      1,637,019       2,008      3       3  owners
+    4      1,637,799       2,008      3       3  owners
 
 It exits with 1 if it finds no route, 2 for a mistake in the input, and 3 if it can't write its output.
 

@@ -7,8 +7,9 @@ import ./strip
 import ./survey { Survey }
 import ./terms { Terms }
 
-// `from` and `to` are positions in the network's points, and `bearing` is in degrees.
-pub data Link { from: u32, to: u32, bearing: F32, ground_cost: F32 }
+// `from` and `to` are positions in the network's points, and `bearing` is in degrees. A link
+// that `is_short` can't lie between two bends, so it only serves to make a leg longer.
+pub data Link { from: u32, to: u32, bearing: F32, ground_cost: F32, is_short: Bool }
 
 // The links from point p are first_link[p]..first_link[p + 1], and `first_owner` divides up
 // `owners` among the links in the same way.
@@ -84,7 +85,6 @@ pub fn Network.new(land: Site, asked: Terms, spacing: Width) -> Network {
     found = parallel.filled_by(batch.size, i => {
       from = first + i
       near = lattice.neighbours(batch[i], steps)
-        .filter(to => asked.allows_span(points[from], points[to]))
       (near + [end]).map(to => look(land, asked, points, from, to))
     })
 
@@ -95,13 +95,14 @@ pub fn Network.new(land: Site, asked: Terms, spacing: Width) -> Network {
 }
 
 // A point that can be reached in a straight line, and what's on the way.
-type Sight { to: Size, survey: Survey }
+type Sight { to: Size, survey: Survey, is_short: Bool }
 
 fn look(land: Site, asked: Terms, points: [Point], from: Size, to: Size) -> Sight? {
   if points[from] == points[to] { return none }
   Sight {
     to,
     survey: try Survey(land, Leg { from: points[from], to: points[to], width: asked.width }),
+    is_short: from != start and to != end and not asked.allows_span(points[from], points[to]),
   }
 }
 
@@ -116,6 +117,7 @@ fn Network.add_links(edit self, from: Size, sights: [Sight?]) {
       to: u32(sight.to),
       bearing: F32(bearing),
       ground_cost: F32(sight.survey.ground_cost),
+      is_short: sight.is_short,
     })
 
     @owners.extend(sight.survey.owners)
@@ -160,8 +162,8 @@ fn shifts_within(spacing: Width, half: Width) -> List<(Int, Int)> {
   shifts.sorted_by(((east, north)) => east * east + north * north)
 }
 
-// One step in each direction, as short as the least span allows. A lower limit on bends needs more
-// directions, or the line couldn't turn at all.
+// In each direction, the shortest step that the least span allows, and the shortest of all to go on
+// with. A lower limit on bends needs more directions, or the line couldn't turn at all.
 fn steps_for(asked: Terms, spacing: Width) -> List<(Int, Int)> {
   var reach = usual_reach
   while reach < max_reach and (1.0 / F64(reach)).atan().to_degrees() > asked.max_bend { reach += 1 }
@@ -173,6 +175,7 @@ fn steps_for(asked: Terms, spacing: Width) -> List<(Int, Int)> {
       length = F64(east).hypot(F64(north)) * F64(spacing)
       times = max(strip.whole((F64(asked.min_span) / length).ceil()), 1)
       steps.push((east * times, north * times))
+      if times > 1 { steps.push((east, north)) }
     }
   }
 

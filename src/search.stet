@@ -54,14 +54,15 @@ pub fn find_line(net: Network, asked: Terms, weighing: Weights) -> List<Point>? 
 
 fn is_cheaper(a: (F64, u32), b: (F64, u32)) -> Bool { a.0 < b.0 }
 
-// Returns the turn from one link to the next, in degrees, or none if it's too sharp.
+// Returns the turn from one link to the next, in degrees, or none if it isn't allowed.
 fn allowed_turn(net: Network, asked: Terms, arriving: Link, leaving: Link) -> F64? {
+  limit = if leaving.is_short { 0.0 } else { asked.max_bend }
   change = F64((arriving.bearing - leaving.bearing).abs())
   rough = min(change, 360.0 - change)
-  if rough > asked.max_bend + bearing_error { return none }
-  if bearing_error < rough < asked.max_bend - bearing_error { return rough }
+  if rough > limit + bearing_error { return none }
+  if bearing_error < rough < limit - bearing_error { return rough }
   exact = turn_degrees(net.points[arriving.from], net.points[arriving.to], net.points[leaving.to])
-  if exact <= asked.max_bend { exact } else { none }
+  if exact <= limit { exact } else { none }
 }
 
 // Leaves out the points where the line goes straight on.
