@@ -34,6 +34,9 @@ fn run(given: Options) {
     width == given.width.units and any asked: Terms { is_right_offer(given, land, asked, routes) }
   }
 
+  // The site that they're judged against is the one that was loaded.
+  claim before report.text(land, _, _, _) { site.load returned land }
+  claim before svg_map.draw(land, _, _) { site.load returned land }
   claim before site.load(_, road_percent) { road_percent == given.road_percent }
 
   folder = given.site.path()
