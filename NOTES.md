@@ -5,6 +5,9 @@
 - **What do roads do?** Here a line may cross or follow a road, and ground on a road is cheaper. Its owner still has to be negotiated with.
 - **What are the measures?** Here they're total cost, length, number of bends and number of owners. A route is also left out if it ties with an offered route on some of them and is worse on the rest, which is stricter than the spec's words.
 - **What is "substantially different"?** Here a set share of each route has to lie a set distance from the other. The user can change both.
+- **May a line cross itself?** Here it may, and the ground there counts once. So where a right angle is too sharp, it can loop 270° the other way. Refusing that would leave some sites with no route.
+- **How hard should the search try?** It can miss a route in the cases that README.md lists. Searching more directions and weights would find more of them, at several times the time and memory.
+- **Are whole centimetres fine enough?** A grid's corner is rounded to them, so a corridor that hugs forbidden ground can be up to 7 mm over its unrounded edge. The alternatives are to refuse such grids, or to keep a margin and lose gaps that just fit.
 
 ## Rules that must always hold
 1. No part of a corridor's width is on forbidden ground.
@@ -18,7 +21,6 @@
 - A corridor is all the ground nearer than half its width to the centre line. So its ends and corners are round, and the two ends need half a width of room all around.
 - A corridor may run exactly along the edge of a cell without touching it.
 - Bends are at least `--min-span` apart so that one sharp turn can't pass as two gentle ones. The first and last legs may be shorter.
-- A line that crosses itself isn't refused, and the ground there counts once.
 - Routes are compared by their measures as printed, in whole metres and whole units of money. Routes that tie on all four may both be offered.
 - The cheapest route that was found is always offered. Then come those with the fewest owners, the fewest bends and the least length, among the ones that may still be offered, and after that the cheapest. So a shorter route may be left out for being too like a cheaper one.
 - Fewer routes than `--routes` are offered if no more are distinct and unbeaten. That isn't an error.
@@ -30,4 +32,6 @@
 - Positions are whole centimetres. A grid's corner is rounded to that, and a cell size that isn't whole centimetres is refused.
 - To keep the arithmetic from overflowing, a site is at most 1,000 km across, ground costs at most a million a square metre, and a negotiation at most a trillion.
 - If no route is found and `--spacing` wasn't given, the spacing is halved up to twice, until it's half a cell or an eighth of the width. `--spacing` can't be less than half a cell.
+- The printed sketch of a large site leaves out features too small to fill a character's width. `--map` draws them all.
+- A site's file can't be a link that leads out of its folder.
 - `--map` may replace an existing file, but not one of the site's.

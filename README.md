@@ -45,7 +45,7 @@ A site is a folder of seven files. The grids are Esri ASCII grids in metres, all
 | `--map` | | An SVG file to save the maps in |
 
 ## How far to trust it
-The search tries a lattice of bends under many different weights, and then moves the bends freely. It finds good routes, but **not always the best**, and it can miss one through a very tight gap or with a limit on bends under about 7°. It says "no route exists" only when forbidden ground cuts the ends off. On four cores, the example takes 3 seconds, and a grid of 2,000 by 2,000 cells about 30 seconds and 150 MB.
+The search tries a lattice of bends under many different weights, and then moves the bends freely. It finds good routes, but **not always the best**, and it can miss one through a very tight gap, down a narrow lane with a long `--min-span`, or with a limit on bends under about 7°. It can also miss an alternative that's far dearer, or only just `--separation` away. It says "no route exists" only when forbidden ground cuts the ends off. On four cores, the example takes 3 seconds, and a grid of 2,000 by 2,000 cells about 30 seconds and 200 MB. If it finds no route at first, it tries finer lattices, which can take 700 MB, or 2.5 GB with a limit on bends of 5°. Giving `--spacing` prevents that.
 
 The proofs start from the options as they were parsed and the site as it was loaded. They end at the routes that are handed to the report and the map.
 
