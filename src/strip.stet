@@ -78,12 +78,9 @@ pub fn each_piece(frame: Frame, legs: [Leg], visit: fn(Int, Int, F64)) {
       span = strip.reach(south, north)
 
       // A strip may end just on the grid's edge.
-      for column in max(whole(span.west / size), 0)..min(
-        whole(span.east / size) + 1,
-        frame.columns,
-      ) {
-        by_column.get_or_insert(column, []).push(strip)
-      }
+      first = max(whole(span.west / size), 0)
+      last = min(whole(span.east / size), frame.columns - 1)
+      for column in first..=last { by_column.get_or_insert(column, []).push(strip) }
     }
 
     for column, crossing in by_column {
