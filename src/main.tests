@@ -207,3 +207,233 @@ test "a reader that goes away ends the tool with 141" with scenarios {
     expect process.wait_for_exit(1m) == 141
   })
 }
+
+// Runs the command on a site of 10 m cells. `.` is the county's land, `f` a dear farm's, and `~` a
+// wetland.
+fn expect_outcome(drawing: Str, command: Str, expected: CommandResult) {
+  rows = drawing.lines()
+  header = "ncols {rows[0].size}\nnrows {rows.size}\nxllcorner 0\nyllcorner 0\ncellsize 10\n"
+  cells = rows.join("").bytes
+  with_site(() => {
+    for (name, usual, symbol) in [("parcels", 1, "f"), ("wetlands", 0, "~")] {
+      values = cells.map(cell => "{usual + Int(symbol.has(cell))}")
+      scenarios.write_file("site/{name}.asc", header + values.join(" "))
+    }
+
+    for (name, value) in [("ground", 1), ("homes", 0), ("roads", 0)] {
+      scenarios.write_file("site/{name}.asc", header + "{value} ".repeat(cells.size))
+    }
+
+    scenarios.write_file("site/parcels.csv", "parcel,owner\n1,County\n2,Farm\n")
+    scenarios.write_file("site/owners.csv", "owner,negotiation_cost\nCounty,1000\nFarm,1000000\n")
+    expect run_command(command) == expected
+  })
+}
+
+// Two roads meet at a right angle, with a field beyond the corner. The rows of `north` are the land
+// on either side of the road that leads north.
+fn junction(north: Str) -> Text {
+  "{north}\n".repeat(6) + "..............\n" + "~~~~~~........\n".repeat(7)
+}
+
+const round_the_corner = "site --from=5,75 --to=65,135 --width 10"
+
+test "a corner that's too sharp isn't turned by looping the other way" with scenarios {
+  expect_outcome(
+    junction("~~~~~~.~~~~~~~"),
+    round_the_corner,
+    refusal(
+      1,
+      "no route was found among points 5 m apart. "
+        + "Try a smaller --width, --min-span or --spacing, or a larger --max-bend",
+    ),
+  )
+}
+
+test "a cheap loop doesn't take the place of a dear straight line" with scenarios {
+  expected = """
+    1 corridor, 10 m wide, with no bend over 60°
+
+    Route       Cost  Length (m)  Bends  Owners  Best for
+    1      1,044,353          85      0       2  cost, length, bends, owners
+
+    Every other route that was found is too like one of these, or is beaten by one.
+
+    Route 1
+
+    +--------------+
+    |     *B~~~~~~~|
+    |   **. ~~~~~~~|
+    | **  . ~~~~~~~|
+    |A~~~~~        |
+    |~~~~~~        |
+    |~~~~~~        |
+    |~~~~~~        |
+    +--------------+
+    A start  B end  O bend  * line  . property line  = road  H home  ~ wetland  ? no data
+    North is up. Each character is 10 m wide and 20 m tall.
+
+    Point  Easting  Northing  Turn (°)
+    start     5.00     75.00
+    end      65.00    135.00
+
+    Parcel  Owner   Area (m²)
+    1       County        220
+    2       Farm          707
+    Total                 927
+
+    Item                          Cost
+    Ground                         927
+    Line                        42,426
+    Bends                            0
+    Negotiating with County      1,000
+    Negotiating with Farm    1,000,000
+    Total                    1,044,353
+
+    """
+  land = junction("ffffff.~~~~~~~")
+  expect_outcome(land, round_the_corner, CommandResult { stdout: expected })
+
+  no_others = "Every other route that was found is too like one of these, or is beaten by one.\n\n"
+  expect_outcome(land, "{round_the_corner} --routes 1", CommandResult {
+    stdout: expected.replace(no_others, ""),
+  })
+}
+
+test "the corner is turned if the limit allows a right angle" with scenarios {
+  expected = """
+    1 corridor, 10 m wide, with no bend over 90°
+
+    Route     Cost  Length (m)  Bends  Owners  Best for
+    1      172,273         120      1       1  cost, length, bends, owners
+
+    Every other route that was found is too like one of these, or is beaten by one.
+
+    Route 1
+
+    +--------------+
+    |~~~~~~B~~~~~~~|
+    |~~~~~~*~~~~~~~|
+    |~~~~~~*~~~~~~~|
+    |A*****O       |
+    |~~~~~~        |
+    |~~~~~~        |
+    |~~~~~~        |
+    +--------------+
+    A start  B end  O bend  * line  . property line  = road  H home  ~ wetland  ? no data
+    North is up. Each character is 10 m wide and 20 m tall.
+
+    Point   Easting  Northing  Turn (°)
+    start      5.00     75.00
+    bend 1    65.00     75.00      90.0
+    end       65.00    135.00
+
+    Parcel  Owner   Area (m²)
+    1       County      1,273
+    Total               1,273
+
+    Item                        Cost
+    Ground                     1,273
+    Line                      60,000
+    Bends                    110,000
+    Negotiating with County    1,000
+    Total                    172,273
+
+    """
+  expect_outcome(junction("~~~~~~.~~~~~~~"), "{round_the_corner} --max-bend 90", CommandResult {
+    stdout: expected,
+  })
+}
+
+test "a line may turn full circle if it keeps clear of itself" with scenarios {
+  spiral = """
+    .......
+    ~~~~~~.
+    .....~.
+    .~~~~~.
+    .......
+    """
+  expected = """
+    1 corridor, 10 m wide, with no bend over 90°
+
+    Route     Cost  Length (m)  Bends  Owners  Best for
+    1      553,257         220      4       1  cost, length, bends, owners
+
+    Every other route that was found is too like one of these, or is beaten by one.
+
+    Route 1
+
+    +-------+
+    |A*****O|
+    |O***B~*|
+    |O*****O|
+    +-------+
+    A start  B end  O bend  * line  . property line  = road  H home  ~ wetland  ? no data
+    North is up. Each character is 10 m wide and 20 m tall.
+
+    Point   Easting  Northing  Turn (°)
+    start      5.00     45.00
+    bend 1    65.00     45.00      90.0
+    bend 2    65.00      5.00      90.0
+    bend 3     5.00      5.00      90.0
+    bend 4     5.00     25.00      90.0
+    end       45.00     25.00
+
+    Parcel  Owner   Area (m²)
+    1       County      2,257
+    Total               2,257
+
+    Item                        Cost
+    Ground                     2,257
+    Line                     110,000
+    Bends                    440,000
+    Negotiating with County    1,000
+    Total                    553,257
+
+    """
+  expect_outcome(spiral, "site --from=5,45 --to=45,25 --max-bend 90 --width 10", CommandResult {
+    stdout: expected,
+  })
+}
+
+test "two legs may be just the width apart" with scenarios {
+  expected = """
+    1 corridor, 10 m wide, with no bend over 90°
+
+    Route     Cost  Length (m)  Bends  Owners  Best for
+    1      266,968          90      2       1  cost, length, bends, owners
+
+    Every other route that was found is too like one of these, or is beaten by one.
+
+    Route 1
+
+    +---------+
+    |A***O***B|
+    +---------+
+    A start  B end  O bend  * line  . property line  = road  H home  ~ wetland  ? no data
+    North is up. Each character is 10 m wide and 20 m tall.
+
+    Point   Easting  Northing  Turn (°)
+    start      5.00      5.00
+    bend 1    45.00      5.00      90.0
+    bend 2    45.00     15.00      90.0
+    end       85.00     15.00
+
+    Parcel  Owner   Area (m²)
+    1       County        968
+    Total                 968
+
+    Item                        Cost
+    Ground                       968
+    Line                      45,000
+    Bends                    220,000
+    Negotiating with County    1,000
+    Total                    266,968
+
+    """
+  expect_outcome(
+    "~~~~.....\n.....~~~~",
+    "site --from=5,5 --to=85,15 --max-bend 90 --width 10",
+    CommandResult { stdout: expected },
+  )
+}
