@@ -1,5 +1,5 @@
 // Exact plane geometry, in whole centimetres east and north of the site's south-west corner.
-part contact
+part clearance, contact
 
 // 1,000 km. The tests below stay within an i128 for sites up to this size.
 pub const max_extent = 100_000_000

@@ -36,6 +36,28 @@ pub fn distance_to(points: [Point], x: F64, y: F64) -> F64 {
   least
 }
 
+// The least distance between two legs that share no bend. Unless they cross, it's at a leg's end.
+pub fn nearest_approach(points: [Point]) -> F64 {
+  var least = F64.infinity()
+  for i in 3..points.size {
+    for j in 1..i - 1 {
+      (one, other) = (points[j - 1..j + 1], points[i - 1..i + 1])
+      if straddles(one, other) and straddles(other, one) { return 0.0 }
+      for end in one { least = min(least, distance_to(other, F64(end.x), F64(end.y))) }
+      for end in other { least = min(least, distance_to(one, F64(end.x), F64(end.y))) }
+    }
+  }
+
+  least
+}
+
+// Whether the ends of `leg` are on opposite sides of the straight line through `other`.
+fn straddles(leg: [Point], other: [Point]) -> Bool {
+  (a, b) = (other[0], other[1])
+  sides = leg.map(end => ((b.x - a.x) * (end.y - a.y) - (b.y - a.y) * (end.x - a.x)).sign())
+  sides[0] * sides[1] < 0
+}
+
 // The percentage of the line that's at least `separation` from the other, in steps of about 2 cm.
 pub fn percent_apart(points: [Point], other: [Point], separation: Int) -> F64 {
   var apart = 0.0, total = 0.0

@@ -74,6 +74,7 @@ pub spec fn Route.lists_parcels_once(self, land: Site, width: Width) -> Bool {
 
 pub spec fn Route.keeps_rules(self, land: Site, asked: Terms) -> Bool {
   is_allowed(land, asked, @points)
+    and asked.is_clear_of_itself(@points)
     and @pays_owners_once(land, asked.width)
     and @lists_parcels_once(land, asked.width)
     and @has_true_measures()

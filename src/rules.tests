@@ -67,6 +67,11 @@ fn owners_in(land: Site, cells: Set<(Int, Int)>) -> Set<Int> {
   )
 }
 
+fn keeps_clear(asked: Terms, points: [Point]) -> Bool {
+  nearest = model.nearest_approach(points)
+  nearest > 0.0 and nearest >= F64(min(asked.width, asked.min_span)) - 1e-9
+}
+
 fn expect_allowed(land: Site, asked: Terms, one: Route) {
   expect one.points.first() == asked.start and one.points.last() == asked.end
   expect model.angles(one.points).all(angle => 0.0 < angle <= asked.max_bend + 1e-9)
@@ -74,6 +79,7 @@ fn expect_allowed(land: Site, asked: Terms, one: Route) {
     expect model.gap(one.points[i - 2], one.points[i - 1]) >= F64(asked.min_span) - 1e-9
   }
 
+  expect keeps_clear(asked, one.points)
   surely_under = cells_near(one.points, asked.width, 1e-6)
   for (column, row) in surely_under {
     expect 0 <= column < 12 and 0 <= row < 8
@@ -206,4 +212,38 @@ test "a route with two bends is found, whatever its middle leg and the least spa
 
   sharpest = model.angles(planted.points).max() else panic("it has two bends")
   expect not routes_across(land, Terms { ..asked, max_bend: sharpest + 0.01 }).is_empty()
+}
+
+// A road from the west meets one that leads north, and there's a field beyond the corner. Each of
+// the other three quarters is a wetland or a dear farm, with a few homes.
+fn random_junction(edit rng: random.Rng) -> Site {
+  quarters = List.filled_by(3, _ => "~bc".bytes[rng.below(3)])
+  var drawing = ""
+  for row in 0..14 {
+    for column in 0..14 {
+      is_public = row == 6 or column == 6 or (row > 6 and column > 6)
+      quarter = if row < 6 { Int(column > 6) } else { 2 }
+      drawing.push_char(
+        Char(if is_public { 'a' } else if rng.below(8) == 0 { '#' } else { quarters[quarter] })
+      )
+    }
+
+    drawing.add("\n")
+  }
+
+  site_of(drawing, fee: 100_000)
+}
+
+test "no route at a junction comes near itself" (seed: u64) {
+  set_time_limit(120s)
+  var rng = random.new(seed)
+  land = random_junction(edit rng)
+  (west, north) = (at(5 + rng.below(50), 75), at(65, 135 - rng.below(50)))
+  (start, end) = if rng.below(2) == 0 { (west, north) } else { (north, west) }
+  asked = Terms {
+    ..terms_of(start, end, width: 4 + rng.below(7), max_bend: F64(30 + rng.below(60))),
+    min_span: 500 * rng.below(5),
+  }
+
+  for one in routes_across(land, asked) { expect keeps_clear(asked, one.points) }
 }

@@ -1,5 +1,5 @@
 // What the user asks of a line, and what they pay for its parts.
-import ./geometry { Distance, Point, Width, bend_angle, squared_length, turn_degrees }
+import ./geometry { Distance, Point, Width, bend_angle, squared_length, stay_apart, turn_degrees }
 
 pub type Degrees = F64 where 0.0 <= it < 180.0, "must be at least 0 and less than 180"
 
@@ -24,6 +24,15 @@ pub fn Terms.allows_turn(self, before: Point, at: Point, after: Point) -> Bool {
 
 pub fn Terms.allows_span(self, bend: Point, next_bend: Point) -> Bool {
   bend.squared_distance(next_bend) >= @min_span * @min_span
+}
+
+// Legs that share no bend never meet, and are the width apart, or the least span if that's less.
+pub spec fn Terms.is_clear_of_itself(self, points: [Point]) -> Bool {
+  every i in 3..points.size {
+    every j in 1..i - 1 {
+      stay_apart(points[j - 1], points[j], points[i - 1], points[i], min(@width, @min_span))
+    }
+  }
 }
 
 // The line joins the two ends, no bend is over the limit, and no two in a row are too close.
