@@ -43,7 +43,10 @@ pub fn nearest_approach(points: [Point]) -> F64 {
     for j in 1..i - 1 {
       (one, other) = (points[j - 1..j + 1], points[i - 1..i + 1])
       if straddles(one, other) and straddles(other, one) { return 0.0 }
-      for end in one { least = min(least, distance_to(other, F64(end.x), F64(end.y))) }
+      for end in one {
+        least = min(least, distance_to(other, F64(end.x), F64(end.y)))
+      }
+
       for end in other { least = min(least, distance_to(one, F64(end.x), F64(end.y))) }
     }
   }

@@ -146,7 +146,8 @@ test "every offered route keeps the rules" (seed: u64, width: StripWidth, limit:
   }
 }
 
-// The planner seldom offers a line that doubles back or crosses itself, so these are drawn freely.
+// The planner seldom offers a line that doubles back, so these are drawn freely. With no least
+// span, their strips may overlap anywhere. A line that meets itself is drawn again.
 test "any line is measured truly, whatever the size of the cells" (seed: u64) {
   set_time_limit(120s)
   var rng = random.new(seed)
@@ -157,9 +158,13 @@ test "any line is measured truly, whatever the size of the cells" (seed: u64) {
     cell = Cell { cover: :open, cost: F32(rng.below(40)) / 4.0, parcel: u32(rng.below(16)) }
   }
 
-  points = List.filled_by(2 + rng.below(5), _ => {
-    Point { x: cell_size + rng.below(10 * cell_size), y: cell_size + rng.below(6 * cell_size) }
-  })
+  count = 2 + rng.below(5)
+  var points = List<Point>()
+  while points.is_empty() or model.nearest_approach(points) == 0.0 {
+    points = List.filled_by(count, _ => {
+      Point { x: cell_size + rng.below(10 * cell_size), y: cell_size + rng.below(6 * cell_size) }
+    })
+  }
 
   asked = Terms {
     ..terms_of(points[0], points[points.size - 1], max_bend: 179.999_999_999),

@@ -12,12 +12,25 @@ import ./weights { Weights }
 // In degrees. Bearings are rounded, so a turn this near the limit is worked out again exactly.
 const bearing_error = 0.001
 
-// The best way that's known to the far end of a link. `paid` is a position in the ledger's entries,
-// for the owners before this link.
-type Way { cost: F64 = F64.infinity(), previous: u32? = none, paid: u32 = 0 }
+// The best way that's known to the far end of a link. `bend` is the link that leads to its last
+// bend. `paid` is a position in the ledger's entries, for the owners before this link.
+type Way { cost: F64 = F64.infinity(), bend: u32? = none, paid: u32 = 0 }
 
 // Returns the lightest line that the search finds, as its ends and bends.
+//
+// Looking back along each way is slow, and is seldom needed, so it's only done after a loop.
 pub fn find_line(net: Network, asked: Terms, weighing: Weights) -> List<Point>? {
+  points = try lightest_line(net, asked, weighing, avoids_loops: false)
+  if asked.allows_legs(points) { return points }
+  lightest_line(net, asked, weighing, avoids_loops: true)
+}
+
+fn lightest_line(
+  net: Network,
+  asked: Terms,
+  weighing: Weights,
+  avoids_loops: Bool,
+) -> List<Point>? {
   leg_costs = net.links.map(
     link => weighing.of_leg(net.points[link.from], net.points[link.to], F64(link.ground_cost))
   )
@@ -44,7 +57,9 @@ pub fn find_line(net: Network, asked: Terms, weighing: Weights) -> List<Point>? 
       if before_fees >= ways[next].cost { continue }
       total = before_fees + ledger.fees_due(net.owners_under(next), weighing.fees)
       if total >= ways[next].cost { continue }
-      ways[next] = Way { cost: total, previous: link, paid }
+      bend = if turn > 0.0 { link } else { ways[link].bend }
+      if avoids_loops and not keeps_clear(net, asked, ways, bend, net.links[next]) { continue }
+      ways[next] = Way { cost: total, bend, paid }
       queue.push((total, u32(next)), is_cheaper)
     }
   }
@@ -65,17 +80,23 @@ fn allowed_turn(net: Network, asked: Terms, arriving: Link, leaving: Link) -> F6
   if exact <= limit { exact } else { none }
 }
 
-// Leaves out the points where the line goes straight on.
+// Whether a link of the leg that starts at `bend` keeps clear of the legs that don't end there.
+fn keeps_clear(net: Network, asked: Terms, ways: [Way], bend: u32?, link: Link) -> Bool {
+  bend_before = ways[bend else return true].bend else return true
+  asked.allows_leg(trace_back(net, ways, bend_before), net.points[link.from], net.points[link.to])
+}
+
+// The start, the bends and the far end of the way to `last`.
 fn trace_back(net: Network, ways: [Way], last: u32) -> List<Point> {
-  var points: List<Point> = [net.points[network.end]], link = last
-  while ways[link].previous is some(previous) {
-    (before, at) = (net.points[net.links[previous].from], net.points[net.links[link].from])
-    if turn_degrees(before, at, points[points.size - 1]) > 0.0 { points.push(at) }
-    link = previous
+  var points = List<Point>(), at: u32? = last
+  while at is some(link) {
+    points.push(net.points[net.links[link].to])
+    at = ways[link].bend
   }
 
   points.push(net.points[network.start])
-  points.reversed()
+  points.reverse()
+  points
 }
 
 // The owners that each way has paid. An entry stands for its owner and all those of the entry

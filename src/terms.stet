@@ -26,6 +26,20 @@ pub fn Terms.allows_span(self, bend: Point, next_bend: Point) -> Bool {
   bend.squared_distance(next_bend) >= @min_span * @min_span
 }
 
+// Whether a leg keeps clear of each leg through the `others`, which share no bend with it.
+pub fn Terms.allows_leg(self, others: [Point], from: Point, to: Point) -> Bool {
+  every i in 1..others.size {
+    geometry.are_apart(others[i - 1], others[i], from, to, min(@width, @min_span))
+  }
+}
+
+// A loop would be a way round the limit on bends.
+pub fn Terms.allows_legs(self, points: [Point]) -> Bool {
+  claim if result { @is_clear_of_itself(points) }
+
+  every i in 3..points.size { @allows_leg(points[..i - 1], points[i - 1], points[i]) }
+}
+
 // Legs that share no bend never meet, and are the width apart, or the least span if that's less.
 pub spec fn Terms.is_clear_of_itself(self, points: [Point]) -> Bool {
   every i in 3..points.size {
@@ -35,7 +49,8 @@ pub spec fn Terms.is_clear_of_itself(self, points: [Point]) -> Bool {
   }
 }
 
-// The line joins the two ends, no bend is over the limit, and no two in a row are too close.
+// The line joins the two ends, no bend is over the limit, no two in a row are too close, and it
+// doesn't come back on itself.
 pub spec fn Terms.is_good_shape(self, points: [Point]) -> Bool {
   points.size >= 2
     and points[0] == @start
@@ -47,6 +62,7 @@ pub spec fn Terms.is_good_shape(self, points: [Point]) -> Bool {
     and every i in 3..points.size {
       squared_length(points[i - 2], points[i - 1]) >= @min_span * @min_span
     }
+    and @allows_legs(points)
 }
 
 // Whether a line through these points is allowed, apart from the ground that it's on.
@@ -72,5 +88,5 @@ pub fn Terms.allows_shape(self, points: [Point]) -> Bool {
     if not @allows_span(points[i - 2], points[i - 1]) { return false }
   }
 
-  true
+  @allows_legs(points)
 }
