@@ -101,3 +101,20 @@ test "a leg may be longer than the least span, and not just a multiple of it" {
   asked = Terms { ..terms_of(at(5, 15), at(85, 135)), min_span: 8000 }
   expect propose(land, asked, usual).map(one => one.measures.bends) == [2]
 }
+
+// The cheapest way into the field is along the road, but from there the line can only leave across
+// itself. The way over b's farm has to use the same field.
+test "a route isn't hidden by a loop that shares its ground" {
+  land = site_of(
+    "~~~~~~a~~~~~~~\n".repeat(6)
+      + "aaaaaaaaaaaaaa\n"
+      + "bb~~~~aaaaaaaa\n".repeat(3)
+      + "bb~~~~~aaaaaaa\n"
+      + "bbbbbbaaaaaaaa\n".repeat(3),
+    fee: 100_000,
+  )
+  (west, north) = (at(5, 75), at(65, 135))
+  (start, end) = each((west, north), (north, west))
+  expect propose(land, terms_of(start, end, max_bend: 60.0), usual).map(one => one.owners)
+    == [[0, 1]]
+}
