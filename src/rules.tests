@@ -252,3 +252,32 @@ test "no route at a junction comes near itself" (seed: u64) {
 
   for one in routes_across(land, asked) { expect keeps_clear(asked, one.points) }
 }
+
+// The road from the west, a farm and a field, whose west side has a marsh in it. The marsh is in
+// the way of a line that comes over the farm, so that has to use the same ground as a loop would.
+fn farm_and_field(seed: u64, road: Str) -> Site {
+  var rng = random.new(seed)
+  (farm, marsh) = (1 + rng.below(3), 1 + rng.below(3))
+  lane = "b".repeat(farm).pad_end(6, '~')
+  site_of(
+    "~~~~~~a~~~~~~~\n".repeat(6)
+      + "{road}aaaaaaaa\n"
+      + "{lane}aaaaaaaa\n".repeat(2 + rng.below(3))
+      + "{lane}{"~".repeat(marsh).pad_end(8, 'a')}\n"
+      + "bbbbbbaaaaaaaa\n".repeat(3),
+    fee: 100_000,
+  )
+}
+
+// Opening the road only adds ground, and a loop.
+test "a route that's found where no loop can come up is also found where one can" (seed: u64) {
+  set_time_limit(120s)
+  var rng = random.new(seed)
+  layout = u64(rng.below(1000))
+  (closed, open) = (farm_and_field(layout, "aaa~~~"), farm_and_field(layout, "aaaaaa"))
+  north = Point { x: 6500, y: open.frame.height() - 500 }
+  west = Point { x: 500, y: north.y - 6000 }
+  (start, end) = each((west, north), (north, west))
+  asked = terms_of(start, end, width: 8 + rng.below(3), max_bend: F64(30 + rng.below(40)))
+  expect routes_across(closed, asked).is_empty() or not routes_across(open, asked).is_empty()
+}
