@@ -124,10 +124,14 @@ fn Explorer.new_lines(self, trials: [Weights], found: [Route]) -> List<List<Poin
   lines
 }
 
+fn Explorer.lines_for(self, weighing: Weights) -> List<List<Point>> {
+  search.find_lines(@net, @asked, weighing.for_lattice())
+    .flat_map(rough => @polished(rough, weighing))
+}
+
 // A line that was pushed aside also comes as it settles once the push is gone, which is better if
 // an obstacle keeps it apart from the others.
-fn Explorer.lines_for(self, weighing: Weights) -> List<List<Point>> {
-  rough = search.find_line(@net, @asked, weighing.for_lattice()) else return []
+fn Explorer.polished(self, rough: [Point], weighing: Weights) -> List<List<Point>> {
   points = polish(@land, @asked, weighing, rough, @net.spacing)
   if weighing.avoided is none { return [points] }
   [polish(@land, @asked, Weights { ..weighing, avoided: none }, points, @net.spacing), points]

@@ -1,5 +1,6 @@
 // The places where the search may bend, and the clear straight links between them. The places are a
-// lattice, and each links to its neighbours in many directions, and to both ends of the line.
+// lattice, and each links to its neighbours in many directions, and to both ends of the line. Links
+// run both ways, so a search can set out from either end.
 import parallel
 import ./geometry { Leg, Point, Width }
 import ./site { Site }
@@ -73,19 +74,18 @@ pub fn Network.new(land: Site, asked: Terms, spacing: Width) -> Network {
 
   steps = steps_for(asked, spacing)
   var network = Network { spacing, points: copy points }
-  network.add_links(
-    start,
-    parallel.filled_by(points.size, to => look(land, asked, points, start, to)),
+  views = [start, end].map(
+    from => parallel.filled_by(points.size, to => look(land, asked, points, from, to))
   )
-  network.add_links(end, [])
+  for from, sights in views { network.add_links(from, sights) }
 
   // A batch at a time, since the surveys take more memory than the network does.
   for batch in spots.chunks(4096) {
     first = network.first_link.size - 1
     found = parallel.filled_by(batch.size, i => {
       from = first + i
-      near = lattice.neighbours(batch[i], steps)
-      (near + [end]).map(to => look(land, asked, points, from, to))
+      lattice.neighbours(batch[i], steps).map(to => look(land, asked, points, from, to))
+        + [start, end].map(to => views[to][from].map(sight => Sight { ..sight, to }))
     })
 
     for i, sights in found { network.add_links(first + i, sights) }
@@ -102,7 +102,7 @@ fn look(land: Site, asked: Terms, points: [Point], from: Size, to: Size) -> Sigh
   Sight {
     to,
     survey: try Survey(land, Leg { from: points[from], to: points[to], width: asked.width }),
-    is_short: from != start and to != end and not asked.allows_span(points[from], points[to]),
+    is_short: from != start and from != end and not asked.allows_span(points[from], points[to]),
   }
 }
 

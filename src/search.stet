@@ -16,29 +16,43 @@ const bearing_error = 0.001
 // bend. `paid` is a position in the ledger's entries, for the owners before this link.
 type Way { cost: F64 = F64.infinity(), bend: u32? = none, paid: u32 = 0 }
 
-// Returns the lightest line that the search finds, as its ends and bends.
+// Where a search sets out from and where it stops, as positions in the network's points.
+type Course { from: Size, to: Size }
+
+const forward = Course { from: network.start, to: network.end }
+const backward = Course { from: network.end, to: network.start }
+
+// Returns the lightest lines that the search finds, as their ends and bends.
 //
-// Looking back along each way is slow, and is seldom needed, so it's only done after a loop.
-pub fn find_line(net: Network, asked: Terms, weighing: Weights) -> List<Point>? {
-  points = try lightest_line(net, asked, weighing, avoids_loops: false)
-  if asked.allows_legs(points) { return points }
-  lightest_line(net, asked, weighing, avoids_loops: true)
+// Looking back along each way is slow, and is seldom needed, so it's only done after a loop. Even
+// then, a cheap way that can only end in a loop may take the links that a good line needs. That
+// line usually gets to them first from the other end, so both are tried.
+pub fn find_lines(net: Network, asked: Terms, weighing: Weights) -> List<List<Point>> {
+  points = lightest_line(net, asked, weighing, forward, avoids_loops: false) else return []
+  if asked.allows_legs(points) { return [points] }
+  there = lightest_line(net, asked, weighing, forward, avoids_loops: true)
+  back = lightest_line(net, asked, weighing, backward, avoids_loops: true)
+  [there, back.map(line => line.reversed())].filter_map(line => line)
 }
 
 fn lightest_line(
   net: Network,
   asked: Terms,
   weighing: Weights,
+  course: Course,
   avoids_loops: Bool,
 ) -> List<Point>? {
-  leg_costs = net.links.map(
-    link => weighing.of_leg(net.points[link.from], net.points[link.to], F64(link.ground_cost))
-  )
+  leg_costs = net.links.map(link => {
+    // No way leads back to where it set out, or on from where it stops.
+    if link.to == course.from or link.from == course.to { return F64.infinity() }
+    weighing.of_leg(net.points[link.from], net.points[link.to], F64(link.ground_cost))
+  })
+
   var ways = List.filled(net.links.size, Way {})
   var queue = Heap<(F64, u32)>()
   var ledger = Ledger(weighing.fees.size)
 
-  (first, after) = net.links_from(network.start)
+  (first, after) = net.links_from(course.from)
   for link in first..after {
     ways[link].cost = leg_costs[link] + ledger.fees_due(net.owners_under(link), weighing.fees)
     queue.push((ways[link].cost, u32(link)), is_cheaper)
@@ -47,7 +61,7 @@ fn lightest_line(
   while queue.pop(is_cheaper) is some((cost, link)) {
     if cost > ways[link].cost { continue }
     arriving = net.links[link]
-    if arriving.to == network.end { return trace_back(net, ways, link) }
+    if arriving.to == course.to { return trace_back(net, ways, course, link) }
     paid = ledger.pay(ways[link].paid, net.owners_under(link))
 
     (first_next, after_next) = net.links_from(arriving.to)
@@ -58,7 +72,10 @@ fn lightest_line(
       total = before_fees + ledger.fees_due(net.owners_under(next), weighing.fees)
       if total >= ways[next].cost { continue }
       bend = if turn > 0.0 { link } else { ways[link].bend }
-      if avoids_loops and not keeps_clear(net, asked, ways, bend, net.links[next]) { continue }
+      if avoids_loops and not keeps_clear(net, asked, ways, course, bend, net.links[next]) {
+        continue
+      }
+
       ways[next] = Way { cost: total, bend, paid }
       queue.push((total, u32(next)), is_cheaper)
     }
@@ -81,20 +98,31 @@ fn allowed_turn(net: Network, asked: Terms, arriving: Link, leaving: Link) -> F6
 }
 
 // Whether a link of the leg that starts at `bend` keeps clear of the legs that don't end there.
-fn keeps_clear(net: Network, asked: Terms, ways: [Way], bend: u32?, link: Link) -> Bool {
+fn keeps_clear(
+  net: Network,
+  asked: Terms,
+  ways: [Way],
+  course: Course,
+  bend: u32?,
+  link: Link,
+) -> Bool {
   bend_before = ways[bend else return true].bend else return true
-  asked.allows_leg(trace_back(net, ways, bend_before), net.points[link.from], net.points[link.to])
+  asked.allows_leg(
+    trace_back(net, ways, course, bend_before),
+    net.points[link.from],
+    net.points[link.to],
+  )
 }
 
 // The start, the bends and the far end of the way to `last`.
-fn trace_back(net: Network, ways: [Way], last: u32) -> List<Point> {
+fn trace_back(net: Network, ways: [Way], course: Course, last: u32) -> List<Point> {
   var points = List<Point>(), at: u32? = last
   while at is some(link) {
     points.push(net.points[net.links[link].to])
     at = ways[link].bend
   }
 
-  points.push(net.points[network.start])
+  points.push(net.points[course.from])
   points.reverse()
   points
 }
