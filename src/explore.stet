@@ -124,15 +124,21 @@ fn Explorer.new_lines(self, trials: [Weights], found: [Route]) -> List<List<Poin
   lines
 }
 
+// Loops seldom come up, so they're only avoided after one has. Even then, a cheap way that can only
+// end in a loop may take the links that a good line needs. That line usually gets to them first
+// from the other end, so both are tried.
 fn Explorer.lines_for(self, weighing: Weights) -> List<List<Point>> {
-  search.find_lines(@net, @asked, weighing.for_lattice())
-    .flat_map(rough => @polished(rough, weighing))
+  lines = @lines_from(:quick, weighing)
+  if lines.all(points => @asked.allows_legs(points)) { return lines }
+  lines + @lines_from(:forward, weighing) + @lines_from(:backward, weighing)
 }
 
 // A line that was pushed aside also comes as it settles once the push is gone, which is better if
 // an obstacle keeps it apart from the others.
-fn Explorer.polished(self, rough: [Point], weighing: Weights) -> List<List<Point>> {
-  points = polish(@land, @asked, weighing, rough, @net.spacing)
+fn Explorer.lines_from(self, pass: search.Pass, weighing: Weights) -> List<List<Point>> {
+  rough = search.find_line(@net, @asked, weighing.for_lattice(), pass) else return []
+  points = polish(@land, @asked, weighing, rough, @net.spacing, pass.avoids_loops)
   if weighing.avoided is none { return [points] }
-  [polish(@land, @asked, Weights { ..weighing, avoided: none }, points, @net.spacing), points]
+  unpushed = Weights { ..weighing, avoided: none }
+  [polish(@land, @asked, unpushed, points, @net.spacing, pass.avoids_loops), points]
 }

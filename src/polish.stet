@@ -1,5 +1,5 @@
 // Frees a line from the lattice. It drops, merges and moves bends for as long as that makes the
-// line lighter and breaks no rule.
+// line lighter and breaks no rule. It only keeps the line clear of itself if it `avoids_loops`.
 import ./geometry { Leg, Point, Width, turn_degrees }
 import ./line
 import ./site { Site }
@@ -18,7 +18,13 @@ const compass = [(1, 0), (1, 1), (0, 1), (-1, 1), (-1, 0), (-1, -1), (0, -1), (1
 // `legs` has a survey for each pair of neighbouring points.
 type Draft { points: List<Point>, legs: List<Survey>, weight: F64 }
 
-type Polisher { land: read Site, asked: Terms, weighing: read Weights, draft: Draft }
+type Polisher {
+  land: read Site,
+  asked: Terms,
+  weighing: read Weights,
+  avoids_loops: Bool,
+  draft: Draft,
+}
 
 // The legs between `points` have to be clear. The first moves are of twice the lattice's `spacing`.
 pub fn polish(
@@ -27,9 +33,17 @@ pub fn polish(
   weighing: Weights,
   points: [Point],
   spacing: Width,
+  avoids_loops: Bool,
 ) -> List<Point> {
   legs = survey_legs(land, points, asked.width) else panic("the search only uses clear legs")
-  var polisher = Polisher { land, asked, weighing, draft: Draft(points, legs, weighing) }
+  var polisher = Polisher {
+    land,
+    asked,
+    weighing,
+    avoids_loops,
+    draft: Draft(points, legs, weighing),
+  }
+
   var step = 2 * spacing
   while step * moves_per_cell >= land.frame.cell_size {
     for _ in 0..max_passes {
@@ -76,7 +90,12 @@ fn Polisher.changed(self, first: Int, count: Int, bends: [Point]) -> Draft? {
 
 fn Polisher.keep_if_lighter(edit self, first: Int, count: Int, bends: [Point]) -> ignorable Bool {
   draft = @changed(first, count, bends) else return false
-  if draft.weight >= @draft.weight { return false }
+  draft.weight < @draft.weight and @adopt(draft)
+}
+
+// Looking for a loop compares every pair of legs, so it's left until a draft is wanted.
+fn Polisher.adopt(edit self, take draft: Draft) -> Bool {
+  if @avoids_loops and not @asked.allows_legs(draft.points) { return false }
   @draft = draft
   true
 }
@@ -92,9 +111,7 @@ fn Polisher.drop_bends(edit self) {
 fn Polisher.drop_bend(edit self, at: Int) -> Bool {
   draft = @changed(at, 1, []) else return false
   is_straight = turn_degrees(@draft.points[at - 1], @draft.points[at], @draft.points[at + 1]) == 0.0
-  if draft.weight > @draft.weight and not is_straight { return false }
-  @draft = draft
-  true
+  (draft.weight <= @draft.weight or is_straight) and @adopt(draft)
 }
 
 // Tries one bend for two, where the legs on either side of them would meet.

@@ -13,8 +13,11 @@ const pond = """
 fn polished(drawing: Str, points: [Point], max_bend: F64 = 90.0) -> Route {
   land = site_of(drawing)
   asked = terms_of(points[0], points[points.size - 1], max_bend: max_bend)
-  Route(land, asked, polish(land, asked, Weights.real(land, asked), points, 500))
-    else panic("polishing broke a rule")
+  Route(
+    land,
+    asked,
+    polish(land, asked, Weights.real(land, asked), points, 500, avoids_loops: true),
+  ) else panic("polishing broke a rule")
 }
 
 test "needless bends are dropped" {
@@ -41,4 +44,10 @@ test "a line is moved off an owner that it only grazes" {
     "bbbbbbbbbbbb\nbbbbbbbbbbbb\naaaaaaaaaaaa",
   )
   expect polished(drawing, [at(5, 5), at(60, 38), at(115, 5)]).owners == [0]
+}
+
+// Left to itself, the hook would shrink until its end was 6 m from its first leg.
+test "a line isn't drawn in too near itself" {
+  hook = [at(30, 30), at(45, 55), at(100, 55), at(100, 30), at(60, 30)]
+  expect polished(pond, hook).measures.length < 140
 }

@@ -26,9 +26,11 @@ pub type Route {
   pub readonly measures: Measures,
 }
 
-// The route joins the two ends, within the limit on bends, and its strip is clear.
+// The route joins the two ends, within the limit on bends and with no loop, and its strip is clear.
 pub spec fn is_allowed(land: Site, asked: Terms, points: [Point]) -> Bool {
-  asked.is_good_shape(points) and footprint.is_clear(land, points, asked.width)
+  asked.is_good_shape(points)
+    and asked.allows_legs(points)
+    and footprint.is_clear(land, points, asked.width)
 }
 
 // The strip touches a parcel of this owner's.
@@ -85,7 +87,7 @@ pub fn Route.new(land: Site, asked: Terms, points: [Point]) -> Route? {
   claim (result is not none) == is_allowed(land, asked, points)
   claim if result is some(route) { route.points == points and route.keeps_rules(land, asked) }
 
-  if not asked.allows_shape(points) { return none }
+  if not asked.allows_shape(points) or not asked.allows_legs(points) { return none }
   touched = footprint.touched_parcels(land, points, asked.width) catch _ { return none }
   owners = owners_of(land, touched)
   prove every owner: Size {

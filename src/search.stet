@@ -16,35 +16,19 @@ const bearing_error = 0.001
 // bend. `paid` is a position in the ledger's entries, for the owners before this link.
 type Way { cost: F64 = F64.infinity(), bend: u32? = none, paid: u32 = 0 }
 
-// Where a search sets out from and where it stops, as positions in the network's points.
-type Course { from: Size, to: Size }
-
-const forward = Course { from: network.start, to: network.end }
-const backward = Course { from: network.end, to: network.start }
-
-// Returns the lightest lines that the search finds, as their ends and bends.
-//
-// Looking back along each way is slow, and is seldom needed, so it's only done after a loop. Even
-// then, a cheap way that can only end in a loop may take the links that a good line needs. That
-// line usually gets to them first from the other end, so both are tried.
-pub fn find_lines(net: Network, asked: Terms, weighing: Weights) -> List<List<Point>> {
-  points = lightest_line(net, asked, weighing, forward, avoids_loops: false) else return []
-  if asked.allows_legs(points) { return [points] }
-  there = lightest_line(net, asked, weighing, forward, avoids_loops: true)
-  back = lightest_line(net, asked, weighing, backward, avoids_loops: true)
-  [there, back.map(line => line.reversed())].filter_map(line => line)
+// A search sets out from one end of the line. To avoid loops, it has to look back along each way,
+// which is slow.
+pub table Pass | from: Size    | to: Size      | avoids_loops: Bool {
+  quick        | network.start | network.end   | false
+  forward      | network.start | network.end   | true
+  backward     | network.end   | network.start | true
 }
 
-fn lightest_line(
-  net: Network,
-  asked: Terms,
-  weighing: Weights,
-  course: Course,
-  avoids_loops: Bool,
-) -> List<Point>? {
+// Returns the lightest line that the search finds, as its ends and bends.
+pub fn find_line(net: Network, asked: Terms, weighing: Weights, pass: Pass) -> List<Point>? {
   leg_costs = net.links.map(link => {
     // No way leads back to where it set out, or on from where it stops.
-    if link.to == course.from or link.from == course.to { return F64.infinity() }
+    if link.to == pass.from or link.from == pass.to { return F64.infinity() }
     weighing.of_leg(net.points[link.from], net.points[link.to], F64(link.ground_cost))
   })
 
@@ -52,7 +36,7 @@ fn lightest_line(
   var queue = Heap<(F64, u32)>()
   var ledger = Ledger(weighing.fees.size)
 
-  (first, after) = net.links_from(course.from)
+  (first, after) = net.links_from(pass.from)
   for link in first..after {
     ways[link].cost = leg_costs[link] + ledger.fees_due(net.owners_under(link), weighing.fees)
     queue.push((ways[link].cost, u32(link)), is_cheaper)
@@ -61,7 +45,11 @@ fn lightest_line(
   while queue.pop(is_cheaper) is some((cost, link)) {
     if cost > ways[link].cost { continue }
     arriving = net.links[link]
-    if arriving.to == course.to { return trace_back(net, ways, course, link) }
+    if arriving.to == pass.to {
+      points = trace_back(net, ways, pass, link)
+      return if pass.from == network.start { points.reversed() } else { points }
+    }
+
     paid = ledger.pay(ways[link].paid, net.owners_under(link))
 
     (first_next, after_next) = net.links_from(arriving.to)
@@ -72,7 +60,7 @@ fn lightest_line(
       total = before_fees + ledger.fees_due(net.owners_under(next), weighing.fees)
       if total >= ways[next].cost { continue }
       bend = if turn > 0.0 { link } else { ways[link].bend }
-      if avoids_loops and not keeps_clear(net, asked, ways, course, bend, net.links[next]) {
+      if pass.avoids_loops and not keeps_clear(net, asked, ways, pass, bend, net.links[next]) {
         continue
       }
 
@@ -102,28 +90,27 @@ fn keeps_clear(
   net: Network,
   asked: Terms,
   ways: [Way],
-  course: Course,
+  pass: Pass,
   bend: u32?,
   link: Link,
 ) -> Bool {
   bend_before = ways[bend else return true].bend else return true
   asked.allows_leg(
-    trace_back(net, ways, course, bend_before),
+    trace_back(net, ways, pass, bend_before),
     net.points[link.from],
     net.points[link.to],
   )
 }
 
-// The start, the bends and the far end of the way to `last`.
-fn trace_back(net: Network, ways: [Way], course: Course, last: u32) -> List<Point> {
+// The far end of `last`, the bends on the way to it, and where that way set out, in that order.
+fn trace_back(net: Network, ways: [Way], pass: Pass, last: u32) -> List<Point> {
   var points = List<Point>(), at: u32? = last
   while at is some(link) {
     points.push(net.points[net.links[link].to])
     at = ways[link].bend
   }
 
-  points.push(net.points[course.from])
-  points.reverse()
+  points.push(net.points[pass.from])
   points
 }
 

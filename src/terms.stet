@@ -49,8 +49,7 @@ pub spec fn Terms.is_clear_of_itself(self, points: [Point]) -> Bool {
   }
 }
 
-// The line joins the two ends, no bend is over the limit, no two in a row are too close, and it
-// doesn't come back on itself.
+// The line joins the two ends, no bend is over the limit, and no two in a row are too close.
 pub spec fn Terms.is_good_shape(self, points: [Point]) -> Bool {
   points.size >= 2
     and points[0] == @start
@@ -62,10 +61,9 @@ pub spec fn Terms.is_good_shape(self, points: [Point]) -> Bool {
     and every i in 3..points.size {
       squared_length(points[i - 2], points[i - 1]) >= @min_span * @min_span
     }
-    and @allows_legs(points)
 }
 
-// Whether a line through these points is allowed, apart from the ground that it's on.
+// Whether a line through these points is allowed, apart from any loop and the ground that it's on.
 pub fn Terms.allows_shape(self, points: [Point]) -> Bool {
   claim result == @is_good_shape(points)
 
@@ -88,5 +86,5 @@ pub fn Terms.allows_shape(self, points: [Point]) -> Bool {
     if not @allows_span(points[i - 2], points[i - 1]) { return false }
   }
 
-  @allows_legs(points)
+  true
 }

@@ -3,8 +3,7 @@ import ./model
 import ./sketch { at, terms_of }
 
 fn is_allowed(points: [Point], width: Width, min_span: Distance) -> Bool {
-  usual = terms_of(points[0], points[points.size - 1], max_bend: 179.0)
-  Terms { ..usual, width, min_span }.allows_shape(points)
+  Terms { ..terms_of(points[0], points[points.size - 1]), width, min_span }.allows_legs(points)
 }
 
 test "legs stay the width apart, or the least span if that's less" {
