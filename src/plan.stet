@@ -1,5 +1,6 @@
 // Runs the searches, and returns the routes to offer.
 import ./explore
+import ./footprint
 import ./geometry { Point, Width }
 import ./network { Network }
 import ./offers { Difference }
@@ -30,6 +31,12 @@ pub fn propose(land: Site, asked: Terms, request: Request) -> List<Route> {
   claim if succeeds { offers.is_fair_choice(result) }
   claim if succeeds { offers.has_no_near_copies(result, request.difference) }
   claim if succeeds and request.count > 0 { 1 <= result.size <= request.count }
+
+  // Nobody is told that there's no route when the straight line is clear.
+  claim if asked.start != asked.end
+      and footprint.is_clear(land, [asked.start, asked.end], asked.width) {
+    succeeds
+  }
 
   if not are_connected(land, asked.start, asked.end) { fail NoRoute.cut_off }
   var spacing = request.spacing else network.usual_spacing(land)
