@@ -38,7 +38,8 @@ pub fn propose(land: Site, asked: Terms, request: Request) -> List<Route> {
     succeeds
   }
 
-  if not are_connected(land, asked.start, asked.end) { fail NoRoute.cut_off }
+  straight = Route(land, asked, [asked.start, asked.end])
+  if straight is none and not are_connected(land, asked.start, asked.end) { fail NoRoute.cut_off }
   var spacing = request.spacing else network.usual_spacing(land)
   var refinements_left = if request.spacing is none { max_refinements } else { 0 }
   loop {
@@ -47,6 +48,9 @@ pub fn propose(land: Site, asked: Terms, request: Request) -> List<Route> {
     if not found.is_empty() {
       return offers.choose(found, request.count, request.difference)
     }
+
+    // The search only estimates what's clear, so the exact check may have refused its line.
+    if straight is some(one) { return [one] }
 
     half = network.half_cell(land)
     is_fine = spacing <= max(half, asked.width / enough_points_across)
