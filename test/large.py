@@ -95,6 +95,18 @@ def distance_to(leg, x, y):
     return math.hypot(ax + along * (bx - ax) - x, ay + along * (by - ay) - y)
 
 
+def gap_between(leg, other):
+    """The least distance between two legs. Unless they cross, it's at an end of one of them."""
+
+    def straddles(ends, a, b):
+        sides = [(b[0] - a[0]) * (y - a[1]) - (b[1] - a[1]) * (x - a[0]) for x, y in ends]
+        return sides[0] * sides[1] < 0
+
+    if straddles(leg, *other) and straddles(other, *leg):
+        return 0
+    return min(distance_to(a, *end) for a, b in ((leg, other), (other, leg)) for end in b)
+
+
 def area_under(legs, west, south, side):
     """The strip's area in a square, which is quartered wherever the strip's edge may cross it."""
     half = side / 2
@@ -133,6 +145,7 @@ for (cost, length, bends, owner_count), section in zip(measures, sections):
     metres = sum(math.dist(a, b) for a, b in legs)
     assert abs(length - metres) <= 0.501
     assert all(math.dist(a, b) >= WIDTH - 1e-9 for a, b in legs[1:-1])
+    assert all(gap_between(a, b) >= WIDTH - 1e-9 for i, a in enumerate(legs) for b in legs[i + 2 :])
     bearings = [math.degrees(math.atan2(b[1] - a[1], b[0] - a[0])) for a, b in legs]
     angles = [abs((b - a + 180) % 360 - 180) for a, b in zip(bearings, bearings[1:])]
     assert all(angle <= MAX_BEND + 1e-9 for angle in angles)
