@@ -1,14 +1,5 @@
 # Notes
 
-## Open questions about the spec
-- **What is forbidden ground?** The spec doesn't list it. Here it's homes, wetlands, land with no data, and everything beyond the edge of the grid.
-- **What do roads do?** Here a line may cross or follow a road, and ground on a road is cheaper. Its owner still has to be negotiated with.
-- **What are the measures?** Here they're total cost, length, number of bends and number of owners. A route is also left out if it ties with an offered route on some of them and is worse on the rest, which is stricter than the spec's words.
-- **What is "substantially different"?** Here a set share of each route has to lie a set distance from the other. The user can change both.
-- **May a line cross itself?** Here it may, and the ground there counts once. So where a right angle is too sharp, it can loop 270° the other way. Refusing that would leave some sites with no route.
-- **How hard should the search try?** It can miss a route in the cases that README.md lists. Searching more directions and weights would find more of them, at several times the time and memory.
-- **Are whole centimetres fine enough?** A grid's corner is rounded to them, so a corridor that hugs forbidden ground can be up to 7 mm over its unrounded edge. The alternatives are to refuse such grids, or to keep a margin and lose gaps that just fit.
-
 ## Rules that must always hold
 1. No part of a corridor's width is on forbidden ground.
 2. No bend is sharper than the allowed angle.
@@ -16,8 +7,17 @@
 4. No offered route is worse than another offered route on every measure.
 5. No two offered routes are near copies of each other.
 6. The areas listed for the parcels are the corridor's area, with no ground missed or counted twice.
+7. No offered line crosses or touches itself, and its legs that share no bend are at least the width apart, or `--min-span` if that's less.
+8. The user is never told that no route was found when the straight line between the ends is clear.
 
 ## Other rules
+- Forbidden ground is homes, wetlands, land with no data, and everything beyond the edge of the grid.
+- A line may cross or follow a road, and ground on a road is cheaper. Its owner still has to be negotiated with.
+- The four measures are total cost, length, number of bends and number of owners. A route is also left out if it ties with an offered route on some of them and is worse on the rest.
+- Two routes are substantially different if a set share of each lies a set distance from the other. The user can change both.
+- Legs may be exactly as far apart as rule 7 asks, measured between their centre lines. Two legs that share a bend are limited by `--max-bend` alone, and a line may turn through any total angle.
+- A line that breaks rule 7 counts for nothing: it doesn't beat another route, or crowd one out by being like it. Where it would be the cheapest, the program looks for routes that keep the rule. If it finds none, it says "no route was found", and not "no route exists".
+- The search may miss a route, within the limits that README.md gives.
 - A corridor is all the ground nearer than half its width to the centre line. So its ends and corners are round, and the two ends need half a width of room all around.
 - A corridor may run exactly along the edge of a cell without touching it.
 - Bends are at least `--min-span` apart so that one sharp turn can't pass as two gentle ones. The first and last legs may be shorter.
@@ -29,7 +29,7 @@
 - A home or a wetland is forbidden even where a road crosses it.
 - Owners' names are matched without regard to case or to spaces at their ends.
 - A cell has no data if it has the header's `NODATA_value`, or -9999 if the header gives none. All spellings of NaN are one mark, and so are all numbers from 3.4e38 up, or from -3.4e38 down.
-- Positions are whole centimetres. A grid's corner is rounded to that, and a cell size that isn't whole centimetres is refused.
+- Positions are whole centimetres. A grid's corner is rounded to that, and rule 1 is about the rounded grid. A cell size that isn't whole centimetres is refused.
 - To keep the arithmetic from overflowing, a site is at most 1,000 km across, ground costs at most a million a square metre, and a negotiation at most a trillion.
 - If no route is found and `--spacing` wasn't given, the spacing is halved up to twice, until it's half a cell or an eighth of the width. `--spacing` can't be less than half a cell.
 - The printed sketch of a large site leaves out features too small to fill a character's width. `--map` draws them all.

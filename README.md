@@ -15,10 +15,12 @@ That saves maps to scale in tmp/valley.svg, and prints this, followed by each ro
     3      1,412,489       1,650      0       8  length, bends
     4      1,637,799       2,008      3       3  owners
 
+A line never crosses or touches itself. Legs that don't share a bend stay at least the width apart, or `--min-span` if that's less.
+
 It exits with 1 if it finds no route, 2 for a mistake in the input, and 3 if it can't write its output.
 
 ## The site
-A site is a folder of seven files. The grids are Esri ASCII grids in metres, all with the same size, corner and cell size.
+A site is a folder of seven files. The grids are Esri ASCII grids in metres, all with the same size, corner and cell size. Positions are whole centimetres, and a grid's corner is rounded to them, so a strip can be up to 7 mm over an unrounded edge.
 
 | File | Holds |
 |-|-|
@@ -45,13 +47,16 @@ A site is a folder of seven files. The grids are Esri ASCII grids in metres, all
 | `--map` | | An SVG file to save the maps in |
 
 ## How far to trust it
-The search tries a lattice of bends under many different weights, and then moves the bends freely. It finds good routes, but **not always the best**, and it can miss one through a very tight gap, down a narrow lane with a long `--min-span`, or with a limit on bends under about 7°. It can also miss an alternative that's far dearer, or only just `--separation` away. It says "no route exists" only when forbidden ground cuts the ends off. On four cores, the example takes 3 seconds, and a grid of 2,000 by 2,000 cells about 30 seconds and 200 MB. If it finds no route at first, it tries finer lattices, which can take 700 MB, or 2.5 GB with a limit on bends of 5°. Giving `--spacing` prevents that.
+The search tries a lattice of bends under many different weights, and then moves the bends freely. It finds good routes, but **not always the best**, and it can miss one through a very tight gap, down a narrow lane with a long `--min-span`, or with a limit on bends under about 7°. It can also miss an alternative that's far dearer, or only just `--separation` away. Where the cheapest line would be a loop, it searches again from each end for lines that keep clear of themselves. It can miss one that needs the same ground as a cheaper loop whichever end it starts from, as may happen with two such corners on one line. It says "no route exists" only when forbidden ground cuts the ends off.
+
+On four cores, the example takes 3 seconds, and a grid of 2,000 by 2,000 cells about 30 seconds and 200 MB. A site where loops come up takes several times as long. If it finds no route at first, it tries finer lattices, which can take 700 MB. With a limit on bends of 5°, they can take minutes and 2.5 GB, or 4.5 GB if one of them has a route. Giving `--spacing` prevents that.
 
 The proofs start from the options as they were parsed and the site as it was loaded. They end at the routes that are handed to the report and the map.
 
 **Checked on every route.** Whatever the search proposes goes through a check. It's proved that only routes that passed are handed on, that the check uses your options, and that passing means:
 - The strip is on the grid, and no point of a home, a wetland or ground with no data is nearer than half the width to any point of the centre line.
 - The route joins the two ends, and its bends are at least `--min-span` apart.
+- Two legs that share no bend have no point in common, and every point of one is at least the width from every point of the other, or `--min-span` if that's less.
 - No bend is over `--max-bend`. The proof goes as far as the sine and cosine that are given to the standard arctangent. That this returns the true angle is only tested.
 - No two routes are the same line, and each is measured to have `--difference` percent of its length at least `--separation` from each other one. That measuring is only tested, to a twentieth of a percentage point. Of the default separation, it's only proved that it's at least two widths.
 
@@ -62,11 +67,14 @@ The proofs start from the options as they were parsed and the site as it was loa
 - No route is worse than another on all of cost, length, bends and owners.
 - There are from one to `--routes` of them.
 
+If the strip along the straight line between the ends is clear, it's proved that the planner never answers that there's no route.
+
 It's also proved that choosing among the routes that were found holds none back. They're listed cheapest first, starting with the cheapest of all. If there are fewer than `--routes`, every other one is too like an offered route or is beaten by one.
 
 **Only tested:**
 - Parsing the options, most of their defaults, reading the files, placing their cells and matching owners' names.
 - The size of each area, and so that no ground is missed or counted twice. Areas are worked out directly along a leg, and in thin slices around its ends. In tests, each parcel's area and the ground's cost are within 0.2% of a separate calculation, apart from rounding, and areas along a leg are within a millionth.
 - The costs of the line and its bends, and that the line really turns at each bend.
-- That the search finds a good route when there is one, and that "no route exists" is true.
+- That a line is only refused as a loop if it really comes too near itself.
+- That the search finds a good route when there is one, also where a loop would be cheaper, and that "no route exists" is true.
 - All that's printed or drawn, including the angles.
