@@ -36,8 +36,7 @@ pub fn are_apart(a: Point, b: Point, c: Point, d: Point, clearance: Distance) ->
     or is_beyond(a, b, c, d, clearance, c.y - d.y, d.x - c.x)
 }
 
-// Whether all of the second leg is at least `clearance` beyond the first, in the direction (dx,
-// dy).
+// Whether the whole second leg is at least `clearance` past the first, in the direction (dx, dy).
 fn is_beyond(
   a: Point,
   b: Point,

@@ -269,6 +269,11 @@ fn farm_and_field(seed: u64, road: Str) -> Site {
   )
 }
 
+fn has_route(land: Site, asked: Terms) -> Bool {
+  _ = plan.propose(land, asked, Request { ..request, count: 1 }) catch _ { return false }
+  true
+}
+
 // Opening the road only adds ground, and a loop.
 test "a route that's found where no loop can come up is also found where one can" (seed: u64) {
   set_time_limit(120s)
@@ -279,5 +284,5 @@ test "a route that's found where no loop can come up is also found where one can
   west = Point { x: 500, y: north.y - 6000 }
   (start, end) = each((west, north), (north, west))
   asked = terms_of(start, end, width: 8 + rng.below(3), max_bend: F64(30 + rng.below(40)))
-  expect routes_across(closed, asked).is_empty() or not routes_across(open, asked).is_empty()
+  expect not has_route(closed, asked) or has_route(open, asked)
 }
