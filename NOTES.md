@@ -1,5 +1,9 @@
 # Notes
 
+## Open questions
+- Without `--from` and `--to`, lines may have different ends. Should one still be "beaten by" a line that joins two other places? For now it is, since the ticket makes no exception.
+- With `--save` but no `--lines`, should a search that finds nothing write the heading row? For now it exits with 1 as it always did, and leaves the file alone.
+
 ## Rules that must always hold
 1. No part of a corridor's width is on forbidden ground.
 2. No bend is sharper than the allowed angle.
@@ -9,6 +13,9 @@
 6. The areas listed for the parcels are the corridor's area, with no ground missed or counted twice.
 7. No offered line crosses or touches itself, and its legs that share no bend are at least the width apart, or `--min-span` if that's less.
 8. The user is never told that no route was found when the straight line between the ends is clear.
+9. A line of the user's is called sound exactly when it keeps a route's rules on ground, bends, spans and loops: rules 1, 2 and 7, and `--min-span`.
+10. A saved route, read back under the same options, is sound, with the same areas and costs.
+11. No offered route is beaten by a sound line of the user's.
 
 ## Other rules
 - Forbidden ground is homes, wetlands, land with no data, and everything beyond the edge of the grid.
@@ -22,7 +29,8 @@
 - A corridor may run exactly along the edge of a cell without touching it.
 - Bends are at least `--min-span` apart so that one sharp turn can't pass as two gentle ones. The first and last legs may be shorter.
 - Routes are compared by their measures as printed, in whole metres and whole units of money. Routes that tie on all four may both be offered.
-- The cheapest route that was found is always offered. Then come those with the fewest owners, the fewest bends and the least length, among the ones that may still be offered, and after that the cheapest. So a shorter route may be left out for being too like a cheaper one.
+- A route has to add something to the user's lines: it's left out if a sound line beats it, or if it's a near copy of one and no cheaper. A faulty line counts for nothing.
+- Of the other routes that were found, the cheapest is always offered. Then come those with the fewest owners, the fewest bends and the least length, among the ones that may still be offered, and after that the cheapest. So a shorter route may be left out for being too like a cheaper one.
 - Fewer routes than `--routes` are offered if no more are distinct and unbeaten. That isn't an error.
 - Areas are rounded to whole square metres, and a parcel that's touched at all is listed with at least 1.
 - Angles are printed to a tenth of a degree, but the limit applies to the unrounded angle.
@@ -34,4 +42,13 @@
 - If no route is found and `--spacing` wasn't given, the spacing is halved up to twice, until it's half a cell or an eighth of the width. `--spacing` can't be less than half a cell.
 - The printed sketch of a large site leaves out features too small to fill a character's width. `--map` draws them all.
 - A site's file can't be a link that leads out of its folder.
-- `--map` may replace an existing file, but not one of the site's.
+- `--map` and `--save` may replace an existing file, but not one of the site's, the `--lines` file or each other's, by any name.
+- Lines' names are matched as owners' are, and a line is shown by the name in its first row.
+- A line's coordinate that's halfway between two centimetres goes to the even one, as a grid's corner does.
+- A point on the grid's northern or eastern edge is off the grid, in a line as in `--from`.
+- An offered route turns at each of its bends, since reading it back would drop a point where it didn't.
+- A cell is one kind of forbidden ground: a home before a wetland, and either before ground with no data.
+- The cell that's named in a fault is the one whose centre, as printed, is nearest the leg's start.
+- A line is the same line whichever way round it's given.
+- With `--lines`, an end that's off the grid or has no room is still a mistake in the input.
+- A line never hides a route from the search, which still tries all that it would without it.
