@@ -2,6 +2,7 @@
 import parallel
 import ./crowding { Crowding }
 import ./geometry { Point }
+import ./line
 import ./network { Network }
 import ./offers { Aim, Difference }
 import ./polish { polish }
@@ -31,7 +32,7 @@ pub fn find_routes(
   count: Int,
   difference: Difference,
 ) -> List<Route> {
-  claim every one in result { one.keeps_rules(land, asked) }
+  claim every one in result { one.is_fit_to_offer(land, asked) }
 
   explorer = Explorer { land, asked, net }
   real = Weights.real(land, asked)
@@ -71,11 +72,11 @@ pub fn find_routes(
 // and search again as if its owners were paid already, all but a few. That finds a way to do
 // without those few, by using more of the others' land.
 fn Explorer.shed_owners(self, aim: Aim, weighing: Weights, edit found: List<Route>) {
-  proved require every one in found { one.keeps_rules(@land, @asked) }
-  claim every one in found { one.keeps_rules(@land, @asked) }
+  proved require every one in found { one.is_fit_to_offer(@land, @asked) }
+  claim every one in found { one.is_fit_to_offer(@land, @asked) }
 
   loop {
-    invariant every one in found { one.keeps_rules(@land, @asked) }
+    invariant every one in found { one.is_fit_to_offer(@land, @asked) }
 
     owners = best_owners(found, aim)
     groups = min(owners.size, max_groups)
@@ -103,11 +104,12 @@ fn best_owners(found: [Route], aim: Aim) -> List<Size> {
 
 // Searches with each of the weights, and keeps each new line that passes the exact check.
 fn Explorer.try_all(self, trials: [Weights], edit found: List<Route>) {
-  proved require every one in found { one.keeps_rules(@land, @asked) }
-  claim every one in found { one.keeps_rules(@land, @asked) }
+  proved require every one in found { one.is_fit_to_offer(@land, @asked) }
+  claim every one in found { one.is_fit_to_offer(@land, @asked) }
 
-  for checked in parallel.map(@new_lines(trials, found), points => Route(@land, @asked, points)) {
-    invariant every one in found { one.keeps_rules(@land, @asked) }
+  lines = @new_lines(trials, found)
+  for checked in parallel.map(lines, points => Route(@land, @asked, line.simplified(points))) {
+    invariant every one in found { one.is_fit_to_offer(@land, @asked) }
 
     if checked is some(one) { found.push(one) }
   }

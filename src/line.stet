@@ -31,6 +31,42 @@ pub fn turns(points: [Point]) -> List<F64> {
   List.filled_by(points.size - 2, i => turn_degrees(points[i], points[i + 1], points[i + 2]))
 }
 
+// No point repeats the one before, and the line doesn't run straight on through any.
+pub spec fn has_no_idle_points(points: [Point]) -> Bool {
+  every i in 1..points.size { points[i - 1] != points[i] } and every i in 2..points.size {
+    not runs_straight_on(points[i - 2], points[i - 1], points[i])
+  }
+}
+
+// The same line, given by just its ends and the points where it turns.
+pub fn simplified(points: [Point]) -> List<Point> {
+  claim has_no_idle_points(result)
+  claim if has_no_idle_points(points) { result == points }
+
+  var kept = List<Point>()
+  for i, point in points {
+    invariant has_no_idle_points(kept)
+    invariant if has_no_idle_points(points) { kept == points[..i] }
+
+    while kept.size >= 2 and runs_straight_on(kept[kept.size - 2], kept[kept.size - 1], point) {
+      invariant has_no_idle_points(kept)
+      invariant if has_no_idle_points(points) { kept == points[..i] }
+
+      kept.truncate(kept.size - 1)
+    }
+
+    if kept.last() != point { kept.push(point) }
+  }
+
+  kept
+}
+
+// A line that turns right back stays in line too, but that's a bend.
+fn runs_straight_on(before: Point, at: Point, after: Point) -> Bool {
+  (at.x - before.x) * (after.y - at.y) == (at.y - before.y) * (after.x - at.x)
+    and (at.x - before.x) * (after.x - at.x) + (at.y - before.y) * (after.y - at.y) > 0
+}
+
 // The position that's `share` of the way from one point to another.
 pub fn between(from: Point, to: Point, share: F64) -> (F64, F64) {
   (F64(from.x) + share * F64(to.x - from.x), F64(from.y) + share * F64(to.y - from.y))

@@ -20,7 +20,7 @@ type OutputLost { reason: Text }
 spec fn is_right_offer(given: Options, land: Site, asked: Terms, routes: [Route]) -> Bool {
   given.sets_terms(land, asked)
     and 1 <= routes.size <= given.routes
-    and every one in routes { one.keeps_rules(land, asked) }
+    and every one in routes { one.is_fit_to_offer(land, asked) }
     and offers.is_fair_choice(routes)
     and any request: Request {
       given.sets_request(request) and offers.has_no_near_copies(routes, request.difference)

@@ -25,7 +25,7 @@ const enough_points_across = 8
 
 pub fn propose(land: Site, asked: Terms, request: Request) -> List<Route> {
   claim if succeeds {
-    every one in result { one.keeps_rules(land, asked) }
+    every one in result { one.is_fit_to_offer(land, asked) }
   }
 
   claim if succeeds { offers.is_fair_choice(result) }

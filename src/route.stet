@@ -82,6 +82,11 @@ pub spec fn Route.keeps_rules(self, land: Site, asked: Terms) -> Bool {
     and @has_true_measures()
 }
 
+// An idle point would be charged as a bend, and then dropped when the saved route was read back.
+pub spec fn Route.is_fit_to_offer(self, land: Site, asked: Terms) -> Bool {
+  @keeps_rules(land, asked) and line.has_no_idle_points(@points)
+}
+
 // Returns none if the corridor through `points` breaks a rule.
 pub fn Route.new(land: Site, asked: Terms, points: [Point]) -> Route? {
   claim (result is not none) == is_allowed(land, asked, points)
