@@ -2,9 +2,11 @@
 //
 // Exits with 1 if no route was found, 2 for a mistake in the input, and 3 if output was lost.
 import cli
+import file_details
 import io
 import system
 import ./frame { Metres }
+import ./line_file
 import ./offers
 import ./options { Options }
 import ./plan { NoRoute, Request }
@@ -42,9 +44,11 @@ fn run(given: Options) {
   folder = given.site.path()
   if given.map is some(map) { refuse_input_as_output("--map", map.path(), folder) }
   land = site.load(input => io.read_text("{folder}/{input.file_name}"), given.road_percent)
+  refuse_overwriting_by_save(given)
   asked = given.terms(land)
   routes = plan.propose(land, asked, given.request(land, asked))
   if given.map is some(map) { save(map.path(), svg_map.draw(land, asked.width, routes)) }
+  if given.save is some(file) { save(file.path(), line_file.text(land.frame, routes)) }
   text = report.text(land, asked, routes, given.routes)
   io.with_stdout(print => print(text)) catch e { fail OutputLost { reason: "{e}" } }
 }
@@ -55,6 +59,29 @@ fn refuse_input_as_output(option: Str, output: Path, folder: Path) {
       fail Problem { message: "{option} would overwrite {input.file_name}" }
     }
   }
+}
+
+// The inputs have been read by now, so a path that can't be followed is an output's.
+fn refuse_overwriting_by_save(given: Options) {
+  file = given.save else return
+  {
+    refuse_input_as_output("--save", file.path(), given.site.path())
+    if given.map is some(map) and is_same_output(file.path(), map.path()) {
+      fail Problem { message: "--save and --map would overwrite each other" }
+    }
+  } catch io.Error(e) {
+    fail OutputLost { reason: e.unquoted() }
+  }
+}
+
+// A save follows a link even if there's no file at its end yet.
+fn is_same_output(first: Path, second: Path) -> Bool {
+  if io.stat(first) is not none or io.stat(second) is not none {
+    return io.is_same_file(first, second)
+  }
+
+  (one, other) = (file_details.resolve_link(first), file_details.resolve_link(second))
+  io.is_within(one, other) and io.is_within(other, one)
 }
 
 fn save(path: Path, text: Str) {

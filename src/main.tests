@@ -140,12 +140,42 @@ test "the map shows the strip to scale, and escapes names" with scenarios {
 
 test "an output can't replace an input, and one that can't be saved exits with 3" with scenarios {
   with_site(() => {
-    for input in site.Input.all {
-      expect run_command("{along_the_road} --map site/{input.file_name}")
-        == refusal(2, "--map would overwrite {input.file_name}")
-    }
+    for option in ["--map", "--save"] {
+      for input in site.Input.all {
+        expect run_command("{along_the_road} {option} site/{input.file_name}")
+          == refusal(2, "{option} would overwrite {input.file_name}")
+      }
 
-    expect run_command("{along_the_road} --map missing/out.svg").exit_code == 3
+      expect run_command("{along_the_road} {option} missing/out").exit_code == 3
+    }
+  })
+}
+
+test "--save replaces its file with the routes, and leaves the report as it was" with scenarios {
+  with_site(() => {
+    scenarios.write_file("out.csv", "older")
+    expect run_command("{along_the_road} --save out.csv --map out.svg")
+      == run_command(along_the_road)
+    expect scenarios.read_file("out.csv")
+      == "line,easting,northing\n1,1005.00,2005.00\n1,1055.00,2005.00\n"
+  })
+}
+
+test "--save and --map can't share a file, whether or not it exists" with scenarios {
+  with_site(() => {
+    both = "{along_the_road} --save out --map {each("out", "./out", "site/../out")}"
+    expect run_command(both) == refusal(2, "--save and --map would overwrite each other")
+    expect scenarios.read_file("out") is none
+    scenarios.write_file("out", "older")
+    expect run_command(both) == refusal(2, "--save and --map would overwrite each other")
+    expect scenarios.read_file("out") == "older"
+  })
+}
+
+test "a search that fails saves nothing" with scenarios {
+  with_site(() => {
+    expect run_command("site --from 1005,2005 --to 1055,2025 --width 10 --save out").exit_code == 1
+    expect scenarios.read_file("out") is none
   })
 }
 

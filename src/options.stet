@@ -22,6 +22,7 @@ pub data Options {
   to: Place,                    // where the line ends
   width: PositiveLength,        // the width of the strip
   map: cli.File?,               // save maps to scale, as SVG
+  save: cli.File?,              // save the routes' points, as CSV
   max_bend: Degrees = 60.0,     // the sharpest turn that's allowed
   min_span: Length?,            // the least distance between bends (default: the width)
   line_cost: Price = 500.0,     // the cost of a metre of line
@@ -42,6 +43,7 @@ pub Options is cli.Cli {
   to as "--to EAST,NORTH",
   width as "--width METRES",
   map as "--map FILE",
+  save as "--save FILE",
   max_bend as "--max-bend DEGREES",
   min_span as "--min-span METRES",
   line_cost as "--line-cost COST",

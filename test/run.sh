@@ -34,5 +34,16 @@ expect_text err 'no route was found'
 expect_exit 2 "$PROGRAM" missing $ends --width 30
 expect_text err 'no such file or folder'
 
+# A link names the same file, even before that file exists.
+quick="$ends --width 30 --routes 1 --spacing 100"
+ln -s routes.csv link
+expect_exit 2 "$PROGRAM" "$valley" $quick --save routes.csv --map link
+expect_text err overwrite
+[ ! -e routes.csv ] || { echo "a refused run wrote routes.csv"; exit 1; }
+
+ln -s circle circle
+expect_exit 3 "$PROGRAM" "$valley" $quick --save circle
+expect_exit 3 "$PROGRAM" "$valley" $quick --save /dev/full
+
 expect_exit 0 "$PROGRAM" --help
 expect_text out usage
