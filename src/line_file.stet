@@ -1,6 +1,65 @@
-// The CSV file of named lines, which `--save` writes.
-import ./frame { Frame }
+// The CSV file of named lines, which `--lines` reads and `--save` writes.
+import csv
+import unicode
+import ./frame { Frame, Metres }
+import ./geometry { Point }
+import ./line
+import ./problem { Problem }
+import ./register
 import ./route { Route }
+
+// A line as the user drew it, which may break any of a route's rules.
+pub type Drawn { pub readonly name: Text, pub readonly points: List<Point> }
+  claim @points.size >= 2 and line.has_no_idle_points(@points)
+
+// The numbers are read later, so that a mistake in one can name its line.
+data Row { line: Text, easting: Text, northing: Text }
+Row is csv.Csv
+
+pub fn Drawn.new(name: Str, points: [Point]) -> Drawn {
+  kept = line.simplified(points)
+  if kept.size < 2 {
+    fail Problem { message: "line {name} has fewer than two points" }
+  }
+
+  Drawn { name, points: kept }
+}
+
+// Names are compared by their keys, as owners' names are.
+pub fn parse(contents: Str, grid: Frame) -> List<Drawn> {
+  rows = register.decode<Row>(contents)
+  if rows.is_empty() { fail Problem { message: "there are no lines" } }
+
+  var groups = Map<Text, List<Row>>(), last_key = ""
+  for row in rows {
+    key = unicode.name_key(row.line)
+    if key.is_empty() { fail Problem { message: "a line has no name" } }
+    if key != last_key and groups.has(key) {
+      fail Problem { message: "line {row.line} returns after another line" }
+    }
+
+    groups.get_or_insert(key, []).push(row)
+    last_key = key
+  }
+
+  groups.map((_, group) => Drawn(group[0].line, group.map(row => row.point(grid))))
+}
+
+fn Row.point(self, grid: Frame) -> Point {
+  (some(easting), some(northing)) = (@easting.to_float(), @northing.to_float()) else fail Problem {
+    message: "line {@line}: expected two numbers, but found {@easting},{@northing}",
+  }
+
+  nearest_point(grid, easting, northing)
+    else fail Problem { message: "line {@line}: {@easting},{@northing} is off the grid" }
+}
+
+// A grid may reach past the largest `Coordinate`, and so may a saved bend.
+fn nearest_point(grid: Frame, easting: F64, northing: F64) -> Point? {
+  x = try (try Metres.from_float(easting, :half_even)).checked_sub(grid.corner.easting)
+  y = try (try Metres.from_float(northing, :half_even)).checked_sub(grid.corner.northing)
+  grid.point(x.units, y.units)
+}
 
 // The routes are named by their numbers in the report.
 pub fn text(grid: Frame, routes: [Route]) -> Text {

@@ -48,7 +48,8 @@ pub fn parse_parcels(text: Str, owners: [Owner]) -> List<Parcel> {
   parcels
 }
 
-fn decode<Row: csv.Csv + Owned>(text: Str) -> List<Row> {
+// Reads any of the user's tables.
+pub fn decode<Row: csv.Csv + Owned>(text: Str) -> List<Row> {
   csv.decode<Row>(text, ',', csv.RecordOptions { trim_cells: true }) catch e {
     fail Problem { message: "{e}" }
   }
