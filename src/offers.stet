@@ -112,7 +112,7 @@ fn can_join(offered: [Route], candidate: Route, difference: Difference) -> Bool 
   )
 }
 
-fn beats(a: Measures, b: Measures) -> Bool {
+pub fn beats(a: Measures, b: Measures) -> Bool {
   a != b
     and a.cost <= b.cost
     and a.length <= b.length

@@ -1,6 +1,8 @@
 // Small sites for tests, drawn as text.
 import ./frame { Frame, Place }
 import ./geometry { Point }
+import ./line_file { Drawn }
+import ./own_line { OwnLine }
 import ./register { Fee, Owner, Parcel }
 import ./site { Cell, Site }
 import ./terms { Degrees, Prices, Terms }
@@ -37,4 +39,10 @@ pub fn at(x: Int, y: Int) -> Point { Point { x: x * 100, y: y * 100 } }
 pub fn terms_of(start: Point, end: Point, width: Int = 10, max_bend: Degrees = 90.0) -> Terms {
   prices = Prices { per_metre: 3.0, per_bend: 100.0, per_degree: 2.0 }
   Terms { start, end, width: width * 100, max_bend, min_span: width * 100, prices }
+}
+
+// The line is checked against the usual terms.
+pub fn own_line_of(land: Site, name: Str, points: [Point]) -> OwnLine {
+  drawn = Drawn(name, points) catch e { panic("{e.message}") }
+  OwnLine(land, terms_of(points[0], points[points.size - 1]), drawn)
 }
