@@ -9,7 +9,7 @@ import ./frame { Metres }
 import ./line_file
 import ./offers
 import ./options { Options }
-import ./plan { NoRoute, Request }
+import ./plan { NoRoute, Proposal, Request }
 import ./problem { Problem }
 import ./report
 import ./route { Route }
@@ -31,13 +31,16 @@ spec fn is_right_offer(given: Options, land: Site, asked: Terms, routes: [Route]
 
 fn run(given: Options) {
   // What's reported and drawn keeps the rules, under the options that were given.
-  claim before report.text(land, asked, routes, _) { is_right_offer(given, land, asked, routes) }
+  claim before report.text(land, _, proposal) {
+    proposal is some(offer) and is_right_offer(given, land, offer.asked, offer.routes)
+  }
+
   claim before svg_map.draw(land, width, routes) {
     width == given.width.units and any asked: Terms { is_right_offer(given, land, asked, routes) }
   }
 
   // The site that they're judged against is the one that was loaded.
-  claim before report.text(land, _, _, _) { site.load returned land }
+  claim before report.text(land, _, _) { site.load returned land }
   claim before svg_map.draw(land, _, _) { site.load returned land }
   claim before site.load(_, road_percent) { road_percent == given.road_percent }
 
@@ -49,7 +52,7 @@ fn run(given: Options) {
   routes = plan.propose(land, asked, given.request(land, asked))
   if given.map is some(map) { save(map.path(), svg_map.draw(land, asked.width, routes)) }
   if given.save is some(file) { save(file.path(), line_file.text(land.frame, routes)) }
-  text = report.text(land, asked, routes, given.routes)
+  text = report.text(land, [], Proposal { asked, routes, wanted: given.routes })
   io.with_stdout(print => print(text)) catch e { fail OutputLost { reason: "{e}" } }
 }
 

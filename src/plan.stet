@@ -14,6 +14,9 @@ import ./weights { Weights }
 // `spacing` is the lattice's, and is chosen to suit the site if it's none.
 pub data Request { count: Int, difference: Difference, spacing: Width? = none }
 
+// What came of a search for up to `wanted` routes.
+pub data Proposal { asked: Terms, routes: List<Route>, wanted: Int }
+
 // `cut_off` means that no route exists. After `not_found`, one still may, on a finer lattice.
 pub type NoRoute = cut_off | not_found(spacing: Width)
 
@@ -22,6 +25,9 @@ const max_refinements = 2
 
 // A lattice with this many points across the strip's width seldom gains from more, and is slow.
 const enough_points_across = 8
+
+// There are no routes if nothing was searched.
+pub fn routes_of(proposal: Proposal?) -> List<Route> { proposal?.routes else [] }
 
 pub fn propose(land: Site, asked: Terms, request: Request) -> List<Route> {
   claim if succeeds {

@@ -1,4 +1,4 @@
-import ./sketch { at, site_of, terms_of }
+import ./sketch { at, own_line_of, site_of, terms_of }
 
 // The owners are a to d, with fees of 1,000 to 4,000, and the parcels are numbered from 101.
 fn sample_site() -> Site {
@@ -31,7 +31,7 @@ test "each route is printed with its own map, angles, areas and costs" {
   bent = Route(land, asked, [asked.start, at(25, 5), at(65, 35), at(95, 45), asked.end])
     else panic("it's allowed")
   straight = Route(land, asked, [asked.start, asked.end]) else panic("it's allowed")
-  report = text(land, asked, [bent, straight], 2)
+  report = text(land, [], Proposal { asked, routes: [bent, straight], wanted: 2 })
   expect report.lines().filter(row => row.starts_with("|A")) == ["|A*O**...  *B|", "|A**********B|"]
   expect tables(report) == """
     2 corridors, 10 m wide, with no bend over 82.5°
@@ -88,4 +88,37 @@ test "each route is printed with its own map, angles, areas and costs" {
     Negotiating with d   4,000
     Total               11,509
     """
+}
+
+// The faulty line is the shortest of all, and has the fewest bends.
+test "a sound line is a rival for what a route is best for, and a faulty one isn't" {
+  land = sample_site()
+  asked = terms_of(at(5, 5), at(115, 5))
+  bent = Route(land, asked, [asked.start, at(25, 5), at(65, 35), at(95, 45), asked.end])
+    else panic("it's allowed")
+  proposal = Proposal { asked, routes: [bent], wanted: 1 }
+  faulty = own_line_of(land, "edge", [at(5, 4), at(115, 5)])
+  straight = own_line_of(land, "direct", [asked.start, asked.end])
+  expect text(land, [faulty], proposal).contains("3  cost, length, bends, owners\n")
+  expect text(land, [faulty, straight], proposal).starts_with("""
+    2 lines of your own, checked for a width of 10 m and bends up to 90°
+
+    Line      Cost  Length (m)  Bends  Owners  Verdict
+    edge         -         110      0       -  1 fault
+    direct  11,509         110      0       4  sound
+
+    1 corridor, 10 m wide, with no bend over 90°
+
+    Route   Cost  Length (m)  Bends  Owners  Best for
+    1      8,713         146      3       3  cost, owners
+
+    Line edge
+
+    """)
+}
+
+test "a line's name can't control the terminal" {
+  land = sample_site()
+  report = text(land, [own_line_of(land, "a\u{1b}\nb", [at(5, 5), at(115, 5)])], none)
+  expect report.count("a\u{fffd}\u{fffd}b") == 2 and not report.contains("\u{1b}")
 }

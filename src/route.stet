@@ -112,13 +112,15 @@ pub fn Route.new(land: Site, asked: Terms, points: [Point]) -> Route? {
 
   measures = Measures {
     cost: costs.total(),
-    length: rounded(metres),
+    length: whole_metres(points),
     bends: angles.size,
     owners: owners.size,
   }
 
   Route { points, takings, owners, costs, measures }
 }
+
+pub fn whole_metres(points: [Point]) -> Int { rounded(line.length(points) / 100.0) }
 
 fn owners_of(land: Site, touched: [Bool]) -> List<Size> {
   require touched.size == land.parcels.size
