@@ -30,10 +30,12 @@ pub spec fn is_fair_choice(routes: [Route]) -> Bool {
   }
 }
 
-// The lines are the same, or one of them has too little of its length away from the other.
+// The lines are the same, either way round, or one has too little of its length away from the
+// other.
 pub spec fn is_near_copy(a: Route, b: Route, difference: Difference) -> Bool {
   separation = F64(difference.separation)
   not (a.points != b.points
+    and a.points != b.points.reversed()
     and 100.0 * share_apart(a.points, b.points, separation) >= F64(difference.percent)
     and 100.0 * share_apart(b.points, a.points, separation) >= F64(difference.percent))
 }
@@ -50,6 +52,30 @@ spec fn is_needless(one: Route, offered: [Route], difference: Difference) -> Boo
   any other in offered {
     is_near_copy(one, other, difference) or not has_an_edge(one.measures, other.measures)
   }
+}
+
+// No rival beats the route, and it's cheaper than any that it's a near copy of.
+pub spec fn adds_something(one: Route, rivals: [Route], difference: Difference) -> Bool {
+  every rival in rivals {
+    has_an_edge(one.measures, rival.measures)
+      and (one.measures.cost < rival.measures.cost or not is_near_copy(one, rival, difference))
+  }
+}
+
+// The `rivals` are the user's sound lines.
+pub fn worth_adding(found: [Route], rivals: [Route], difference: Difference) -> List<Route> {
+  claim every one in result { found.has(one) and adds_something(one, rivals, difference) }
+  claim every one in found {
+    if adds_something(one, rivals, difference) { result.has(one) }
+  }
+
+  found.filter(one => rivals.all(rival => adds_to(one, rival, difference)))
+}
+
+fn adds_to(one: Route, rival: Route, difference: Difference) -> Bool {
+  not beats(rival.measures, one.measures)
+    and (one.measures.cost < rival.measures.cost
+      or are_distinct(one.points, rival.points, difference))
 }
 
 // Returns up to `count` routes, cheapest first. The aims take turns to pick their best route that
@@ -121,7 +147,10 @@ pub fn beats(a: Measures, b: Measures) -> Bool {
 }
 
 fn are_distinct(a: [Point], b: [Point], difference: Difference) -> Bool {
-  a != b and is_enough_apart(a, b, difference) and is_enough_apart(b, a, difference)
+  a != b
+    and a != b.reversed()
+    and is_enough_apart(a, b, difference)
+    and is_enough_apart(b, a, difference)
 }
 
 fn is_enough_apart(points: [Point], other: [Point], difference: Difference) -> Bool {

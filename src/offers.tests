@@ -18,16 +18,38 @@ const drawing = """
   """
 
 // Each route is given by how far north it is halfway along, and 45 is straight.
-fn offered(norths: [Int], count: Int = 9, difference: Difference = usual) -> List<Int> {
+fn routes_by(norths: [Int], start: Point = at(5, 45), end: Point = at(195, 45)) -> List<Route> {
   land = site_of(drawing)
-  asked = terms_of(at(5, 45), at(195, 45))
-  found = norths.map(north => {
+  norths.map(north => {
     bends: List<Point> = if north == 45 { [] } else { [at(100, north)] }
-    Route(land, asked, [asked.start] + bends + [asked.end]) else panic("it's allowed")
+    Route(land, terms_of(start, end), [start] + bends + [end]) else panic("it's allowed")
   })
+}
 
-  choose(found, count, difference)
-    .map(one => if one.points.size == 2 { 45 } else { one.points[1].y / 100 })
+fn norths_of(routes: [Route]) -> List<Int> {
+  routes.map(one => if one.points.size == 2 { 45 } else { one.points[1].y / 100 })
+}
+
+fn offered(norths: [Int], count: Int = 9, difference: Difference = usual) -> List<Int> {
+  norths_of(choose(routes_by(norths), count, difference))
+}
+
+fn added(norths: [Int], rivals: [Int]) -> List<Int> {
+  norths_of(worth_adding(routes_by(norths), routes_by(rivals), usual))
+}
+
+test "a route that a line beats adds nothing, but a distinct one that ties does" {
+  expect added([5, 20, 45, 85], rivals: [70]) == [20, 45]
+}
+
+test "a near copy of a line only adds something if it's cheaper" {
+  expect added([70, 68], rivals: [70]) == [68]
+  expect added([45], rivals: [58]) == [] and added([58], rivals: [45]) == [58]
+}
+
+test "a line's own course adds nothing, either way round, even if no difference is asked for" {
+  rivals = each(routes_by([45]), routes_by([45], start: at(195, 45), end: at(5, 45)))
+  expect worth_adding(routes_by([45]), rivals, Difference { separation: 0, percent: 0 }) == []
 }
 
 test "routes that trade one measure for another are all offered, cheapest first" {

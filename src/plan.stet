@@ -29,14 +29,19 @@ const enough_points_across = 8
 // There are no routes if nothing was searched.
 pub fn routes_of(proposal: Proposal?) -> List<Route> { proposal?.routes else [] }
 
-pub fn propose(land: Site, asked: Terms, request: Request) -> List<Route> {
+// The `rivals` are the user's sound lines. Returns no routes if none that was found adds to them.
+pub fn propose(land: Site, asked: Terms, request: Request, rivals: [Route] = []) -> List<Route> {
   claim if succeeds {
     every one in result { one.is_fit_to_offer(land, asked) }
   }
 
   claim if succeeds { offers.is_fair_choice(result) }
   claim if succeeds { offers.has_no_near_copies(result, request.difference) }
-  claim if succeeds and request.count > 0 { 1 <= result.size <= request.count }
+  claim if succeeds and request.count > 0 { result.size <= request.count }
+  claim if succeeds and request.count > 0 and rivals.is_empty() { result.size >= 1 }
+  claim if succeeds {
+    every one in result { offers.adds_something(one, rivals, request.difference) }
+  }
 
   // Nobody is told that there's no route when the straight line is clear.
   claim if asked.start != asked.end
@@ -51,12 +56,17 @@ pub fn propose(land: Site, asked: Terms, request: Request) -> List<Route> {
   loop {
     net = Network(land, asked, spacing)
     found = explore.find_routes(land, asked, net, request.count, request.difference)
-    if not found.is_empty() {
-      return offers.choose(found, request.count, request.difference)
+    additions = offers.worth_adding(found, rivals, request.difference)
+    if not additions.is_empty() {
+      return offers.choose(additions, request.count, request.difference)
     }
 
     // The search only estimates what's clear, so the exact check may have refused its line.
-    if straight is some(one) { return [one] }
+    if straight is some(one) {
+      return offers.worth_adding([one], rivals, request.difference)
+    }
+
+    if not found.is_empty() { return [] }
 
     half = network.half_cell(land)
     is_fine = spacing <= max(half, asked.width / enough_points_across)

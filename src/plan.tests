@@ -21,8 +21,8 @@ test "a spacing that's given is used, and isn't refined" {
   expect propose(land, asked, Request { ..usual, spacing: 2000 }) fails :not_found(2000)
 }
 
-test "both ways round a lake are offered, if each has something to offer" {
-  land = site_of("""
+fn lake() -> Site {
+  site_of("""
     aaaaaaaaaaaaaaaaaaaa
     aaaaaaaaaaaaaaaaaaaa
     aaaaaaaaaaaaaaaaaaaa
@@ -34,10 +34,21 @@ test "both ways round a lake are offered, if each has something to offer" {
     aaaaaaaabbccaaaaaaaa
     aaaaaaaabbccaaaaaaaa
     """)
+}
+
+test "both ways round a lake are offered, if each has something to offer" {
+  land = lake()
   [north, south] =
     propose(land, terms_of(at(5, 40), at(195, 40)), usual) else panic("expected two routes")
   expect north.owners == [0] and north.points[1].y > 7000
   expect south.owners == [0, 1, 2] and south.measures.length < north.measures.length
+}
+
+test "a route that the user has already isn't offered" {
+  asked = terms_of(at(5, 40), at(195, 40))
+  [north, south] = propose(lake(), asked, usual) else panic("expected two routes")
+  expect propose(lake(), asked, usual, [north]) == [south]
+  expect propose(lake(), asked, usual, [south, north]) == []
 }
 
 test "a dearer route is offered for having fewer owners" {
