@@ -24,13 +24,14 @@ const max_groups = 8
 
 type Explorer { land: read Site, asked: Terms, net: read Network }
 
-// Returns no routes if the network has none.
+// Returns no routes if the network has none. The `rivals` are the user's sound lines.
 pub fn find_routes(
   land: Site,
   asked: Terms,
   net: Network,
   count: Int,
   difference: Difference,
+  rivals: [Route],
 ) -> List<Route> {
   claim every one in result { one.is_fit_to_offer(land, asked) }
 
@@ -51,21 +52,44 @@ pub fn find_routes(
   explorer.shed_owners(:cheapest, real, edit found)
   explorer.shed_owners(:fewest_owners, real.favouring(:fewest_owners, strong, typical), edit found)
 
-  // Each round looks for one more route, away from those that would be offered before it.
-  for taken in 1..count {
-    chosen = offers.choose(found, taken, difference)
+  // A better route may run beside a poor line of the user's, so at first their lines are ignored.
+  explorer.seek_alternatives([], count, difference, typical, edit found)
+  if not rivals.is_empty() {
+    explorer.seek_alternatives(rivals, count, difference, typical, edit found)
+  }
+
+  found
+}
+
+// Each round looks for one more route, away from the rivals and the routes that would be offered
+// before it.
+fn Explorer.seek_alternatives(
+  self,
+  rivals: [Route],
+  count: Int,
+  difference: Difference,
+  typical: Measures,
+  edit found: List<Route>,
+) {
+  proved require every one in found { one.is_fit_to_offer(@land, @asked) }
+  claim every one in found { one.is_fit_to_offer(@land, @asked) }
+
+  real = Weights.real(@land, @asked)
+  for taken in 0..count {
+    invariant every one in found { one.is_fit_to_offer(@land, @asked) }
+
+    chosen = offers.choose(offers.worth_adding(found, rivals, difference), taken, difference)
     if chosen.size < taken { break }
-    lines = chosen.map(one => one.points)
-    crowded = Crowding(land.frame, net.spacing, lines, difference.separation)
-    explorer.try_all(
+    lines = (chosen + rivals).map(one => one.points)
+    if lines.is_empty() { continue }
+    crowded = Crowding(@land.frame, @net.spacing, lines, difference.separation)
+    @try_all(
       Aim.all.flat_map(aim => pushes.map(push => {
         real.favouring(aim, mild, typical).avoiding(crowded, push, typical)
       })),
       edit found,
     )
   }
-
-  found
 }
 
 // A search can't tell which owners it will have to pay further on. So take the aim's best route,

@@ -55,7 +55,7 @@ pub fn propose(land: Site, asked: Terms, request: Request, rivals: [Route] = [])
   var refinements_left = if request.spacing is none { max_refinements } else { 0 }
   loop {
     net = Network(land, asked, spacing)
-    found = explore.find_routes(land, asked, net, request.count, request.difference)
+    found = explore.find_routes(land, asked, net, request.count, request.difference, rivals)
     additions = offers.worth_adding(found, rivals, request.difference)
     if not additions.is_empty() {
       return offers.choose(additions, request.count, request.difference)

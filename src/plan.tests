@@ -51,6 +51,20 @@ test "a route that the user has already isn't offered" {
   expect propose(lake(), asked, usual, [south, north]) == []
 }
 
+// With one route to find, only the user's line makes the search look for an alternative.
+test "the search looks for an alternative to the user's line" {
+  asked = terms_of(at(5, 40), at(195, 40))
+  [north, south] = propose(lake(), asked, usual) else panic("expected two routes")
+  expect propose(lake(), asked, Request { ..usual, count: 1 }, [north]) == [south]
+}
+
+test "a poor line doesn't hide the better route beside it" {
+  asked = terms_of(at(5, 40), at(195, 40))
+  poor = Route(lake(), asked, [asked.start, at(100, 15), asked.end]) else panic("it's allowed")
+  [north, south] = propose(lake(), asked, usual) else panic("expected two routes")
+  expect propose(lake(), asked, usual, [north, poor]) == [south]
+}
+
 test "a dearer route is offered for having fewer owners" {
   land = site_of(
     drawing: """
