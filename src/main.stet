@@ -35,13 +35,13 @@ fn run(given: Options) {
     proposal is some(offer) and is_right_offer(given, land, offer.asked, offer.routes)
   }
 
-  claim before svg_map.draw(land, width, routes) {
+  claim before svg_map.draw(land, width, _, routes) {
     width == given.width.units and any asked: Terms { is_right_offer(given, land, asked, routes) }
   }
 
   // The site that they're judged against is the one that was loaded.
   claim before report.text(land, _, _) { site.load returned land }
-  claim before svg_map.draw(land, _, _) { site.load returned land }
+  claim before svg_map.draw(land, _, _, _) { site.load returned land }
   claim before site.load(_, road_percent) { road_percent == given.road_percent }
 
   folder = given.site.path()
@@ -50,7 +50,10 @@ fn run(given: Options) {
   refuse_overwriting_by_save(given)
   asked = given.terms(land)
   routes = plan.propose(land, asked, given.request(land, asked))
-  if given.map is some(map) { save(map.path(), svg_map.draw(land, asked.width, routes)) }
+  if given.map is some(map) {
+    save(map.path(), svg_map.draw(land, asked.width, [], routes))
+  }
+
   if given.save is some(file) { save(file.path(), line_file.text(land.frame, routes)) }
   text = report.text(land, [], Proposal { asked, routes, wanted: given.routes })
   io.with_stdout(print => print(text)) catch e { fail OutputLost { reason: "{e}" } }

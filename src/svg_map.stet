@@ -1,9 +1,10 @@
-// One SVG sheet, with a map to scale for each route, and the areas that it needs below it.
+// One SVG sheet, with a map to scale for each line and route, and the areas that it needs below it.
 import markup
 import printf
 import ./frame { Metres, short }
 import ./geometry { Point, Width }
-import ./route { Measures, Route }
+import ./own_line { OwnLine }
+import ./route { Measures, Route, Taking }
 import ./site { Site }
 import ./strip
 import ./svg_land { Paint }
@@ -25,14 +26,19 @@ type Sheet {
   label_spots: List<(Int, Int)?>,
 }
 
-pub fn draw(land: Site, width: Width, routes: [Route]) -> Text {
+type Panel { title: Text, points: List<Point>, takings: List<Taking> }
+
+pub fn draw(land: Site, width: Width, lines: [OwnLine], routes: [Route]) -> Text {
   zoom = min(F64(map_width) / F64(land.frame.columns), F64(max_map_height) / F64(land.frame.rows))
   map_height = strip.whole((zoom * F64(land.frame.rows)).ceil())
   sheet = Sheet { land, width, zoom, map_height, label_spots: svg_land.label_spots(land) }
 
+  var contents = lines.map(line_panel)
+  for index, one in routes { contents.push(route_panel("Route {index + 1}", one)) }
+
   var panels = List<Html>(), top = 3 * margin
-  for index, one in routes {
-    panels.push("<g transform='translate({margin} {top})'>{sheet.panel(index + 1, one)}</g>")
+  for one in contents {
+    panels.push("<g transform='translate({margin} {top})'>{sheet.panel(one)}</g>")
     top += map_height + (one.takings.size.ceil_div(list_columns) + 4) * line_height
   }
 
@@ -50,6 +56,25 @@ pub fn draw(land: Site, width: Width, routes: [Route]) -> Text {
 
     """
   page.xml()
+}
+
+fn line_panel(own: OwnLine) -> Panel {
+  name = "Line {printf.replace_control_chars(own.name)}"
+  match own.standing {
+    :sound(one) => route_panel(name, one)
+    :faulty(found) => Panel {
+      title: "{name}: faulty, with {found.size.with_noun("fault", "faults")}",
+      points: own.points,
+      takings: [],
+    }
+  }
+}
+
+fn route_panel(name: Str, one: Route) -> Panel {
+  Measures { cost, length, bends, owners } = one.measures
+  title = "{name}: cost {cost.with_commas()}, {length.with_commas()} m, "
+    + "{bends.with_noun("bend", "bends")}, {owners.with_noun("owner", "owners")}"
+  Panel { title, points: one.points, takings: one.takings }
 }
 
 fn legend() -> List<Html> {
@@ -87,14 +112,13 @@ fn Sheet.position(self, point: Point) -> (Text, Text) {
   (@pixels(point.x).to_fixed(2), (F64(@map_height) - @pixels(point.y)).to_fixed(2))
 }
 
-fn Sheet.panel(self, number: Int, one: Route) -> Html {
-  Measures { cost, length, bends, owners } = one.measures
+fn Sheet.panel(self, one: Panel) -> Html {
   var is_needed = List.filled(@land.parcels.size, false)
   for taking in one.takings { is_needed[taking.parcel] = true }
   needed =
     svg_land.area_path(@land, 1, cell => not cell.cover.is_forbidden and is_needed[cell.parcel])
   """
-    <text y="10" font-size="16" font-weight="bold">Route {number}: cost {cost.with_commas()}, {length.with_commas()} m, {bends.with_noun("bend", "bends")}, {owners.with_noun("owner", "owners")}</text>
+    <text y="10" font-size="16" font-weight="bold">{one.title}</text>
     <g transform="translate(0 {line_height})">
     <g transform="translate(0 {@map_height}) scale({@zoom} {-@zoom})" shape-rendering="crispEdges"><use href="#ground"/><path d="{needed}" fill="{Paint.parcel.color}" fill-opacity="0.35"/><use href="#features"/></g>
     {@corridor(one.points)}{@takings(one)}
@@ -121,7 +145,7 @@ fn Sheet.corridor(self, points: [Point]) -> List<Html> {
 }
 
 // Each parcel's number on the map, and its line in the list below.
-fn Sheet.takings(self, one: Route) -> List<Html> {
+fn Sheet.takings(self, one: Panel) -> List<Html> {
   var labels = List<Html>()
   size = @land.frame.cell_size
   for index, taking in one.takings {
