@@ -25,6 +25,10 @@ pub fn Drawn.new(name: Str, points: [Point]) -> Drawn {
   Drawn { name, points: kept }
 }
 
+pub fn Drawn.start(self) -> Point { @points[0] }
+
+pub fn Drawn.end(self) -> Point { @points[@points.size - 1] }
+
 // Names are compared by their keys, as owners' names are.
 pub fn parse(contents: Str, grid: Frame) -> List<Drawn> {
   rows = register.decode<Row>(contents)

@@ -1,42 +1,35 @@
 // corridor SITE --from EAST,NORTH --to EAST,NORTH --width METRES
+// corridor SITE --lines FILE --width METRES
 //
-// Exits with 1 if no route was found, 2 for a mistake in the input, and 3 if output was lost.
+// Exits with 1 if no route was found, 2 for a mistake in the input, 3 if output was lost, and 4 if
+// one of the user's lines is faulty.
 import cli
 import file_details
 import io
 import system
 import ./frame { Metres }
-import ./line_file
-import ./offers
+import ./line_file { Drawn }
 import ./options { Options }
-import ./plan { NoRoute, Proposal, Request }
+import ./plan { NoRoute, Proposal }
 import ./problem { Problem }
 import ./report
-import ./route { Route }
 import ./site { Site }
+import ./study { Study }
 import ./svg_map
-import ./terms { Terms }
 
 type OutputLost { reason: Text }
 
-spec fn is_right_offer(given: Options, land: Site, asked: Terms, routes: [Route]) -> Bool {
-  given.sets_terms(land, asked)
-    and 1 <= routes.size <= given.routes
-    and every one in routes { one.is_fit_to_offer(land, asked) }
-    and offers.is_fair_choice(routes)
-    and any request: Request {
-      given.sets_request(request) and offers.has_no_near_copies(routes, request.difference)
-    }
-}
-
-fn run(given: Options) {
+// Returns whether any of the user's lines is faulty.
+fn run(given: Options) -> Bool {
   // What's reported and drawn keeps the rules, under the options that were given.
-  claim before report.text(land, _, proposal) {
-    proposal is some(offer) and is_right_offer(given, land, offer.asked, offer.routes)
+  claim before report.text(land, lines, proposal) {
+    study.is_right_offer(given, land, lines, proposal)
   }
 
-  claim before svg_map.draw(land, width, _, routes) {
-    width == given.width.units and any asked: Terms { is_right_offer(given, land, asked, routes) }
+  claim before svg_map.draw(land, width, lines, routes) {
+    width == given.width.units and any proposal: Proposal? {
+      study.is_right_offer(given, land, lines, proposal) and routes == plan.routes_of(proposal)
+    }
   }
 
   // The site that they're judged against is the one that was loaded.
@@ -45,25 +38,38 @@ fn run(given: Options) {
   claim before site.load(_, road_percent) { road_percent == given.road_percent }
 
   folder = given.site.path()
-  if given.map is some(map) { refuse_input_as_output("--map", map.path(), folder) }
+  if given.map is some(map) { refuse_input_as_output("--map", map.path(), given) }
   land = site.load(input => io.read_text("{folder}/{input.file_name}"), given.road_percent)
+  drawn = read_lines(given, land)
   refuse_overwriting_by_save(given)
-  asked = given.terms(land)
-  routes = plan.propose(land, asked, given.request(land, asked))
+  Study { lines, proposal } = Study(given, land, drawn)
+  routes = plan.routes_of(proposal)
   if given.map is some(map) {
-    save(map.path(), svg_map.draw(land, asked.width, [], routes))
+    save(map.path(), svg_map.draw(land, given.width.units, lines, routes))
   }
 
   if given.save is some(file) { save(file.path(), line_file.text(land.frame, routes)) }
-  text = report.text(land, [], Proposal { asked, routes, wanted: given.routes })
+  text = report.text(land, lines, proposal)
   io.with_stdout(print => print(text)) catch e { fail OutputLost { reason: "{e}" } }
+  lines.any(own => own.standing is :faulty(_))
 }
 
-fn refuse_input_as_output(option: Str, output: Path, folder: Path) {
+fn read_lines(given: Options, land: Site) -> List<Drawn> {
+  file = given.lines else return []
+  line_file.parse(io.read_text(file.path()), land.frame) catch Problem(e) {
+    fail Problem { message: "{file.text()}: {e.message}" }
+  }
+}
+
+fn refuse_input_as_output(option: Str, output: Path, given: Options) {
   for input in site.Input.all {
-    if io.is_same_file(output, "{folder}/{input.file_name}") {
+    if io.is_same_file(output, "{given.site.path()}/{input.file_name}") {
       fail Problem { message: "{option} would overwrite {input.file_name}" }
     }
+  }
+
+  if given.lines is some(file) and io.is_same_file(output, file.path()) {
+    fail Problem { message: "{option} would overwrite the --lines file" }
   }
 }
 
@@ -71,7 +77,7 @@ fn refuse_input_as_output(option: Str, output: Path, folder: Path) {
 fn refuse_overwriting_by_save(given: Options) {
   file = given.save else return
   {
-    refuse_input_as_output("--save", file.path(), given.site.path())
+    refuse_input_as_output("--save", file.path(), given)
     if given.map is some(map) and is_same_output(file.path(), map.path()) {
       fail Problem { message: "--save and --map would overwrite each other" }
     }
@@ -110,7 +116,7 @@ fn report_error(exit_code: u8, message: Str) -> u8 {
 
 fn main() -> u8 {
   given = cli.read<Options>("corridor") catch e { return cli.report(e) }
-  run(given) catch e {
+  has_faulty_line = run(given) catch e {
     return match e {
       NoRoute(failure) => report_error(1, explain(failure))
       Problem(problem) => report_error(2, problem.message)
@@ -119,5 +125,5 @@ fn main() -> u8 {
     }
   }
 
-  0
+  if has_faulty_line { 4 } else { 0 }
 }

@@ -467,3 +467,70 @@ test "two legs may be just the width apart" with scenarios {
     CommandResult { stdout: expected },
   )
 }
+
+const heading_row = "line,easting,northing\n"
+const mine_alone = "site --width 10 --lines mine.csv"
+
+test "a line is checked with no search, and a faulty one exits with 4" with scenarios {
+  with_site(() => {
+    scenarios.write_file("mine.csv", "{heading_row}road,1005,2005\nroad,1055,2005\n")
+    sound = run_command(mine_alone)
+    expect sound.exit_code == 0 and not sound.stdout.contains("search")
+    expect sound.stdout.cut_text("\nLine road\n").1
+      == run_command(along_the_road).stdout.cut_text("\nRoute 1\n").1
+
+    faulty = run_command("{mine_alone} --width 10.01 --map out.svg")
+    expect faulty.exit_code == 4 and faulty.stderr == ""
+    expect faulty.stdout.ends_with("Leg 1 goes over the edge of the grid.\n")
+    map = scenarios.read_file("out.svg") else panic("it was saved")
+    expect map.contains("Line road: faulty")
+  })
+}
+
+test "the ends may only be left out together, with --lines and without --save" with scenarios {
+  with_site(() => {
+    for (command, message) in [
+      ("site --width 10", "--from is needed"),
+      ("site --width 10 --from 1005,2005", "--to is needed"),
+      ("site --width 10 --save out", "--from is needed"),
+      ("{mine_alone} --to 1005,2005", "--from is needed"),
+      ("{mine_alone} --from 1005,2005", "--to is needed"),
+      ("{mine_alone} --save out", "--save needs --from and --to"),
+    ] {
+      expect run_command(command) == refusal(2, "{message} (see --help)")
+    }
+  })
+}
+
+test "a mistake in the lines exits with 2, and nothing is written" with scenarios {
+  with_site(() => {
+    command = "{along_the_road} --lines mine.csv --save out.csv --map out.svg"
+    expect run_command(command) == refusal(2, "mine.csv: no such file or folder")
+    scenarios.write_file("mine.csv", "{heading_row}a,1005,2005\na,1060,2005\n")
+    expect run_command(command) == refusal(2, "mine.csv: line a: 1060,2005 is off the grid")
+    scenarios.write_file("mine.csv", "{heading_row}a,1005,2005\na,1030,2005\na,1005,2005\n")
+    expect run_command(command) == refusal(2, "line a doesn't join --from and --to")
+    expect run_command("{command} --map mine.csv")
+      == refusal(2, "--map would overwrite the --lines file")
+    expect scenarios.read_file("out.csv") is none and scenarios.read_file("out.svg") is none
+  })
+}
+
+// The first ends are cut off, and the second have no route that's straight.
+test "with lines, a search that finds nothing is no error" with scenarios {
+  (from, to) = each(("1005,2005", "1055,2025"), ("1005,2025", "1035,2025"))
+  with_site(() => {
+    scenarios.write_file("mine.csv", "{heading_row}a,{from}\na,{to}\n")
+    outcome = run_command("{mine_alone} --from {from} --to {to} --max-bend 0 --save out.csv")
+    expect outcome.exit_code == 4 and outcome.stderr == ""
+    expect outcome.stdout.contains("\n\nThe search has no route to add.\n\nLine a\n")
+    expect scenarios.read_file("out.csv") == heading_row
+  })
+}
+
+test "lost output outranks a faulty line" with scenarios {
+  with_site(() => {
+    scenarios.write_file("mine.csv", "{heading_row}a,1005,2004\na,1055,2005\n")
+    expect run_command("{mine_alone} --map missing/out.svg").exit_code == 3
+  })
+}

@@ -18,11 +18,12 @@ pub data Options {
   // a folder with ground.asc, parcels.asc, homes.asc, wetlands.asc, roads.asc, parcels.csv and
   // owners.csv
   site: cli.File,
-  from: Place,                  // where the line starts
-  to: Place,                    // where the line ends
+  from: Place?,                 // where the line starts (required, except with --lines)
+  to: Place?,                   // where the line ends (required with --from)
   width: PositiveLength,        // the width of the strip
+  lines: cli.File?,             // check your own lines: a CSV file of line, easting and northing
   map: cli.File?,               // save maps to scale, as SVG
-  save: cli.File?,              // save the routes' points, as CSV
+  save: cli.File?,              // save the routes, in the form that --lines reads
   max_bend: Degrees = 60.0,     // the sharpest turn that's allowed
   min_span: Length?,            // the least distance between bends (default: the width)
   line_cost: Price = 500.0,     // the cost of a metre of line
@@ -36,12 +37,16 @@ pub data Options {
   // the gap between the points that are searched (default: to suit the site)
   spacing: PositiveLength?,
 }
+  where from is not none or (lines is not none and to is none), "--from is needed",
+    to is not none or from is none, "--to is needed",
+    from is not none or save is none, "--save needs --from and --to"
 
 pub Options is cli.Cli {
   site as "SITE",
   from as "--from EAST,NORTH",
   to as "--to EAST,NORTH",
   width as "--width METRES",
+  lines as "--lines FILE",
   map as "--map FILE",
   save as "--save FILE",
   max_bend as "--max-bend DEGREES",
@@ -63,9 +68,13 @@ spec fn is_at(land: Site, point: Point, place: Place) -> Bool {
 
 // The terms are the ones on the command line.
 pub spec fn Options.sets_terms(self, land: Site, asked: Terms) -> Bool {
-  is_at(land, asked.start, @from)
-    and is_at(land, asked.end, @to)
-    and asked.width == @width.units
+  (@from is some(from) and is_at(land, asked.start, from))
+    and (@to is some(to) and is_at(land, asked.end, to))
+    and @sets_limits_and_prices(asked)
+}
+
+pub spec fn Options.sets_limits_and_prices(self, asked: Terms) -> Bool {
+  asked.width == @width.units
     and asked.max_bend == @max_bend
     and asked.min_span == (@min_span else @width).units
     and asked.prices.per_metre == @line_cost
@@ -86,15 +95,22 @@ pub spec fn Options.sets_request(self, request: Request) -> Bool {
     }
 }
 
-pub fn Options.terms(self, land: Site) -> Terms {
-  claim if succeeds { @sets_terms(land, result) }
+// Returns none if there are no ends to search between.
+pub fn Options.terms(self, land: Site) -> Terms? {
+  claim if succeeds {
+    if result is some(asked) { @sets_terms(land, asked) } else { @from is none }
+  }
 
-  start = @end_point(land, "--from", @from)
-  end = @end_point(land, "--to", @to)
+  start = @end_point(land, "--from", try @from)
+  end = @end_point(land, "--to", try @to)
   if start == end {
     fail Problem { message: "--from and --to are the same place" }
   }
 
+  @terms_between(start, end)
+}
+
+pub fn Options.terms_between(self, start: Point, end: Point) -> Terms {
   Terms {
     start,
     end,

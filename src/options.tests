@@ -14,7 +14,7 @@ fn given(more: Str) -> Options {
 
 fn plain() -> Site { site_of("{"a".repeat(50)}\n".repeat(40)) }
 
-fn terms_for(more: Str) -> Terms { given(more).terms(plain()) }
+fn terms_for(more: Str) -> Terms { given(more).terms(plain()) else panic("it has ends") }
 
 fn request_for(more: Str) -> Request { given(more).request(plain(), terms_for(more)) }
 
