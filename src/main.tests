@@ -534,3 +534,287 @@ test "lost output outranks a faulty line" with scenarios {
     expect run_command("{mine_alone} --map missing/out.svg").exit_code == 3
   })
 }
+
+// Each character is a cell of 10 m: a parcel's number, `#` a home, `~` a wetland or `?` no data.
+fn with_lines(drawing: Str, west: Int, south: Int, rows: Str, scene: fn()) {
+  cells = drawing.lines().join("").bytes
+  header = "ncols {drawing.lines()[0].size}\nnrows {drawing.lines().size}\n"
+    + "xllcorner {west}\nyllcorner {south}\ncellsize 10\nNODATA_value -9999\n"
+  with_site(() => {
+    for (name, values) in [
+      ("ground", cells.map(cell => if cell == '?' { -9999 } else { 1 })),
+      ("parcels", cells.map(cell => Int(cell.to_digit(10) else 1))),
+      ("homes", cells.map(cell => Int(cell == '#'))),
+      ("wetlands", cells.map(cell => Int(cell == '~'))),
+      ("roads", cells.map(_ => 0)),
+    ] {
+      scenarios.write_file("site/{name}.asc", header + values.map(value => "{value}").join(" "))
+    }
+
+    scenarios.write_file("site/parcels.csv", "parcel,owner\n1,Ada\n2,Bo\n3,Ada\n4,Cy\n")
+    scenarios.write_file("site/owners.csv", "owner,negotiation_cost\nAda,1000\nBo,2000\nCy,4000\n")
+    scenarios.write_file("mine.csv", "{heading_row}{rows}\n")
+    scene()
+  })
+}
+
+const farms = """
+  4444444444444444
+  4444444444444444
+  4444444444444444
+  4444444444444444
+  11111222##223333
+  1111122222223333
+  1111122222223333
+  11111222~~223333
+  111112~~~~2233?3
+  1111122222223333
+  """
+
+test "sound lines are measured as routes are, and compared" with scenarios {
+  rows = """
+    north fence,1010,2040
+    north fence,1040,2060
+    north fence,1070,2080
+    north fence,1070,2080
+    north fence,1110,2080
+    north fence,1150,2040
+    direct,1009.9962,2040.0049
+    direct,1080,2039.999
+    direct,1150,2040
+    """
+  expected = """
+    2 lines of your own, checked for a width of 10 m and bends up to 60°
+
+    Line            Cost  Length (m)  Bends  Owners  Verdict
+    north fence  209,795         169      2       2  beaten by line direct
+    direct        74,479         140      0       2  sound
+
+    Line north fence
+
+    +----------------+
+    |       O***O    |
+    |    ***    **   |
+    |.A**....HH...**B|
+    |    .   ~~ .    |
+    |    . ~~~~ .  ? |
+    +----------------+
+    A start  B end  O bend  * line  . property line  = road  H home  ~ wetland  ? no data
+    North is up. Each character is 10 m wide and 20 m tall.
+
+    Point   Easting  Northing  Turn (°)
+    start   1010.00   2040.00
+    bend 1  1070.00   2080.00      33.7
+    bend 2  1110.00   2080.00      45.0
+    end     1150.00   2040.00
+
+    Parcel  Owner  Area (m²)
+    1       Ada          400
+    3       Ada          322
+    4       Cy         1,043
+    Total              1,765
+
+    Item                     Cost
+    Ground                  1,765
+    Line                   84,340
+    Bends                 118,690
+    Negotiating with Ada    1,000
+    Negotiating with Cy     4,000
+    Total                 209,795
+
+    Line direct
+
+    +----------------+
+    |                |
+    |                |
+    |.A*************B|
+    |    .   ~~ .    |
+    |    . ~~~~ .  ? |
+    +----------------+
+    A start  B end  O bend  * line  . property line  = road  H home  ~ wetland  ? no data
+    North is up. Each character is 10 m wide and 20 m tall.
+
+    Point  Easting  Northing  Turn (°)
+    start  1010.00   2040.00
+    end    1150.00   2040.00
+
+    Parcel  Owner  Area (m²)
+    1       Ada          439
+    2       Bo           700
+    3       Ada          339
+    Total              1,478
+
+    Item                    Cost
+    Ground                 1,479
+    Line                  70,000
+    Bends                      0
+    Negotiating with Ada   1,000
+    Negotiating with Bo    2,000
+    Total                 74,479
+
+    """
+  with_lines(farms, 1000, 2000, rows, () => {
+    expect run_command("site --width 10 --lines mine.csv") == CommandResult { stdout: expected }
+  })
+}
+
+test "a faulty line gets every fault, in order" with scenarios {
+  rows = """
+    marsh,1010,2020
+    marsh,1152,2020
+    marsh,1157,2024
+    marsh,1075,2060
+    loop,1010,2070
+    loop,1060,2070
+    loop,1060,2090
+    loop,1030,2090
+    loop,1030,2040
+    """
+  expected = """
+    2 lines of your own, checked for a width of 10 m and bends up to 60°
+
+    Line   Cost  Length (m)  Bends  Owners  Verdict
+    marsh     -         238      2       -  9 faults
+    loop      -         150      3       -  4 faults
+
+    Line marsh
+
+    +----------------+
+    |                |
+    |       B        |
+    |........*****...|
+    | A*************O|
+    |    . ~~~~ .  ? |
+    +----------------+
+    A start  B end  O bend  * line  . property line  = road  H home  ~ wetland  ? no data
+    North is up. Each character is 10 m wide and 20 m tall.
+
+    Point   Easting  Northing  Turn (°)
+    start   1010.00   2020.00
+    bend 1  1152.00   2020.00      38.7
+    bend 2  1157.00   2024.00     117.6
+    end     1075.00   2060.00
+
+    Faults
+    Leg 1 touches a wetland at 1065.00,2015.00.
+    Leg 1 touches ground with no data at 1145.00,2015.00.
+    Leg 2 touches ground with no data at 1145.00,2015.00.
+    Leg 2 goes over the edge of the grid.
+    Leg 3 touches a home at 1095.00,2055.00.
+    Leg 3 goes over the edge of the grid.
+    Bend 2 turns more than 60°.
+    Bends 1 and 2 are less than 10 m apart.
+    Legs 1 and 3 come too near each other.
+
+    Line loop
+
+    +----------------+
+    |   O**O         |
+    | A****O         |
+    |...B....HH......|
+    |    .   ~~ .    |
+    |    . ~~~~ .  ? |
+    +----------------+
+    A start  B end  O bend  * line  . property line  = road  H home  ~ wetland  ? no data
+    North is up. Each character is 10 m wide and 20 m tall.
+
+    Point   Easting  Northing  Turn (°)
+    start   1010.00   2070.00
+    bend 1  1060.00   2070.00      90.0
+    bend 2  1060.00   2090.00      90.0
+    bend 3  1030.00   2090.00      90.0
+    end     1030.00   2040.00
+
+    Faults
+    Bend 1 turns more than 60°.
+    Bend 2 turns more than 60°.
+    Bend 3 turns more than 60°.
+    Legs 1 and 4 come too near each other.
+
+    """
+  with_lines(farms, 1000, 2000, rows, () => {
+    expect run_command("site --width 10 --lines mine.csv")
+      == CommandResult { exit_code: 4, stdout: expected }
+  })
+}
+
+test "a line may be just at each limit, but not a centimetre over" with scenarios {
+  rows = """
+    exact,1005,2045
+    exact,1110,2045
+    exact,1110,2035
+    exact,1155,2035
+    over,1005,2045.01
+    over,1110,2045.01
+    over,1110,2035.02
+    over,1155,2035.03
+    """
+  expected = """
+    2 lines of your own, checked for a width of 10 m and bends up to 90°
+
+    Line      Cost  Length (m)  Bends  Owners  Verdict
+    exact  304,668         160      2       2  sound
+    over         -         160      2       -  4 faults
+
+    Line exact
+
+    +----------------+
+    |                |
+    |                |
+    |A**********O....|
+    |    .   ~~ O***B|
+    |    . ~~~~ .  ? |
+    +----------------+
+    A start  B end  O bend  * line  . property line  = road  H home  ~ wetland  ? no data
+    North is up. Each character is 10 m wide and 20 m tall.
+
+    Point   Easting  Northing  Turn (°)
+    start   1005.00   2045.00
+    bend 1  1110.00   2045.00      90.0
+    bend 2  1110.00   2035.00      90.0
+    end     1155.00   2035.00
+
+    Parcel  Owner  Area (m²)
+    1       Ada          489
+    2       Bo           789
+    3       Ada          389
+    Total              1,667
+
+    Item                     Cost
+    Ground                  1,668
+    Line                   80,000
+    Bends                 220,000
+    Negotiating with Ada    1,000
+    Negotiating with Bo     2,000
+    Total                 304,668
+
+    Line over
+
+    +----------------+
+    |                |
+    |                |
+    |A**********O....|
+    |    .   ~~ O***B|
+    |    . ~~~~ .  ? |
+    +----------------+
+    A start  B end  O bend  * line  . property line  = road  H home  ~ wetland  ? no data
+    North is up. Each character is 10 m wide and 20 m tall.
+
+    Point   Easting  Northing  Turn (°)
+    start   1005.00   2045.01
+    bend 1  1110.00   2045.01      90.0
+    bend 2  1110.00   2035.02      90.0
+    end     1155.00   2035.03
+
+    Faults
+    Leg 1 touches a home at 1085.00,2055.00.
+    Bend 2 turns more than 90°.
+    Bends 1 and 2 are less than 10 m apart.
+    Legs 1 and 3 come too near each other.
+
+    """
+  with_lines(farms, 1000, 2000, rows, () => {
+    expect run_command("site --max-bend 90 --width 10 --lines mine.csv")
+      == CommandResult { exit_code: 4, stdout: expected }
+  })
+}
