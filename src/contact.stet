@@ -29,6 +29,56 @@ pub proof fn touching_is_exact(leg: Leg, rect: Rect) {
   }
 }
 
+// A leg only touches what's within the width of the box around it.
+pub proof fn touched_is_in_reach(leg: Leg, rect: Rect) {
+  require rect.west <= rect.east, rect.south <= rect.north
+  claim if leg.touches(rect) { is_in_reach(leg, rect) }
+
+  touching_is_exact(leg, rect)
+  prove every contact: Contact {
+    if contact.joins(leg, rect) { is_in_reach(leg, rect) }
+  } by {
+    Contact { scale, along, x, y } = contact
+    if contact.joins(leg, rect) {
+      near_along_axis(leg.from.x, leg.to.x, leg.width, rect.west, rect.east, scale, along, x)
+      near_along_axis(leg.from.y, leg.to.y, leg.width, rect.south, rect.north, scale, along, y)
+    }
+  }
+}
+
+pub spec fn is_in_reach(leg: Leg, rect: Rect) -> Bool {
+  rect.east > min(leg.from.x, leg.to.x) - leg.width
+    and rect.west < max(leg.from.x, leg.to.x) + leg.width
+    and rect.north > min(leg.from.y, leg.to.y) - leg.width
+    and rect.south < max(leg.from.y, leg.to.y) + leg.width
+}
+
+proof fn near_along_axis(
+  from: Int,
+  to: Int,
+  width: Int,
+  low: Int,
+  high: Int,
+  scale: Int,
+  along: Int,
+  n: Int,
+) {
+  require scale > 0, 0 <= along <= scale, width > 0, low * scale <= n <= high * scale
+  require 4 * (n - (from * (scale - along) + to * along))
+      * (n - (from * (scale - along) + to * along))
+    < (width * scale) * (width * scale)
+  claim high > min(from, to) - width and low < max(from, to) + width
+
+  on_leg = from * (scale - along) + to * along
+  prove min(from, to) * scale <= on_leg <= max(from, to) * scale
+  root_is_less(n - on_leg, width * scale)
+}
+
+proof fn root_is_less(gap: Int, limit: Int) {
+  require limit > 0, 4 * gap * gap < limit * limit
+  claim -limit < gap < limit
+}
+
 // Unless the rectangle is near an end, some point of it is between the strip's two sides, and
 // that point can't be beyond either end.
 proof fn touched_is_covered(leg: Leg, rect: Rect) {

@@ -17,6 +17,9 @@ data Row { line: Text, easting: Text, northing: Text }
 Row is csv.Csv
 
 pub fn Drawn.new(name: Str, points: [Point]) -> Drawn {
+  claim succeeds == (line.simplified(points).size >= 2)
+  claim if succeeds { result.points == line.simplified(points) }
+
   kept = line.simplified(points)
   if kept.size < 2 {
     fail Problem { message: "line {name} has fewer than two points" }

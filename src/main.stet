@@ -32,6 +32,21 @@ fn run(given: Options) -> Bool {
     }
   }
 
+  claim before line_file.text(grid, routes) {
+    last Study.new(_, land, _) returned found
+      and grid == land.frame
+      and routes == plan.routes_of(found.proposal)
+  }
+
+  // The lines are the ones that were read, and each is rightly called sound or faulty.
+  claim before report.text(land, lines, _) {
+    last read_lines returned drawn and study.is_right_check(given, land, drawn, lines)
+  }
+
+  claim before svg_map.draw(land, _, lines, _) {
+    last read_lines returned drawn and study.is_right_check(given, land, drawn, lines)
+  }
+
   // The site that they're judged against is the one that was loaded.
   claim before report.text(land, _, _) { site.load returned land }
   claim before svg_map.draw(land, _, _, _) { site.load returned land }

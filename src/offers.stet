@@ -54,12 +54,14 @@ spec fn is_needless(one: Route, offered: [Route], difference: Difference) -> Boo
   }
 }
 
-// No rival beats the route, and it's cheaper than any that it's a near copy of.
+// The rival doesn't beat the route, and if they're near copies then the route is cheaper.
+pub spec fn adds_to(one: Route, rival: Route, difference: Difference) -> Bool {
+  has_an_edge(one.measures, rival.measures)
+    and (one.measures.cost < rival.measures.cost or not is_near_copy(one, rival, difference))
+}
+
 pub spec fn adds_something(one: Route, rivals: [Route], difference: Difference) -> Bool {
-  every rival in rivals {
-    has_an_edge(one.measures, rival.measures)
-      and (one.measures.cost < rival.measures.cost or not is_near_copy(one, rival, difference))
-  }
+  every rival in rivals { adds_to(one, rival, difference) }
 }
 
 // The `rivals` are the user's sound lines.
@@ -69,10 +71,10 @@ pub fn worth_adding(found: [Route], rivals: [Route], difference: Difference) -> 
     if adds_something(one, rivals, difference) { result.has(one) }
   }
 
-  found.filter(one => rivals.all(rival => adds_to(one, rival, difference)))
+  found.filter(one => rivals.all(rival => can_stand_beside(one, rival, difference)))
 }
 
-fn adds_to(one: Route, rival: Route, difference: Difference) -> Bool {
+fn can_stand_beside(one: Route, rival: Route, difference: Difference) -> Bool {
   not beats(rival.measures, one.measures)
     and (one.measures.cost < rival.measures.cost
       or are_distinct(one.points, rival.points, difference))

@@ -17,6 +17,7 @@ pub table Cover | is_forbidden: Bool | label: Str {
 pub data Cell { cover: Cover, cost: F32 = 0.0, parcel: u32 = 0 }
 
 pub data Site { frame: Frame, cells: List<Cell>, parcels: List<Parcel>, owners: List<Owner> }
+  where cells.size == frame.columns * frame.rows
 
 pub table Input | file_name: Str {
   ground        | "ground.asc"

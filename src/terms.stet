@@ -28,14 +28,22 @@ pub fn Terms.allows_span(self, bend: Point, next_bend: Point) -> Bool {
 
 // Whether a leg keeps clear of each leg through the `others`, which share no bend with it.
 pub fn Terms.allows_leg(self, others: [Point], from: Point, to: Point) -> Bool {
-  every i in 1..others.size {
-    geometry.are_apart(others[i - 1], others[i], from, to, min(@width, @min_span))
-  }
+  every i in 1..others.size { @allows_pair(others[i - 1], others[i], from, to) }
+}
+
+// Whether the leg from a to b keeps clear of the leg from c to d.
+pub fn Terms.allows_pair(self, a: Point, b: Point, c: Point, d: Point) -> Bool {
+  geometry.are_apart(a, b, c, d, min(@width, @min_span))
 }
 
 // A loop would be a way round the limit on bends.
 pub fn Terms.allows_legs(self, points: [Point]) -> Bool {
   claim if result { @is_clear_of_itself(points) }
+  claim result == every i in 1..points.size {
+    every j in i + 2..points.size {
+      @allows_pair(points[i - 1], points[i], points[j - 1], points[j])
+    }
+  }
 
   every i in 3..points.size { @allows_leg(points[..i - 1], points[i - 1], points[i]) }
 }
@@ -47,6 +55,10 @@ pub spec fn Terms.is_clear_of_itself(self, points: [Point]) -> Bool {
       stay_apart(points[j - 1], points[j], points[i - 1], points[i], min(@width, @min_span))
     }
   }
+}
+
+pub spec fn Terms.has_ends_of(self, points: [Point]) -> Bool {
+  points.first() == @start and points.last() == @end
 }
 
 // The line joins the two ends, no bend is over the limit, and no two in a row are too close.
