@@ -2,8 +2,10 @@
 import random
 import ./frame { Frame }
 import ./geometry { Point }
+import ./line_file
 import ./model
 import ./offers { Difference }
+import ./own_line { OwnLine }
 import ./plan { Request }
 import ./route { Route }
 import ./site { Cell, Site }
@@ -142,6 +144,48 @@ test "every offered route keeps the rules" (seed: u64, width: StripWidth, limit:
         or a.length < b.length
         or a.bends < b.bends
         or a.owners < b.owners
+    }
+  }
+}
+
+test "a saved route reads back sound, with the same areas and costs" (
+  seed: u64,
+  width: StripWidth,
+  limit: BendLimit,
+) {
+  set_time_limit(120s)
+  land = random_site(seed)
+  asked = terms_of(at(10, 23), at(110, 52), width, F64(limit))
+  routes = routes_across(land, asked)
+  if routes.is_empty() { return }
+  drawn = line_file.parse(line_file.text(land.frame, routes), land.frame)
+  expect own_line.rivals(drawn.map(one => OwnLine(land, asked, one))) == routes
+}
+
+// The lines are the planner's own first route, and a few with one bend, from either end.
+test "every offered route adds something to the user's lines" (seed: u64, width: StripWidth) {
+  set_time_limit(120s)
+  var rng = random.new(seed)
+  land = random_site(seed)
+  asked = terms_of(at(10, 23), at(110, 52), width)
+  var rivals = plan.propose(land, asked, Request { ..request, count: 1 }) catch _ { return }
+  for _ in 0..10 {
+    (from, to) = if rng.below(2) == 0 { (asked.start, asked.end) } else { (asked.end, asked.start) }
+    bend = at(20 + rng.below(80), rng.below(80))
+    if Route(land, terms_of(from, to, width), [from, bend, to]) is some(one) { rivals.push(one) }
+  }
+
+  for one in plan.propose(land, asked, Request { ..request, count: 2 }, rivals) {
+    for rival in rivals {
+      (a, b) = (one.measures, rival.measures)
+      expect a == b
+        or a.cost < b.cost
+        or a.length < b.length
+        or a.bends < b.bends
+        or a.owners < b.owners
+      expect a.cost < b.cost
+        or (model.percent_apart(one.points, rival.points, 1500) >= 29.95
+          and model.percent_apart(rival.points, one.points, 1500) >= 29.95)
     }
   }
 }

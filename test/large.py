@@ -1,6 +1,6 @@
 #!/usr/bin/env python3
 # Plans across a generated site, 1,000 cells square unless an argument says otherwise, and checks
-# the printed routes against the site with arithmetic of its own.
+# the printed routes against the site with arithmetic of its own. Then it checks lines on that site.
 import collections
 import math
 import os
@@ -61,7 +61,7 @@ with open("site/parcels.csv", "w") as out:
 
 options = (
     f"site --from 200,{SIDE * 3} --to {SIDE * CELL - 200},{SIDE * 7} "
-    f"--width {WIDTH} --max-bend {MAX_BEND} --map map.svg"
+    f"--width {WIDTH} --max-bend {MAX_BEND} --map map.svg --save routes.csv"
 )
 report = subprocess.check_output([os.environ["PROGRAM"], *options.split()], text=True)
 xml.etree.ElementTree.parse("map.svg")
@@ -188,3 +188,25 @@ for a in measures:
 for line in lines:
     for other in lines:
         assert line is other or share_apart(line, other, math.dist(line[0], line[-1]) / 20) > 0.295
+
+
+def check_lines(file):
+    options = f"site --width {WIDTH} --max-bend {MAX_BEND} --lines {file} --map lines.svg"
+    done = subprocess.run([os.environ["PROGRAM"], *options.split()], stdout=subprocess.PIPE, text=True)
+    xml.etree.ElementTree.parse("lines.svg")
+    return done.returncode, *re.split(r"^Line \w+$", done.stdout, flags=re.MULTILINE)
+
+
+code, summary, *read_back = check_lines("routes.csv")
+assert code == 0 and summary.count("  sound\n") == len(sections) and read_back == sections
+
+# A walked track has a point every few metres, so nearly all its bends are too close together.
+track = [(100 + 3 * i, SIDE * 5 + i % 2) for i in range(SIDE * 3)]
+with open("track.csv", "w") as out:
+    out.write("line,easting,northing\n" + "".join(f"track,{x},{y}\n" for x, y in track))
+code, summary, section = check_lines("track.csv")
+assert code == 4 and section.count(" m apart.") == len(track) - 3
+for kind, cells in (("home", homes), ("wetland", wetlands)):
+    places = numbers(rf"touches a {kind} at ([\d.]+),([\d.]+)\.$", section)
+    assert {(x // CELL, y // CELL) for x, y in places} <= cells
+    assert bool(places) == bool(cells & cells_under(track))
