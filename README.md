@@ -17,7 +17,39 @@ That saves maps to scale in tmp/valley.svg, and prints this, followed by each ro
 
 A line never crosses or touches itself. Legs that don't share a bend stay at least the width apart, or `--min-span` if that's less.
 
-It exits with 1 if it finds no route, 2 for a mistake in the input, and 3 if it can't write its output.
+It exits with 1 if it finds no route, 2 for a mistake in the input, 3 if it can't write its output, and 4 if a line of your own is faulty.
+
+## Lines of your own
+To move a bend, first save the routes:
+
+    tmp/corridor examples/valley --from 500075,4100550 --to 501725,4100575 --width 30 --save tmp/routes.csv
+
+Copy the heading and route 2's rows to tmp/mine.csv, give the line a name, and move its second bend from 500839.71,4100155.93 to the fence corner:
+
+    line,easting,northing
+    fence,500075.00,4100550.00
+    fence,500305.52,4100254.14
+    fence,500850,4100150
+    fence,501725.00,4100575.00
+
+Then check it:
+
+    tmp/corridor examples/valley --width 30 --lines tmp/mine.csv
+
+That prints this, followed by the line in full, just as for a route:
+
+    1 line of your own, checked for a width of 30 m and bends up to 60°
+
+    Line        Cost  Length (m)  Bends  Owners  Verdict
+    fence  1,380,386       1,902      2       6  sound
+
+A line is sound if it keeps a route's rules on ground, bends, spans and loops. A faulty one gets a list of its faults in place of areas and costs. With that bend at 500850,4100200, the list is:
+
+    Leg 3 touches a wetland at 501162.50,4100362.50.
+
+Consecutive rows with one name are a line's points. They're rounded to centimetres, and a point is dropped if it repeats the one before or the line runs straight on through it.
+
+Add `--from` and `--to` to compare your lines with the search's routes. Each line then has to join those two, either way round. The search also looks for alternatives to your sound lines, and leaves out a route if one of them beats it, or if it's a near copy of one and no cheaper. So it may offer a slightly cheaper version of your line, or say that it has no route to add, which is no error. A sound line's verdict names the first line, or else the first route, that beats it: one that's better on some of the four measures and worse on none.
 
 ## The site
 A site is a folder of seven files. The grids are Esri ASCII grids in metres, all with the same size, corner and cell size. Positions are whole centimetres, and a grid's corner is rounded to them, so a strip can be up to 7 mm over an unrounded edge.
@@ -32,7 +64,7 @@ A site is a folder of seven files. The grids are Esri ASCII grids in metres, all
 | owners.csv | The columns `owner` and `negotiation_cost`, which is a whole number. |
 
 ## Options
-`--from`, `--to` and `--width` are required. Lengths are in metres, and costs in the same currency as the site's. The default prices are only placeholders, so give your own.
+`--width` is required. So are `--from` and `--to`, unless you only check `--lines`. Lengths are in metres, and costs in the same currency as the site's. The default prices are only placeholders, so give your own.
 
 | Option | Default | Meaning |
 |-|-|-|
@@ -44,14 +76,18 @@ A site is a folder of seven files. The grids are Esri ASCII grids in metres, all
 | `--routes` | 4 | The most routes to offer |
 | `--difference`, `--separation` | 30; two widths, or 5% of the direct distance if that's more | That percentage of each route has to be that far from each other route |
 | `--spacing` | about 20,000 points in all | The gap between the points that are searched. Halving it takes about four times the time and memory |
-| `--map` | | An SVG file to save the maps in |
+| `--lines` | | A CSV file of your own lines, with the columns `line`, `easting` and `northing` |
+| `--map` | | An SVG file to save the maps in, of your lines and the routes |
+| `--save` | | A CSV file to save the offered routes in, as `--lines` reads them |
+
+Neither `--map` nor `--save` may overwrite a site's file, the `--lines` file or the other's file.
 
 ## How far to trust it
 The search tries a lattice of bends under many different weights, and then moves the bends freely. It finds good routes, but **not always the best**, and it can miss one through a very tight gap, down a narrow lane with a long `--min-span`, or with a limit on bends under about 7°. It can also miss an alternative that's far dearer, or only just `--separation` away. Where the cheapest line would be a loop, it searches again from each end for lines that keep clear of themselves. It can miss one that needs the same ground as a cheaper loop whichever end it starts from, as may happen with two such corners on one line. It says "no route exists" only when forbidden ground cuts the ends off.
 
-On four cores, the example takes 3 seconds, and a grid of 2,000 by 2,000 cells about 30 seconds and 200 MB. A site where loops come up takes several times as long. If it finds no route at first, it tries finer lattices, which can take 700 MB. With a limit on bends of 5°, they can take minutes and 2.5 GB, or 4.5 GB if one of them has a route. Giving `--spacing` prevents that.
+On four cores, the example takes 3 seconds, and a grid of 2,000 by 2,000 cells about 30 seconds and 200 MB. A site where loops come up takes several times as long. If it finds no route at first, it tries finer lattices, which can take 700 MB. With a limit on bends of 5°, they can take minutes and 2.5 GB, or 4.5 GB if one of them has a route. Giving `--spacing` prevents that. With sound lines of your own, the search takes about twice as long. Measuring a sound line takes about a second for every 50 legs on that large grid.
 
-The proofs start from the options as they were parsed and the site as it was loaded. They end at the routes that are handed to the report and the map.
+The proofs start from the options as they were parsed, and the site and your lines as they were read. They end at the lines and routes that are handed to the report, the map and `--save`.
 
 **Checked on every route.** Whatever the search proposes goes through a check. It's proved that only routes that passed are handed on, that the check uses your options, and that passing means:
 - The strip is on the grid, and no point of a home, a wetland or ground with no data is nearer than half the width to any point of the centre line.
@@ -65,16 +101,26 @@ The proofs start from the options as they were parsed and the site as it was loa
 - It lists just the owners of those parcels, each once, and its cost has each one's fee once.
 - Its length is the sum of its legs, in floating point and rounded to a metre. Its number of bends is the number of points between its ends, and its cost is the sum of its four parts.
 - No route is worse than another on all of cost, length, bends and owners.
-- There are from one to `--routes` of them.
+- No route is beaten by a sound line of yours. If it's measured to be a near copy of one, it's cheaper.
+- None has a point that reading it back would drop, and its points make a sound line under the same options.
+- There are at most `--routes` of them, and at least one unless you gave lines.
 
-If the strip along the straight line between the ends is clear, it's proved that the planner never answers that there's no route.
+If the strip along the straight line between the ends is clear, it's proved that the planner never answers that there's no route, and that it has one to offer unless you gave a sound line.
 
-It's also proved that choosing among the routes that were found holds none back. They're listed cheapest first, starting with the cheapest of all. If there are fewer than `--routes`, every other one is too like an offered route or is beaten by one.
+**Proved** of your lines:
+- Each is handed on, in order. It's sound just when it passes the routes' check of ground, bends, spans and loops, under your options. That the check for loops refuses no good line is only tested.
+- A sound line has all that's proved above of a route's parcels, owners and measures. A faulty line has at least one fault.
+- A verdict names the first sound line that beats the line, or else the first route that does, and is "sound" just when there's neither.
+
+It's also proved that choosing among the routes that were found, and that add something to your lines, holds none back. They're listed cheapest first, starting with the cheapest of all. If there are fewer than `--routes`, every other one is too like an offered route or is beaten by one.
 
 **Only tested:**
-- Parsing the options, most of their defaults, reading the files, placing their cells and matching owners' names.
+- Parsing the options, most of their defaults, reading the files, placing their cells and matching names.
+- Rounding your lines' points, that dropping some leaves the same line, and checking their ends.
+- Which faults are listed for a faulty line, their order and their places.
+- That a saved route's file reads back as the same points, with the same areas and costs, and that no output overwrites another file that you named.
 - The size of each area, and so that no ground is missed or counted twice. Areas are worked out directly along a leg, and in thin slices around its ends. In tests, each parcel's area and the ground's cost are within 0.2% of a separate calculation, apart from rounding, and areas along a leg are within a millionth.
-- The costs of the line and its bends, and that the line really turns at each bend.
+- The costs of the line and its bends.
 - That a line is only refused as a loop if it really comes too near itself.
 - That the search finds a good route when there is one, also where a loop would be cheaper, and that "no route exists" is true.
-- All that's printed or drawn, including the angles.
+- All that's printed or drawn, including the angles, and the exit code.

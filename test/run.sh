@@ -28,6 +28,24 @@ expect_text out '4 corridors'
 cheapest=$(awk '$1 == "1" { gsub(",", "", $2); print $2; exit }' out)
 [ "$cheapest" -le 1350000 ] || { echo "the cheapest route costs $cheapest"; exit 1; }
 
+# The README's line, with its second bend at the given place.
+fence() {
+  echo line,easting,northing
+  printf 'fence,%s\n' 500075.00,4100550.00 500305.52,4100254.14 "$1" 501725.00,4100575.00
+}
+
+fence 500850,4100150 > mine.csv
+expect_exit 0 "$PROGRAM" "$valley" --width 30 --lines mine.csv
+expect_text out 'fence  1,380,386       1,902      2       6  sound'
+
+fence 500850,4100200 > mine.csv
+expect_exit 4 "$PROGRAM" "$valley" --width 30 --lines mine.csv
+expect_text out 'Leg 3 touches a wetland at 501162.50,4100362.50.'
+
+ln mine.csv also-mine.csv
+expect_exit 2 "$PROGRAM" "$valley" --width 30 --lines mine.csv --map also-mine.csv
+expect_text err overwrite
+
 expect_exit 1 "$PROGRAM" "$valley" $ends --width 150 --max-bend 0
 expect_text err 'no route was found'
 
