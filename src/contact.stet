@@ -70,6 +70,8 @@ proof fn near_along_axis(
   claim high > min(from, to) - width and low < max(from, to) + width
 
   on_leg = from * (scale - along) + to * along
+
+  // The point of the leg lies between its ends.
   prove min(from, to) * scale <= on_leg <= max(from, to) * scale
   root_is_less(n - on_leg, width * scale)
 }

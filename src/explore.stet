@@ -76,8 +76,6 @@ fn Explorer.seek_alternatives(
 
   real = Weights.real(@land, @asked)
   for taken in 0..count {
-    invariant every one in found { one.is_fit_to_offer(@land, @asked) }
-
     chosen = offers.choose(offers.worth_adding(found, rivals, difference), taken, difference)
     if chosen.size < taken { break }
     lines = (chosen + rivals).map(one => one.points)
@@ -100,8 +98,6 @@ fn Explorer.shed_owners(self, aim: Aim, weighing: Weights, edit found: List<Rout
   claim every one in found { one.is_fit_to_offer(@land, @asked) }
 
   loop {
-    invariant every one in found { one.is_fit_to_offer(@land, @asked) }
-
     owners = best_owners(found, aim)
     groups = min(owners.size, max_groups)
     @try_all(

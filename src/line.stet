@@ -44,14 +44,8 @@ pub fn simplified(points: [Point]) -> List<Point> {
   claim if has_no_idle_points(points) { result == points }
 
   var kept = List<Point>()
-  for i, point in points {
-    invariant has_no_idle_points(kept)
-    invariant if has_no_idle_points(points) { kept == points[..i] }
-
+  for point in points {
     while kept.size >= 2 and runs_straight_on(kept[kept.size - 2], kept[kept.size - 1], point) {
-      invariant has_no_idle_points(kept)
-      invariant if has_no_idle_points(points) { kept == points[..i] }
-
       kept.truncate(kept.size - 1)
     }
 

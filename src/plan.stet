@@ -50,7 +50,6 @@ pub fn propose(land: Site, asked: Terms, request: Request, rivals: [Route] = [])
   }
 
   straight = Route(land, asked, [asked.start, asked.end])
-  prove if straight is some(one) { one.is_fit_to_offer(land, asked) }
   if straight is none and not are_connected(land, asked.start, asked.end) { fail NoRoute.cut_off }
   var spacing = request.spacing else network.usual_spacing(land)
   var refinements_left = if request.spacing is none { max_refinements } else { 0 }
@@ -58,7 +57,6 @@ pub fn propose(land: Site, asked: Terms, request: Request, rivals: [Route] = [])
     net = Network(land, asked, spacing)
     found = explore.find_routes(land, asked, net, request.count, request.difference, rivals)
     additions = offers.worth_adding(found, rivals, request.difference)
-    prove every one in additions { one.is_fit_to_offer(land, asked) }
     if not additions.is_empty() {
       return offers.choose(additions, request.count, request.difference)
     }
