@@ -120,7 +120,7 @@ It's also proved that choosing among the routes that were found, and that add so
 - Which faults are listed for a faulty line, their order and their places.
 - That a saved route's file reads back as the same points, with the same areas and costs, and that no output overwrites another file that you named.
 - The size of each area, and so that no ground is missed or counted twice. Areas are worked out directly along a leg, and in thin slices around its ends. In tests, each parcel's area and the ground's cost are within 0.2% of a separate calculation, apart from rounding, and areas along a leg are within a millionth.
-- The costs of the line and its bends.
+- The costs of the line and its bends, and that the line really turns at each bend.
 - That a line is only refused as a loop if it really comes too near itself.
 - That the search finds a good route when there is one, also where a loop would be cheaper, and that "no route exists" is true.
 - All that's printed or drawn, including the angles, and the exit code.

@@ -32,8 +32,9 @@ fn run(given: Options) -> Bool {
     }
   }
 
+  // What's saved is that same offer.
   claim before line_file.text(grid, routes) {
-    last Study.new(_, land, _) returned found
+    last Study.new(given, land, _) returned found
       and grid == land.frame
       and routes == plan.routes_of(found.proposal)
   }
