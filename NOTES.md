@@ -1,8 +1,8 @@
 # Notes
 
 ## Open questions
-- Without `--from` and `--to`, lines may have different ends. Should one still be "beaten by" a line that joins two other places? For now it is, since the ticket makes no exception.
-- With `--save` but no `--lines`, should a search that finds nothing write the heading row? For now it exits with 1 as it always did, and leaves the file alone.
+- What should `--round` do where the nearest points would put the strip on forbidden ground, or break the rules on bends, spans or loops? Those rules outrank it. For now it rounds some coordinates the other way, and if no such choice will do, it leaves as few bends as it can unrounded, and warns of each. It could leave the route out instead.
+- If the nearest points bring in two owners, and only one of them can be avoided, should that one be? For now a choice has to avoid them all, or the nearest points stand.
 
 ## Rules that must always hold
 1. No part of a corridor's width is on forbidden ground.
@@ -16,6 +16,8 @@
 9. A line of the user's is called sound exactly when it keeps a route's rules on ground, bends, spans and loops: rules 1, 2 and 7, and `--min-span`.
 10. A saved route, read back under the same options, is sound, with the same areas and costs.
 11. No offered route is beaten by a sound line of the user's.
+12. Every angle, length, area, owner and cost shown for a route is that of the line through its printed points.
+13. Rounding never moves an end, or a point of a line of the user's.
 
 ## Other rules
 - Forbidden ground is homes, wetlands, land with no data, and everything beyond the edge of the grid.
@@ -52,3 +54,9 @@
 - A line is the same line whichever way round it's given.
 - With `--lines`, an end that's off the grid or has no room is still a mistake in the input.
 - A line never hides a route from the search, which still tries all that it would without it.
+- A line is only beaten by a line that joins the same two ends, either way round.
+- With `--save` but no `--lines`, a search that finds nothing exits with 1 and leaves the file alone.
+- `--round` takes each coordinate of a bend, as printed, to the nearest multiple of the step, or to the even one if it's halfway. The other way is the multiple on its other side, so a coordinate that's already round never moves.
+- Of the ways to round a route that keep rules 1, 2 and 7 and `--min-span`, the one that's used leaves the fewest bends unrounded, then brings in no new owner if it can, then moves the bends least, and then rounds the fewest coordinates the other way.
+- The distance that the bends move is the sum of the straight distances from where each was found, counting those that are then dropped.
+- `--round` rounds the routes that would be offered without it, and then compares them again, by rules 4, 5 and 11 and as additions to the user's lines. Only if that leaves one out are the other routes that were found rounded too, to fill the free places.
