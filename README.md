@@ -49,7 +49,7 @@ A line is sound if it keeps a route's rules on ground, bends, spans and loops. A
 
 Consecutive rows with one name are a line's points. They're rounded to centimetres, and a point is dropped if it repeats the one before or the line runs straight on through it.
 
-Add `--from` and `--to` to compare your lines with the search's routes. Each line then has to join those two, either way round. The search also looks for alternatives to your sound lines, and leaves out a route if one of them beats it, or if it's a near copy of one and no cheaper. So it may offer a slightly cheaper version of your line, or say that it has no route to add, which is no error. A sound line's verdict names the first line, or else the first route, that beats it: one that's better on some of the four measures and worse on none.
+Add `--from` and `--to` to compare your lines with the search's routes. Each line then has to join those two, either way round. The search also looks for alternatives to your sound lines, and leaves out a route if one of them beats it, or if it's a near copy of one and no cheaper. So it may offer a slightly cheaper version of your line, or say that it has no route to add, which is no error. A sound line's verdict names the first line, or else the first route, that beats it: one that joins the same two ends, either way round, and is better on some of the four measures and worse on none.
 
 ## The site
 A site is a folder of seven files. The grids are Esri ASCII grids in metres, all with the same size, corner and cell size. Positions are whole centimetres, and a grid's corner is rounded to them, so a strip can be up to 7 mm over an unrounded edge.
@@ -110,7 +110,7 @@ If the strip along the straight line between the ends is clear, it's proved that
 **Proved** of your lines:
 - Each is handed on, in order. It's sound just when it passes the routes' check of ground, bends, spans and loops, under your options. That the check for loops refuses no good line is only tested.
 - A sound line has all that's proved above of a route's parcels, owners and measures. A faulty line has at least one fault.
-- A verdict names the first sound line that beats the line, or else the first route that does, and is "sound" just when there's neither.
+- A verdict names the first sound line with the same two ends that beats the line, or else the first route that does, and is "sound" just when there's neither.
 
 It's also proved that choosing among the routes that were found, and that add something to your lines, holds none back. They're listed cheapest first, starting with the cheapest of all. If there are fewer than `--routes`, every other one is too like an offered route or is beaten by one.
 

@@ -174,8 +174,12 @@ test "--save and --map can't share a file, whether or not it exists" with scenar
 
 test "a search that fails saves nothing" with scenarios {
   with_site(() => {
-    expect run_command("site --from 1005,2005 --to 1055,2025 --width 10 --save out").exit_code == 1
+    command = "site --from 1005,2005 --to 1055,2025 --width 10 --save out"
+    expect run_command(command).exit_code == 1
     expect scenarios.read_file("out") is none
+    scenarios.write_file("out", "older")
+    expect run_command(command).exit_code == 1
+    expect scenarios.read_file("out") == "older"
   })
 }
 
@@ -1019,5 +1023,134 @@ test "--save can't replace the lines, under another spelling" with scenarios {
     expect run_command("{across_the_field} --lines mine.csv --save ./mine.csv")
       == refusal(2, "--save would overwrite the --lines file")
     expect scenarios.read_file("mine.csv") == "{heading_row}{rows}\n"
+  })
+}
+
+// Each character is a cell of 10 m: `1` is Ames's land, at 1 a square metre, and `2` is Birch's.
+fn with_neighbours(drawing: Str, west: Str, south: Str, birch_ground: Int, scene: fn()) {
+  cells = drawing.lines().join("").bytes
+  header = "ncols {drawing.lines()[0].size}\nnrows {drawing.lines().size}\n"
+    + "xllcorner {west}\nyllcorner {south}\ncellsize 10\nNODATA_value -9999\n"
+  with_site(() => {
+    for (name, ames, birch) in [
+      ("ground", 1, birch_ground),
+      ("parcels", 1, 2),
+      ("homes", 0, 0),
+      ("wetlands", 0, 0),
+      ("roads", 0, 0),
+    ] {
+      values = cells.map(cell => "{if cell == '1' { ames } else { birch }}")
+      scenarios.write_file("site/{name}.asc", header + values.join(" "))
+    }
+
+    scenarios.write_file("site/parcels.csv", "parcel,owner\n1,Ames\n2,Birch\n")
+    scenarios.write_file("site/owners.csv", "owner,negotiation_cost\nAmes,1000\nBirch,2000\n")
+    scene()
+  })
+}
+
+fn with_two_fields(scene: fn()) {
+  with_neighbours("11111222\n".repeat(4), "1002.3", "2001.7", 2, scene)
+}
+
+test "a short stub elsewhere doesn't beat a whole line" with scenarios {
+  rows = """
+    stub,1012.3,2021.7
+    stub,1032.3,2021.7
+    bowed,1072.3,2021.7
+    bowed,1042.3,2031.7
+    bowed,1012.3,2021.7
+    direct,1012.3,2021.7
+    direct,1072.3,2021.7
+    """
+  expected = """
+    3 lines of your own, checked for a width of 10 m and bends up to 60°
+
+    Line      Cost  Length (m)  Bends  Owners  Verdict
+    stub    11,279          20      0       1  sound
+    bowed   92,454          63      1       2  beaten by line direct
+    direct  33,918          60      0       2  sound
+
+    Line stub
+
+    +--------+
+    | A*B.   |
+    |    .   |
+    +--------+
+    A start  B end  O bend  * line  . property line  = road  H home  ~ wetland  ? no data
+    North is up. Each character is 10 m wide and 20 m tall.
+
+    Point  Easting  Northing  Turn (°)
+    start  1012.30   2021.70
+    end    1032.30   2021.70
+
+    Parcel  Owner  Area (m²)
+    1       Ames         279
+    Total                279
+
+    Item                     Cost
+    Ground                    279
+    Line                   10,000
+    Bends                       0
+    Negotiating with Ames   1,000
+    Total                  11,279
+
+    Line bowed
+
+    +--------+
+    | B**O**A|
+    |    .   |
+    +--------+
+    A start  B end  O bend  * line  . property line  = road  H home  ~ wetland  ? no data
+    North is up. Each character is 10 m wide and 20 m tall.
+
+    Point   Easting  Northing  Turn (°)
+    start   1072.30   2021.70
+    bend 1  1042.30   2031.70      36.9
+    end     1012.30   2021.70
+
+    Parcel  Owner  Area (m²)
+    1       Ames         461
+    2       Birch        250
+    Total                711
+
+    Item                      Cost
+    Ground                     961
+    Line                    31,623
+    Bends                   56,870
+    Negotiating with Ames    1,000
+    Negotiating with Birch   2,000
+    Total                   92,454
+
+    Line direct
+
+    +--------+
+    | A*****B|
+    |    .   |
+    +--------+
+    A start  B end  O bend  * line  . property line  = road  H home  ~ wetland  ? no data
+    North is up. Each character is 10 m wide and 20 m tall.
+
+    Point  Easting  Northing  Turn (°)
+    start  1012.30   2021.70
+    end    1072.30   2021.70
+
+    Parcel  Owner  Area (m²)
+    1       Ames         439
+    2       Birch        239
+    Total                678
+
+    Item                      Cost
+    Ground                     918
+    Line                    30,000
+    Bends                        0
+    Negotiating with Ames    1,000
+    Negotiating with Birch   2,000
+    Total                   33,918
+
+    """
+  with_two_fields(() => {
+    scenarios.write_file("mine.csv", heading_row + rows)
+    expect run_command(mine_alone) == CommandResult { stdout: expected }
   })
 }

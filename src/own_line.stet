@@ -70,9 +70,17 @@ pub fn rivals(lines: [OwnLine]) -> List<Route> {
   lines.filter_map(own => own.route())
 }
 
+// The two join the same ends, either way round.
+spec fn are_alternatives(a: Route, b: Route) -> Bool {
+  (a.points.first() == b.points.first() and a.points.last() == b.points.last())
+    or (a.points.first() == b.points.last() and a.points.last() == b.points.first())
+}
+
 spec fn is_beaten_by_none(one: Route, lines: [OwnLine], routes: [Route]) -> Bool {
   every own in lines {
-    if own.standing is :sound(other) { offers.has_an_edge(one.measures, other.measures) }
+    if own.standing is :sound(other) and are_alternatives(one, other) {
+      offers.has_an_edge(one.measures, other.measures)
+    }
   } and every other in routes { offers.has_an_edge(one.measures, other.measures) }
 }
 
@@ -83,6 +91,7 @@ spec fn is_verdict_on(one: Route, verdict: Verdict, lines: [OwnLine], routes: [R
     :beaten_by_line(at) => at < lines.size
       and is_beaten_by_none(one, lines[..at], [])
       and lines[at].standing is :sound(other)
+      and are_alternatives(one, other)
       and not offers.has_an_edge(one.measures, other.measures)
     :beaten_by_route(at) => at < routes.size
       and is_beaten_by_none(one, lines, routes[..at])
@@ -97,17 +106,22 @@ pub fn OwnLine.verdict(self, lines: [OwnLine], routes: [Route]) -> Verdict {
     :faulty(found) => result is :faults(count) and count == found.size
   }
 
-  measures = match @standing {
-    :sound(one) => one.measures
+  one = match @standing {
+    :sound(measured) => measured
     :faulty(found) => return :faults(found.size)
   }
 
-  if lines.find_where(own => own.standing is :sound(one) and offers.beats(one.measures, measures))
-      is some(first) {
-    return :beaten_by_line(first)
-  }
+  if lines.find_where(own => own.beats(one)) is some(first) { return :beaten_by_line(first) }
 
   :beaten_by_route(
-    routes.find_where(one => offers.beats(one.measures, measures)) else return :sound
+    routes.find_where(other => offers.beats(other.measures, one.measures)) else return :sound
   )
+}
+
+// A line between other ends is no alternative, however cheap it is.
+fn OwnLine.beats(self, other: Route) -> Bool {
+  :sound(one) = @standing else return false
+  (start, end) = (one.points.first(), one.points.last())
+  ends = (other.points.first(), other.points.last())
+  (ends == (start, end) or ends == (end, start)) and offers.beats(one.measures, other.measures)
 }

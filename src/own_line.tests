@@ -22,3 +22,17 @@ test "a faulty line beats nothing, and neither does a tie" {
   expect verdicts([5, 55], []) == [:faults(2), :sound]
   expect verdicts([30, 20, 30], [30]) == [:sound, :sound, :sound]
 }
+
+test "a line is only beaten by one that joins the same ends, either way round" {
+  land = site_of("aaaaaaaaaa\n".repeat(6))
+  (west, east, middle) = (at(5, 25), at(95, 25), at(50, 25))
+  lines = [
+    own_line_of(land, "from the start", [west, middle]),
+    own_line_of(land, "to the end", [middle, east]),
+    own_line_of(land, "nearly", [west, Point { ..east, x: east.x - 1 }]),
+    own_line_of(land, "back", [east, west]),
+    bent_at(land, 40),
+  ]
+  expect lines.map(own => own.verdict(lines, []))
+    == [:sound, :sound, :sound, :sound, :beaten_by_line(3)]
+}
