@@ -1,0 +1,40 @@
+import ./frame { Place }
+import ./sketch { at, site_of, terms_of }
+
+expect [1249, 1250, 1251, 1500, 1750, -1250, -1251, -1750, -250].map(cm => nearest(cm, 500))
+  == [1000, 1000, 1500, 1500, 2000, -1000, -1500, -2000, 0]
+
+expect [4, 5, -4, -5].map(cm => nearest(cm, 3)) == [3, 6, -3, -6]
+
+fn field() -> Site { site_of("aaaaaaaaaaaa\n".repeat(8)) }
+
+// The strip is 2 m wide, and the step is 10 m.
+fn rounded(land: Site, points: [Point], max_bend: F64 = 90.0) -> List<Point> {
+  asked = terms_of(points[0], points[points.size - 1], width: 2, max_bend)
+  round(land, asked, 1000, Route(land, asked, points) else panic("it's allowed")).points
+}
+
+test "the bends go to the nearest multiples, and the ends stay" {
+  expect rounded(field(), [at(3, 13), at(44, 56), at(75, 45), at(117, 12)])
+    == [at(3, 13), at(40, 60), at(80, 40), at(117, 12)]
+}
+
+test "the multiples are the map's, wherever the grid's corner is" {
+  var land = field()
+  land.frame = Frame { ..land.frame, corner: Place { easting: -103, northing: 2012 } }
+  expect rounded(land, [at(3, 13), at(48, 53), at(117, 12)]) == [at(3, 13), at(43, 48), at(117, 12)]
+}
+
+test "a bend is dropped if it repeats a point next to it, or the line runs straight on" {
+  (start, end) = (at(10, 10), at(110, 10))
+  expect rounded(field(), [start, at(58, 31), at(63, 31), end]) == [start, at(60, 30), end]
+  expect rounded(field(), [start, at(12, 13), at(60, 30), at(108, 13), end])
+    == [start, at(60, 30), end]
+  expect rounded(field(), [start, at(41, 13), at(79, 14), end]) == [start, end]
+}
+
+test "a bend stays where it is if every round point would put the strip on forbidden ground" {
+  lane = site_of("~~~~a\n~~~~a\naaaaa")
+  points = [at(5, 5), at(45, 5), at(45, 25)]
+  expect rounded(lane, points) == points
+}
