@@ -76,6 +76,7 @@ A site is a folder of seven files. The grids are Esri ASCII grids in metres, all
 | `--routes` | 4 | The most routes to offer |
 | `--difference`, `--separation` | 30; two widths, or 5% of the direct distance if that's more | That percentage of each route has to be that far from each other route |
 | `--spacing` | about 20,000 points in all | The gap between the points that are searched. Halving it takes about four times the time and memory |
+| `--round` | | The step to put the routes' bends on multiples of, from 0.01 to 1,000,000 |
 | `--lines` | | A CSV file of your own lines, with the columns `line`, `easting` and `northing` |
 | `--map` | | An SVG file to save the maps in, of your lines and the routes |
 | `--save` | | A CSV file to save the offered routes in, as `--lines` reads them |

@@ -1154,3 +1154,177 @@ test "a short stub elsewhere doesn't beat a whole line" with scenarios {
     expect run_command(mine_alone) == CommandResult { stdout: expected }
   })
 }
+
+// Birch's land is in the way, and the grid's corner isn't on a round coordinate.
+fn with_birch_between(birch_ground: Int, scene: fn()) {
+  drawing = "11111111111111\n".repeat(5) + "11111222211111\n".repeat(4)
+  with_neighbours(drawing, "1002.3", "2001.7", birch_ground, scene)
+}
+
+const past_birch =
+  "site --from=1012.67,2026.91 --to=1131.94,2024.53 --max-bend 90 --routes 1 --width 10"
+
+test "a rounded route is printed, drawn and saved, and isn't rounded again as a line"
+    with scenarios {
+  expected = """
+    1 corridor, 10 m wide, with no bend over 90°
+
+    Route     Cost  Length (m)  Bends  Owners  Best for
+    1      146,862         133      1       2  cost, length, bends, owners
+
+    Route 1
+
+    +--------------+
+    |              |
+    |              |
+    |    ***O**    |
+    | A**..... **B |
+    |    .   .     |
+    +--------------+
+    A start  B end  O bend  * line  . property line  = road  H home  ~ wetland  ? no data
+    North is up. Each character is 10 m wide and 20 m tall.
+
+    Point   Easting  Northing  Turn (°)
+    start   1012.67   2026.91
+    bend 1  1075.00   2055.00      52.4
+    end     1131.94   2024.53
+
+    Parcel  Owner  Area (m²)
+    1       Ames       1,398
+    2       Birch          9
+    Total              1,407
+
+    Item                       Cost
+    Ground                    4,976
+    Line                     66,474
+    Bends                    72,412
+    Negotiating with Ames     1,000
+    Negotiating with Birch    2,000
+    Total                   146,862
+
+    """
+  summary = """
+    1 line of your own, checked for a width of 10 m and bends up to 90°
+
+    Line     Cost  Length (m)  Bends  Owners  Verdict
+    1     146,862         133      1       2  sound
+
+    """
+  details = expected.cut_text("\nRoute 1\n").1 else panic("it has a route")
+  with_birch_between(400, () => {
+    expect run_command("{past_birch} --round 5 --save routes.csv --map out.svg")
+      == CommandResult { stdout: expected }
+    map = scenarios.read_file("out.svg") else panic("it was saved")
+    expect map.contains("146,862") and map.contains("2 Birch: 9 m²")
+    expect run_command("site --width 10 --max-bend 90 --lines routes.csv --round 10")
+      == CommandResult { stdout: "{summary}\nLine 1\n{details}" }
+  })
+}
+
+test "a line of the user's isn't rounded when there's a search either" with scenarios {
+  with_field("dogleg,110,30\ndogleg,61.23,41.23\ndogleg,10,30", () => {
+    command = "{across_the_field} --lines mine.csv"
+    expect run_command("{command} --round 20") == run_command(command)
+  })
+}
+
+test "a coordinate that's halfway goes to the even multiple, below zero too" with scenarios {
+  drawing = "2222222\n2111112\n" + "2122222\n".repeat(4) + "2222222"
+  expected = """
+    1 corridor, 10 m wide, with no bend over 100°
+
+    Route    Cost  Length (m)  Bends  Owners  Best for
+    1      38,444          79      1       2  cost, length, bends, owners
+
+    Route 1
+
+    +-------+
+    |       |
+    |.O***B |
+    |.*     |
+    | A     |
+    +-------+
+    A start  B end  O bend  * line  . property line  = road  H home  ~ wetland  ? no data
+    North is up. Each character is 10 m wide and 20 m tall.
+
+    Point   Easting  Northing  Turn (°)
+    start    -86.50   -185.50
+    bend 1   -86.00   -146.00      88.5
+    end      -46.50   -145.50
+
+    Parcel  Owner  Area (m²)
+    1       Ames         848
+    2       Birch         15
+    Total                863
+
+    Item                      Cost
+    Ground                  14,654
+    Line                       790
+    Bends                   20,000
+    Negotiating with Ames    1,000
+    Negotiating with Birch   2,000
+    Total                   38,444
+
+    """
+  with_neighbours(drawing, "-101.5", "-200.5", 900, () => {
+    expect run_command(
+      "site --from=-86.5,-185.5 --to=-46.5,-145.5 --max-bend 100 --line-cost 10 "
+        + "--degree-cost 0 --routes 1 --width 10 --round 1"
+    ) == CommandResult { stdout: expected }
+  })
+}
+
+const over_two_fields = "site --from=1012.67,2016.91 --to=1071.94,2024.53 --routes 1 --width 10"
+
+test "the ends aren't rounded" with scenarios {
+  expected = """
+    1 corridor, 10 m wide, with no bend over 60°
+
+    Route    Cost  Length (m)  Bends  Owners  Best for
+    1      33,792          60      0       2  cost, length, bends, owners
+
+    Route 1
+
+    +--------+
+    |    **B |
+    | A***   |
+    +--------+
+    A start  B end  O bend  * line  . property line  = road  H home  ~ wetland  ? no data
+    North is up. Each character is 10 m wide and 20 m tall.
+
+    Point  Easting  Northing  Turn (°)
+    start  1012.67   2016.91
+    end    1071.94   2024.53
+
+    Parcel  Owner  Area (m²)
+    1       Ames         439
+    2       Birch        237
+    Total                676
+
+    Item                      Cost
+    Ground                     913
+    Line                    29,879
+    Bends                        0
+    Negotiating with Ames    1,000
+    Negotiating with Birch   2,000
+    Total                   33,792
+
+    """
+  with_two_fields(() => {
+    expect run_command("{over_two_fields} --round 10") == CommandResult { stdout: expected }
+  })
+}
+
+test "the step has the form and limits of the width" with scenarios {
+  with_two_fields(() => {
+    for wrong in ["0", "-1", "0.001", "1.005", "1000000.01", "nan"] {
+      as_width = run_command("{over_two_fields} --width {wrong}").stderr
+      expect run_command("{over_two_fields} --round {wrong}")
+        == CommandResult { exit_code: 2, stderr: as_width.replace("--width", "--round") }
+    }
+
+    for step in ["0.01", "1000000"] {
+      expect run_command("{over_two_fields} --round {step}") == run_command(over_two_fields)
+    }
+  })
+}

@@ -121,6 +121,17 @@ pub fn choose(found: [Route], count: Int, difference: Difference) -> List<Route>
   offered
 }
 
+// The `offered` routes, which were chosen together, and as many of the `spares` as can join them.
+pub fn fill_up(
+  offered: [Route],
+  spares: [Route],
+  count: Int,
+  difference: Difference,
+) -> List<Route> {
+  fitting = spares.filter(spare => can_join(offered, spare, difference))
+  choose(offered + choose(fitting, count - offered.size, difference), count, difference)
+}
+
 // Every measure breaks ties, so a route is never picked before one that beats it.
 pub fn Aim.rank(self, measures: Measures) -> (Int, Int, Int, Int) {
   Measures { cost, length, bends, owners } = measures

@@ -24,6 +24,7 @@ pub data Options {
   lines: cli.File?,             // check your own lines: a CSV file of line, easting and northing
   map: cli.File?,               // save maps to scale, as SVG
   save: cli.File?,              // save the routes, in the form that --lines reads
+  round: PositiveLength?,       // put the routes' bends on multiples of this step
   max_bend: Degrees = 60.0,     // the sharpest turn that's allowed
   min_span: Length?,            // the least distance between bends (default: the width)
   line_cost: Price = 500.0,     // the cost of a metre of line
@@ -49,6 +50,7 @@ pub Options is cli.Cli {
   lines as "--lines FILE",
   map as "--map FILE",
   save as "--save FILE",
+  round as "--round METRES",
   max_bend as "--max-bend DEGREES",
   min_span as "--min-span METRES",
   line_cost as "--line-cost COST",
@@ -88,6 +90,7 @@ pub spec fn Options.sets_request(self, request: Request) -> Bool {
   request.count == @routes
     and request.difference.percent == @difference
     and request.spacing == @spacing?.units
+    and request.step == @round?.units
     and if @separation is some(separation) {
       request.difference.separation == separation.units
     } else {
@@ -136,6 +139,7 @@ pub fn Options.request(self, land: Site, asked: Terms) -> Request {
       percent: @difference,
     },
     spacing: @spacing?.units,
+    step: @round?.units,
   }
 }
 

@@ -49,6 +49,7 @@ test "each option sets its own term" {
 
   expect request_for("--routes 7 --difference 45 --separation 3.21 --spacing 12.5")
     == Request { count: 7, difference: Difference { separation: 321, percent: 45 }, spacing: 1250 }
+  expect request_for("--round 2.5").step == 250
 }
 
 test "the least span is the width, unless it's given, even as 0" {

@@ -1,18 +1,21 @@
 // Runs the searches, and returns the routes to offer.
+import parallel
 import ./explore
 import ./footprint
 import ./geometry { Point, Width }
 import ./network { Network }
 import ./offers { Difference }
 import ./polish
+import ./rounding
 import ./route { Route }
 import ./search
 import ./site { Site }
 import ./terms { Terms }
 import ./weights { Weights }
 
-// `spacing` is the lattice's, and is chosen to suit the site if it's none.
-pub data Request { count: Int, difference: Difference, spacing: Width? = none }
+// `spacing` is the lattice's, and is chosen to suit the site if it's none. The bends are rounded to
+// multiples of `step`, if there is one.
+pub data Request { count: Int, difference: Difference, spacing: Width? = none, step: Width? = none }
 
 // What came of a search for up to `wanted` routes.
 pub data Proposal { asked: Terms, routes: List<Route>, wanted: Int }
@@ -57,9 +60,7 @@ pub fn propose(land: Site, asked: Terms, request: Request, rivals: [Route] = [])
     net = Network(land, asked, spacing)
     found = explore.find_routes(land, asked, net, request.count, request.difference, rivals)
     additions = offers.worth_adding(found, rivals, request.difference)
-    if not additions.is_empty() {
-      return offers.choose(additions, request.count, request.difference)
-    }
+    if not additions.is_empty() { return offer(land, asked, request, rivals, additions) }
 
     // The search only estimates what's clear, so the exact check may have refused its line.
     if straight is some(one) {
@@ -74,6 +75,30 @@ pub fn propose(land: Site, asked: Terms, request: Request, rivals: [Route] = [])
     spacing = (spacing / 2).round_up(half)
     refinements_left -= 1
   }
+}
+
+// Rounding changes the chosen routes' measures and how far apart they are, so they're compared
+// again. If that leaves one out, the others that were found get their turn.
+fn offer(
+  land: Site,
+  asked: Terms,
+  request: Request,
+  rivals: [Route],
+  found: [Route],
+) -> List<Route> {
+  Request { count, difference, .. } = request
+  chosen = offers.choose(found, count, difference)
+  step = request.step else return chosen
+  rounded = round_all(land, asked, step, chosen)
+  kept = offers.choose(offers.worth_adding(rounded, rivals, difference), count, difference)
+  if kept.size == chosen.size { return kept }
+
+  spares = round_all(land, asked, step, found.filter(one => not chosen.has(one)))
+  offers.fill_up(kept, offers.worth_adding(spares, rivals, difference), count, difference)
+}
+
+fn round_all(land: Site, asked: Terms, step: Width, routes: [Route]) -> List<Route> {
+  parallel.map(routes, one => rounding.round(land, asked, step, one))
 }
 
 // Whether allowed cells join the two points. No strip can pass where two cells only share a corner.

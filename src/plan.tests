@@ -143,3 +143,41 @@ test "a route isn't hidden by a loop that shares its ground" {
   expect propose(land, terms_of(start, end, max_bend: 60.0), usual).map(one => one.owners)
     == [[0, 1]]
 }
+
+// Each route is given by how far north it is halfway along. The straight one, at 45, has three
+// owners, and the others have one.
+fn offered(norths: [Int], step: Width?, separation: Size, rivals: [Int] = []) -> List<Int> {
+  row = "{"a".repeat(20)}\n"
+  land = site_of(row.repeat(4) + "aaaaaaaaabcaaaaaaaaa\n" + row.repeat(4))
+  asked = terms_of(at(5, 45), at(195, 45))
+  [found, lines] = [norths, rivals].map(group => group.map(north => {
+    bends: List<Point> = if north == 45 { [] } else { [at(100, north)] }
+    Route(land, asked, [asked.start] + bends + [asked.end]) else panic("it's allowed")
+  })) else panic("that's two groups")
+
+  request = Request { count: 2, difference: Difference { separation, percent: 30 }, step }
+  offer(land, asked, request, lines, found).map(one => one.points[1].y / 100)
+}
+
+test "a route that's beaten once it's rounded gives its place to another" {
+  expect offered([66, 24, 45], step: none, separation: 500) == [66, 24]
+  expect offered([66, 24], step: 2000, separation: 500) == [60]
+  expect offered([66, 24, 45], step: 2000, separation: 500) == [60, 45]
+}
+
+test "a route that's a near copy once it's rounded is left out" {
+  expect offered([69, 45], step: none, separation: 1500) == [69, 45]
+  expect offered([69, 45], step: 2000, separation: 1500) == [60]
+}
+
+test "a route that adds nothing to the user's lines once it's rounded is left out" {
+  expect offered([58], step: none, separation: 500, rivals: [59]) == [58]
+  expect offered([58], step: 2000, separation: 500, rivals: [59]) == []
+  expect offered([58, 22, 45], step: 2000, separation: 500, rivals: [59]) == [45]
+}
+
+// With a step of 16 m, 71 would go to 64, where it would be the cheaper.
+test "the routes that are rounded are the ones that would be offered anyway" {
+  expect offered([71, 20], step: none, separation: 500) == [20]
+  expect offered([71, 20], step: 1600, separation: 500) == [16]
+}
