@@ -114,7 +114,7 @@ fn nearest_touched(land: Site, leg: Leg, cover: Cover) -> Point? {
   claim (result is none) == avoids(land, leg, cover)
 
   size = land.frame.cell_size
-  (west, south, east, north) = cells_in_reach(land.frame, leg)
+  (west, south, east, north) = footprint.cells_in_reach(land.frame, leg)
   var nearest: Point? = none
   for row in south..north {
     invariant (nearest is none)
@@ -141,28 +141,6 @@ fn nearest_touched(land: Site, leg: Leg, cover: Cover) -> Point? {
   }
 
   nearest
-}
-
-// The first column and row that a leg's strip may reach, and the ones after the last.
-fn cells_in_reach(grid: Frame, leg: Leg) -> (Int, Int, Int, Int) {
-  claim result.0 >= 0 and result.1 >= 0 and result.2 <= grid.columns and result.3 <= grid.rows
-  claim every row in 0..grid.rows {
-    every column in 0..grid.columns {
-      if leg.touches(grid.rect(column, row)) {
-        result.0 <= column < result.2 and result.1 <= row < result.3
-      }
-    }
-  } by {
-    geometry.touched_is_in_reach(leg, grid.rect(column, row))
-  }
-
-  Leg { from, to, width } = leg
-  (
-    max(min(from.x, to.x) - width, 0) / grid.cell_size,
-    max(min(from.y, to.y) - width, 0) / grid.cell_size,
-    min((max(from.x, to.x) + width) / grid.cell_size + 1, grid.columns),
-    min((max(from.y, to.y) + width) / grid.cell_size + 1, grid.rows),
-  )
 }
 
 fn sharp_bends(asked: Terms, points: [Point]) -> List<Fault> {
