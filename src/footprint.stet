@@ -83,6 +83,28 @@ fn mark_row(land: Site, points: [Point], width: Width, row: Int, edit touched: [
   }
 }
 
+// The first column and row that a leg's strip may reach, and the ones after the last.
+pub fn cells_in_reach(grid: Frame, leg: Leg) -> (Int, Int, Int, Int) {
+  claim result.0 >= 0 and result.1 >= 0 and result.2 <= grid.columns and result.3 <= grid.rows
+  claim every row in 0..grid.rows {
+    every column in 0..grid.columns {
+      if leg.touches(grid.rect(column, row)) {
+        result.0 <= column < result.2 and result.1 <= row < result.3
+      }
+    }
+  } by {
+    geometry.touched_is_in_reach(leg, grid.rect(column, row))
+  }
+
+  Leg { from, to, width } = leg
+  (
+    max(min(from.x, to.x) - width, 0) / grid.cell_size,
+    max(min(from.y, to.y) - width, 0) / grid.cell_size,
+    min((max(from.x, to.x) + width) / grid.cell_size + 1, grid.columns),
+    min((max(from.y, to.y) + width) / grid.cell_size + 1, grid.rows),
+  )
+}
+
 // The rest says what `is_clear` and `needs_parcel` mean on the ground, without the code that they
 // call.
 
@@ -154,26 +176,4 @@ proof fn touching_is_covering(frame: Frame, points: [Point], width: Width, colum
   } by {
     geometry.touching_is_exact(leg_to(points, i, width), rect)
   }
-}
-
-// The first column and row that a leg's strip may reach, and the ones after the last.
-pub fn cells_in_reach(grid: Frame, leg: Leg) -> (Int, Int, Int, Int) {
-  claim result.0 >= 0 and result.1 >= 0 and result.2 <= grid.columns and result.3 <= grid.rows
-  claim every row in 0..grid.rows {
-    every column in 0..grid.columns {
-      if leg.touches(grid.rect(column, row)) {
-        result.0 <= column < result.2 and result.1 <= row < result.3
-      }
-    }
-  } by {
-    geometry.touched_is_in_reach(leg, grid.rect(column, row))
-  }
-
-  Leg { from, to, width } = leg
-  (
-    max(min(from.x, to.x) - width, 0) / grid.cell_size,
-    max(min(from.y, to.y) - width, 0) / grid.cell_size,
-    min((max(from.x, to.x) + width) / grid.cell_size + 1, grid.columns),
-    min((max(from.y, to.y) + width) / grid.cell_size + 1, grid.rows),
-  )
 }

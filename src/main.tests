@@ -1328,3 +1328,45 @@ test "the step has the form and limits of the width" with scenarios {
     }
   })
 }
+
+test "a bend is rounded the other way to spare an owner" with scenarios {
+  expected = """
+    1 corridor, 10 m wide, with no bend over 90°
+
+    Route     Cost  Length (m)  Bends  Owners  Best for
+    1      151,020         138      1       1  cost, length, bends, owners
+
+    Route 1
+
+    +--------------+
+    |              |
+    |              |
+    |    ***O**    |
+    | A**..... **B |
+    |    .   .     |
+    +--------------+
+    A start  B end  O bend  * line  . property line  = road  H home  ~ wetland  ? no data
+    North is up. Each character is 10 m wide and 20 m tall.
+
+    Point   Easting  Northing  Turn (°)
+    start   1012.67   2026.91
+    bend 1  1072.50   2060.00      59.8
+    end     1131.94   2024.53
+
+    Parcel  Owner  Area (m²)
+    1       Ames       1,453
+    Total              1,453
+
+    Item                      Cost
+    Ground                   1,453
+    Line                    68,795
+    Bends                   79,772
+    Negotiating with Ames    1,000
+    Total                  151,020
+
+    """
+  with_birch_between(1, () => {
+    scenarios.write_file("site/owners.csv", "owner,negotiation_cost\nAmes,1000\nBirch,90000\n")
+    expect run_command("{past_birch} --round 2.5") == CommandResult { stdout: expected }
+  })
+}

@@ -2,13 +2,31 @@
 import ./frame { Frame }
 import ./geometry { Point, Width }
 import ./line
+import ./placing { Spot }
 import ./route { Route }
 import ./site { Site }
 import ./terms { Terms }
 
-// The route is left as it is if its nearest round points would break a rule.
+// The bends go to their nearest round points, unless that brings in an owner or breaks a rule. Then
+// some coordinates may go the other way, and as a last resort a bend stays where it was found.
 pub fn round(land: Site, asked: Terms, step: Width, found: Route) -> Route {
-  through_nearest(land, asked, step, found.points) else found
+  if through_nearest(land, asked, step, found.points) is some(one)
+      and one.owners.all(owner => found.owners.has(owner)) {
+    return one
+  }
+
+  spots = List.filled_by(found.points.size, i => {
+    point = found.points[i]
+    if 0 < i < found.points.size - 1 {
+      spots_for(land.frame, step, point)
+    } else {
+      [Spot { point }]
+    }
+  })
+
+  picks = placing.best_picks(land, asked, found, spots)
+  points = List.filled_by(spots.size, i => spots[i][picks[i]].point)
+  Route(land, asked, line.simplified(points)) else panic("the picks keep the rules")
 }
 
 // Returns none if that line breaks a rule.
@@ -22,6 +40,26 @@ fn through_nearest(land: Site, asked: Terms, step: Width, found: [Point]) -> Rou
 fn nearest_point(grid: Frame, step: Width, bend: Point) -> Point? {
   (west, south) = (grid.corner.easting.units, grid.corner.northing.units)
   grid.point(nearest(west + bend.x, step) - west, nearest(south + bend.y, step) - south)
+}
+
+// The round points around a bend that are on the grid, and the bend itself.
+fn spots_for(grid: Frame, step: Width, bend: Point) -> List<Spot> {
+  (west, south) = (grid.corner.easting.units, grid.corner.northing.units)
+  var spots = List<Spot>()
+  for east_flips, easting in either_way(west + bend.x, step) {
+    for north_flips, northing in either_way(south + bend.y, step) {
+      point = grid.point(easting - west, northing - south) else continue
+      spots.push(Spot { point, flips: east_flips + north_flips })
+    }
+  }
+
+  spots + [Spot { point: bend, is_unrounded: true }]
+}
+
+// The nearest multiple, and then the one on the other side, unless the coordinate is round already.
+fn either_way(coordinate: Int, step: Width) -> List<Int> {
+  near = nearest(coordinate, step)
+  if near == coordinate { [near] } else { [near, near + step * (coordinate - near).sign()] }
 }
 
 // A coordinate that's halfway goes to the even multiple.

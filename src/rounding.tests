@@ -38,3 +38,35 @@ test "a bend stays where it is if every round point would put the strip on forbi
   points = [at(5, 5), at(45, 5), at(45, 25)]
   expect rounded(lane, points) == points
 }
+
+// The route's bend is at 64,44, and the cell that's given lies south-west of its nearest point.
+fn past(cell: Str) -> List<Point> {
+  land = site_of("aaaaaaaaaaaa\n".repeat(4) + "aaaaa{cell}aaaaaa\n" + "aaaaaaaaaaaa\n".repeat(3))
+  rounded(land, [at(5, 42), at(64, 44), at(115, 5)])
+}
+
+test "a coordinate goes the other way to keep off a new owner's land, or forbidden ground" {
+  expect past(each("b", "~")) == [at(5, 42), at(60, 50), at(115, 5)]
+}
+
+test "another parcel of an owner who's needed anyway is no reason to go the other way" {
+  expect past("A") == [at(5, 42), at(60, 40), at(115, 5)]
+}
+
+test "the nearest points stand if the other ways break a rule, or bring in an owner too" {
+  beyond = each("~", "c").repeat(12)
+  land = site_of("{beyond}\n" + "aaaaaaaaaaaa\n" + "aaaaabbaaaaa\n" + "aaaaaaaaaaaa\n")
+  expect rounded(land, [at(5, 22), at(62, 24), at(115, 22)]) == [at(5, 22), at(60, 20), at(115, 22)]
+}
+
+test "a coordinate goes the other way to keep within the limit on bends" {
+  points = [at(10, 10), at(60, 36), at(110, 10)]
+  expect rounded(field(), points, max_bend: 62.0) == [at(10, 10), at(60, 40), at(110, 10)]
+  expect rounded(field(), points, max_bend: 61.0) == [at(10, 10), at(60, 30), at(110, 10)]
+}
+
+test "the other bends are rounded even if one can't be" {
+  land = site_of("aaaaaaaaaaaa\n".repeat(4) + "~~~~a~~~~~~~\n".repeat(2) + "aaaaa~~~~~~~")
+  expect rounded(land, [at(5, 5), at(45, 5), at(46, 43), at(115, 65)])
+    == [at(5, 5), at(45, 5), at(50, 40), at(115, 65)]
+}
