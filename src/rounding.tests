@@ -70,3 +70,30 @@ test "the other bends are rounded even if one can't be" {
   expect rounded(land, [at(5, 5), at(45, 5), at(46, 43), at(115, 65)])
     == [at(5, 5), at(45, 5), at(50, 40), at(115, 65)]
 }
+
+// The northing has to go up. The easting is halfway, so either way would move the bend as far.
+test "a coordinate that's halfway stays on the even multiple if another goes the other way" {
+  land = site_of("aaaaaaaaaaaa\n".repeat(4) + "aaaaabbbbaaa\n" + "aaaaaaaaaaaa\n".repeat(3))
+  (found, even) = each((65, 60), (75, 80))
+  expect rounded(land, [at(5, 42), at(found, 44), at(115, 42)])[1] == at(even, 50)
+}
+
+// The first bend could keep off b's land, but the last is hemmed in by c's.
+test "the nearest points stand unless every new owner can be avoided" {
+  land = site_of("""
+    aaaaaaaaaaaaaaaaaaaa
+    aaaaaaaaaaaaaaaacccc
+    aaaaaaaaaaaaaaaaaaaa
+    aabaaaaaaaaaaaaacccc
+    aaaaaaaaaaaaaaaaaaaa
+    """)
+  expect rounded(land, [
+    at(5, 25),
+    at(30, 24),
+    at(60, 30),
+    at(90, 20),
+    at(120, 30),
+    at(170, 24),
+    at(195, 25),
+  ]) == [at(5, 25), at(30, 20), at(60, 30), at(90, 20), at(120, 30), at(170, 20), at(195, 25)]
+}

@@ -1,0 +1,121 @@
+// Compares rounding with a model that tries every choice, on lines that are drawn at random.
+import random
+import ./frame { Frame, Metres, Place }
+import ./model
+import ./rounding
+import ./sketch { at, site_of, terms_of }
+
+// The multiples that are less than a step away.
+fn multiples_around(coordinate: Int, step: Int) -> List<Int> {
+  List
+    .filled_by(5, i => (coordinate / step - 2 + i) * step)
+    .filter(n => (n - coordinate).abs() < step)
+}
+
+type Choice { bends: List<Point>, unrounded: Int, moved: F64 }
+
+fn every_choice(grid: Frame, step: Int, bends: [Point]) -> List<Choice> {
+  bend = bends.last() else return [Choice { bends: [], unrounded: 0, moved: 0.0 }]
+  (west, south) = (grid.corner.easting.units, grid.corner.northing.units)
+  var choices = List<Choice>()
+  for before in every_choice(grid, step, bends[..bends.size - 1]) {
+    choices.push(Choice { ..before, bends: before.bends + [bend], unrounded: before.unrounded + 1 })
+    for easting in multiples_around(west + bend.x, step) {
+      for northing in multiples_around(south + bend.y, step) {
+        point = grid.point(easting - west, northing - south) else continue
+        choices.push(Choice {
+          bends: before.bends + [point],
+          unrounded: before.unrounded,
+          moved: before.moved + model.gap(bend, point),
+        })
+      }
+    }
+  }
+
+  choices
+}
+
+// There's more than one if they tie.
+fn best_routes(land: Site, asked: Terms, step: Int, found: Route) -> List<Route> {
+  bends = found.points[1..found.points.size - 1]
+  var best = List<Route>(), least = (bends.size + 1, true, 0.0)
+  for choice in every_choice(land.frame, step, bends).sorted_by(one => (one.unrounded, one.moved)) {
+    if choice.unrounded > least.0 or (not least.1 and choice.moved > least.2 + 1e-6) { break }
+    points = line.simplified([asked.start] + choice.bends + [asked.end])
+    one = Route(land, asked, points) else continue
+    adds_owner = not Set.of(found.owners).has_all(Set.of(one.owners))
+    if best.is_empty() or (least.1 and not adds_owner) {
+      (best, least) = ([one], (choice.unrounded, adds_owner, choice.moved))
+    } else if adds_owner == least.1 and choice.moved <= least.2 + 1e-6 {
+      best.push(one)
+    }
+  }
+
+  best
+}
+
+// 80 m square, with its corner near the map's origin. Some cells are other owners', or wetlands.
+fn random_site(edit rng: random.Rng) -> Site {
+  symbols = "bc~" + "a".repeat(5 + rng.below(40))
+  rows = List.filled_by(
+    8,
+    _ => List.filled_by(8, _ => "{Char(symbols[rng.below(symbols.size)])}").join(""),
+  )
+  var land = site_of(rows.join("\n"))
+  corner = Place {
+    easting: Metres.units(50 * rng.below(200) - 8000),
+    northing: Metres.units(-rng.below(8000)),
+  }
+
+  land.frame = Frame { ..land.frame, corner }
+  land
+}
+
+// Its limits are often just what it needs, as a route's are once it's polished.
+fn random_route(edit rng: random.Rng, land: Site) -> (Terms, Route)? {
+  var points: List<Point> = [at(20 + rng.below(40), 20 + rng.below(40))]
+  reach = 5 + rng.below(25)
+  for _ in 0..2 + rng.below(5) {
+    last = points[points.size - 1]
+    (east, north) = (rng.below(4 * reach) - 2 * reach, rng.below(4 * reach) - 2 * reach)
+    points.push(try land.frame.point(last.x + 50 * east, last.y + 50 * north))
+  }
+
+  points = line.simplified(points)
+  if points.size < 3 or points[0] == points[points.size - 1] { return none }
+  sharpest = model.angles(points).max() else panic("it has a bend")
+  asked = Terms {
+    ..terms_of(points[0], points[points.size - 1], width: 1 + rng.below(6)),
+    max_bend: min(sharpest + 0.001 + F64(rng.below(20)), 179.0),
+    min_span: min(model.nearest_approach(points), 2000.0).to_int_clamped() / (1 + rng.below(2)),
+  }
+
+  (asked, try Route(land, asked, points))
+}
+
+test "no other way to round a route is better" (seed: u64) {
+  set_time_limit(120s)
+  var rng = random.new(seed), tried = 0
+  while tried < 20 {
+    land = random_site(edit rng)
+    (asked, found) = random_route(edit rng, land) else continue
+    step = [100, 250, 333, 500, 1000, 2500][rng.below(6)]
+    expect best_routes(land, asked, step, found).has(rounding.round(land, asked, step, found))
+    tried += 1
+  }
+}
+
+// The last leg but one is in a lane that's just as wide as the strip, so every choice for the bends
+// before it is tried in vain.
+test "the work doesn't multiply with each bend" {
+  land = site_of(
+    "{"a".repeat(200)}~~~\n".repeat(2) + "{"a".repeat(203)}\n" + "{"a".repeat(200)}~~a\n".repeat(3)
+  )
+  zigzag = List.filled_by(60, i => at(41 + 30 * i, 21 + 13 * (i % 2)))
+  points = [at(5, 35)] + zigzag + [at(1951, 35), at(2025, 35), at(2025, 5)]
+  asked = terms_of(at(5, 35), at(2025, 5))
+  found = Route(land, asked, points) else panic("it's allowed")
+  rounded = rounding.round(land, asked, 400, found).points
+  expect rounded.filter(point => point.x % 400 != 0 or point.y % 400 != 0)
+    == points.first_items(1) + points.last_items(3)
+}
