@@ -67,6 +67,12 @@ fn run(given: Options) -> Bool {
   if given.save is some(file) { save(file.path(), line_file.text(land.frame, routes)) }
   text = report.text(land, lines, proposal)
   io.with_stdout(print => print(text)) catch e { fail OutputLost { reason: "{e}" } }
+  if given.round is some(step) {
+    for warning in report.unrounded_bends(land, step.units, routes) {
+      io.print_error("corridor: {warning}")
+    }
+  }
+
   lines.any(own => own.standing is :faulty(_))
 }
 

@@ -1370,3 +1370,17 @@ test "a bend is rounded the other way to spare an owner" with scenarios {
     expect run_command("{past_birch} --round 2.5") == CommandResult { stdout: expected }
   })
 }
+
+// The lane is just as wide as the strip, so the bend has only one place to be.
+test "a bend that can't be rounded stays where it was found, with a warning" with scenarios {
+  with_lines("~~~~~~1\n".repeat(5) + "1111111", 0, 0, "", () => {
+    command = "site --from=5,5 --to=65,55 --max-bend 90 --width 10"
+    unrounded = run_command(command)
+    expect unrounded.stdout.contains("bend 1    65.00      5.00      90.0")
+    expect run_command("{command} --round 5") == unrounded
+    expect run_command("{command} --round {each(2, 13, 1_000_000)}") == CommandResult {
+      stdout: unrounded.stdout,
+      stderr: "corridor: bend 1 of route 1 isn't rounded, since that would break a rule\n",
+    }
+  })
+}

@@ -3,10 +3,11 @@
 import printf
 import unicode { format_table }
 import ./frame { Metres, short }
-import ./geometry { Point }
+import ./geometry { Point, Width }
 import ./line
 import ./own_line { OwnLine }
 import ./plan { Proposal }
+import ./rounding
 import ./route { Measures, Route }
 import ./site { Site }
 import ./text_map { Backdrop }
@@ -39,6 +40,19 @@ pub fn text(land: Site, lines: [OwnLine], proposal: Proposal?) -> Text {
   }
 
   sections.join("\n")
+}
+
+// A warning for each bend that couldn't be put on multiples of `step`.
+pub fn unrounded_bends(land: Site, step: Width, routes: [Route]) -> List<Text> {
+  var warnings = List<Text>()
+  for index, one in routes {
+    for bend in 1..one.points.size - 1 {
+      if rounding.is_round(land.frame, step, one.points[bend]) { continue }
+      warnings.push("bend {bend} of route {index + 1} isn't rounded, since that would break a rule")
+    }
+  }
+
+  warnings
 }
 
 fn in_full(land: Site, backdrop: Backdrop, title: Str, points: [Point], findings: Str) -> Text {

@@ -29,6 +29,10 @@ pub fn round(land: Site, asked: Terms, step: Width, found: Route) -> Route {
   Route(land, asked, line.simplified(points)) else panic("the picks keep the rules")
 }
 
+pub fn is_round(grid: Frame, step: Width, point: Point) -> Bool {
+  grid.easting(point).units % step == 0 and grid.northing(point).units % step == 0
+}
+
 // Returns none if that line breaks a rule.
 fn through_nearest(land: Site, asked: Terms, step: Width, found: [Point]) -> Route? {
   var points = copy found
