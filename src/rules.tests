@@ -125,11 +125,7 @@ fn expect_true_measures(one: Route) {
   expect F64(one.costs.bends).is_near(100.0 * F64(angles.size) + 2.0 * angles.sum(), 0.500_001)
 }
 
-test "every offered route keeps the rules" (seed: u64, width: StripWidth, limit: BendLimit) {
-  set_time_limit(120s)
-  land = random_site(seed)
-  asked = terms_of(at(10, 23), at(110, 52), width, F64(limit))
-  routes = routes_across(land, asked)
+fn expect_fit_to_offer(land: Site, asked: Terms, routes: [Route]) {
   expect routes.size <= 3
   for i, one in routes {
     expect_allowed(land, asked, one)
@@ -146,6 +142,22 @@ test "every offered route keeps the rules" (seed: u64, width: StripWidth, limit:
         or a.owners < b.owners
     }
   }
+}
+
+test "every offered route keeps the rules" (seed: u64, width: StripWidth, limit: BendLimit) {
+  set_time_limit(120s)
+  land = random_site(seed)
+  asked = terms_of(at(10, 23), at(110, 52), width, F64(limit))
+  expect_fit_to_offer(land, asked, routes_across(land, asked))
+}
+
+test "every rounded route keeps the rules" (seed: u64, width: StripWidth, limit: BendLimit) {
+  set_time_limit(120s)
+  land = random_site(seed)
+  asked = terms_of(at(10, 23), at(110, 52), width, F64(limit))
+  step = [1, 70, 250, 400, 1000, 3000][Int(seed % 6)]
+  routes = plan.propose(land, asked, Request { ..request, step }) catch _ { return }
+  expect_fit_to_offer(land, asked, routes)
 }
 
 test "a saved route reads back sound, with the same areas and costs" (

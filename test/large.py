@@ -1,6 +1,7 @@
 #!/usr/bin/env python3
 # Plans across a generated site, 1,000 cells square unless an argument says otherwise, and checks
-# the printed routes against the site with arithmetic of its own. Then it checks lines on that site.
+# the printed routes against the site with arithmetic of its own, with and without --round. Then it
+# checks lines on that site.
 import collections
 import math
 import os
@@ -58,13 +59,6 @@ with open("site/owners.csv", "w") as out:
     out.write("owner,negotiation_cost\n" + "".join(f"o{n},{fee}\n" for n, fee in enumerate(fees)))
 with open("site/parcels.csv", "w") as out:
     out.write("parcel,owner\n" + "".join(f"{n},o{owner}\n" for n, owner in enumerate(owner_of)))
-
-options = (
-    f"site --from 200,{SIDE * 3} --to {SIDE * CELL - 200},{SIDE * 7} "
-    f"--width {WIDTH} --max-bend {MAX_BEND} --map map.svg --save routes.csv"
-)
-report = subprocess.check_output([os.environ["PROGRAM"], *options.split()], text=True)
-xml.etree.ElementTree.parse("map.svg")
 
 
 def numbers(pattern, text):
@@ -132,64 +126,6 @@ def share_apart(line, other, separation):
     return sum(n for is_apart, n in weighed if is_apart) / sum(n for _, n in weighed)
 
 
-lines = []
-summary, *sections = re.split(r"^Route \d+$", report, flags=re.MULTILINE)
-print(summary)
-measures = numbers(r"^\d+ +([\d,]+) +([\d,]+) +(\d+) +(\d+)", summary)
-assert len(measures) == len(sections) >= 3
-for (cost, length, bends, owner_count), section in zip(measures, sections):
-    points = numbers(r"^(?:start|end|bend \d+) +([\d.]+) +([\d.]+)", section)
-    lines.append(points)
-    legs = list(zip(points, points[1:]))
-    assert bends == len(points) - 2
-    metres = sum(math.dist(a, b) for a, b in legs)
-    assert abs(length - metres) <= 0.501
-    assert all(math.dist(a, b) >= WIDTH - 1e-9 for a, b in legs[1:-1])
-    assert all(gap_between(a, b) >= WIDTH - 1e-9 for i, a in enumerate(legs) for b in legs[i + 2 :])
-    bearings = [math.degrees(math.atan2(b[1] - a[1], b[0] - a[0])) for a, b in legs]
-    angles = [abs((b - a + 180) % 360 - 180) for a, b in zip(bearings, bearings[1:])]
-    assert all(angle <= MAX_BEND + 1e-9 for angle in angles)
-    printed = numbers(r"^bend (\d+) +[\d.]+ +[\d.]+ +([\d.]+)$", section)
-    assert [number for number, _ in printed] == list(range(1, len(angles) + 1))
-    assert all(abs(turn - angle) <= 0.0501 for (_, turn), angle in zip(printed, angles))
-
-    cells = cells_under(points)
-    assert not cells & (homes | wetlands)
-    assert all(0 <= column < SIDE and 0 <= row < SIDE for column, row in cells)
-    takings = numbers(r"^(\d+) +o(\d+) +([\d,]+)$", section)
-    assert all(owner == owner_of[int(parcel)] for parcel, owner, _ in takings)
-    areas = {parcel: area for parcel, _, area in takings}
-    assert len(areas) == len(takings)
-    assert {parcel_at(*cell) for cell in cells} <= areas.keys()
-    assert abs(sum(areas.values()) / (length * WIDTH + math.pi * WIDTH**2 / 4) - 1) < 0.001
-
-    modelled, ground_cost = collections.Counter(), 0
-    for column, row in cells:
-        area = area_under(legs, column * CELL, row * CELL, CELL)
-        modelled[parcel_at(column, row)] += area
-        ground_cost += area * ground_at(column, row) * (0.5 if is_road(column, row) else 1)
-    assert all(abs(area - modelled[parcel]) <= 1 + 0.001 * area for parcel, area in areas.items())
-
-    owners = {owner_of[int(parcel)] for parcel in areas}
-    paid = numbers(r"^Negotiating with o(\d+) +([\d,]+)$", section)
-    assert sorted(paid) == sorted((owner, fees[owner]) for owner in owners)
-    assert owner_count == len(owners)
-    [works] = numbers(r"^Ground +([\d,]+)\nLine +([\d,]+)\nBends +([\d,]+)$", section)
-    assert abs(works[0] / ground_cost - 1) < 0.001
-    assert abs(works[1] - 500 * metres) <= 0.501
-    assert abs(works[2] - sum(20_000 + 1000 * angle for angle in angles)) <= 0.501
-    assert cost == sum(works) + sum(fees[owner] for owner in owners)
-
-for a in measures:
-    for b in measures:
-        assert a == b or any(p < q for p, q in zip(a, b))
-
-# The default is 30%, and these stations can be out by a fraction of a percent.
-for line in lines:
-    for other in lines:
-        assert line is other or share_apart(line, other, math.dist(line[0], line[-1]) / 20) > 0.295
-
-
 def check_lines(file):
     options = f"site --width {WIDTH} --max-bend {MAX_BEND} --lines {file} --map lines.svg"
     done = subprocess.run([os.environ["PROGRAM"], *options.split()], stdout=subprocess.PIPE, text=True)
@@ -197,8 +133,89 @@ def check_lines(file):
     return done.returncode, *re.split(r"^Line \w+$", done.stdout, flags=re.MULTILINE)
 
 
-code, summary, *read_back = check_lines("routes.csv")
-assert code == 0 and summary.count("  sound\n") == len(sections) and read_back == sections
+def check_routes(more):
+    """Plans with `more` options, checks all that's printed and saved, and returns the points."""
+    options = (
+        f"site --from 200,{SIDE * 3} --to {SIDE * CELL - 200},{SIDE * 7} "
+        f"--width {WIDTH} --max-bend {MAX_BEND} --map map.svg --save routes.csv {more}"
+    )
+    report = subprocess.check_output([os.environ["PROGRAM"], *options.split()], text=True)
+    xml.etree.ElementTree.parse("map.svg")
+
+    lines = []
+    summary, *sections = re.split(r"^Route \d+$", report, flags=re.MULTILINE)
+    print(summary)
+    measures = numbers(r"^\d+ +([\d,]+) +([\d,]+) +(\d+) +(\d+)", summary)
+    assert len(measures) == len(sections) >= 3
+    for (cost, length, bends, owner_count), section in zip(measures, sections):
+        points = numbers(r"^(?:start|end|bend \d+) +([\d.]+) +([\d.]+)", section)
+        lines.append(points)
+        legs = list(zip(points, points[1:]))
+        assert bends == len(points) - 2
+        metres = sum(math.dist(a, b) for a, b in legs)
+        assert abs(length - metres) <= 0.501
+        assert all(math.dist(a, b) >= WIDTH - 1e-9 for a, b in legs[1:-1])
+        gaps = [gap_between(a, b) for i, a in enumerate(legs) for b in legs[i + 2 :]]
+        assert all(gap >= WIDTH - 1e-9 for gap in gaps)
+        bearings = [math.degrees(math.atan2(b[1] - a[1], b[0] - a[0])) for a, b in legs]
+        angles = [abs((b - a + 180) % 360 - 180) for a, b in zip(bearings, bearings[1:])]
+        assert all(angle <= MAX_BEND + 1e-9 for angle in angles)
+        printed = numbers(r"^bend (\d+) +[\d.]+ +[\d.]+ +([\d.]+)$", section)
+        assert [number for number, _ in printed] == list(range(1, len(angles) + 1))
+        assert all(abs(turn - angle) <= 0.0501 for (_, turn), angle in zip(printed, angles))
+
+        cells = cells_under(points)
+        assert not cells & (homes | wetlands)
+        assert all(0 <= column < SIDE and 0 <= row < SIDE for column, row in cells)
+        takings = numbers(r"^(\d+) +o(\d+) +([\d,]+)$", section)
+        assert all(owner == owner_of[int(parcel)] for parcel, owner, _ in takings)
+        areas = {parcel: area for parcel, _, area in takings}
+        assert len(areas) == len(takings)
+        assert {parcel_at(*cell) for cell in cells} <= areas.keys()
+        assert abs(sum(areas.values()) / (length * WIDTH + math.pi * WIDTH**2 / 4) - 1) < 0.001
+
+        modelled, ground_cost = collections.Counter(), 0
+        for column, row in cells:
+            area = area_under(legs, column * CELL, row * CELL, CELL)
+            modelled[parcel_at(column, row)] += area
+            ground_cost += area * ground_at(column, row) * (0.5 if is_road(column, row) else 1)
+        assert all(abs(area - modelled[parcel]) <= 1 + 0.001 * area for parcel, area in areas.items())
+
+        owners = {owner_of[int(parcel)] for parcel in areas}
+        paid = numbers(r"^Negotiating with o(\d+) +([\d,]+)$", section)
+        assert sorted(paid) == sorted((owner, fees[owner]) for owner in owners)
+        assert owner_count == len(owners)
+        [works] = numbers(r"^Ground +([\d,]+)\nLine +([\d,]+)\nBends +([\d,]+)$", section)
+        assert abs(works[0] / ground_cost - 1) < 0.001
+        assert abs(works[1] - 500 * metres) <= 0.501
+        assert abs(works[2] - sum(20_000 + 1000 * angle for angle in angles)) <= 0.501
+        assert cost == sum(works) + sum(fees[owner] for owner in owners)
+
+    for a in measures:
+        for b in measures:
+            assert a == b or any(p < q for p, q in zip(a, b))
+
+    # The default is 30%, and these stations can be out by a fraction of a percent.
+    for line in lines:
+        for other in lines:
+            assert line is other or share_apart(line, other, math.dist(line[0], line[-1]) / 20) > 0.295
+
+    code, summary, *read_back = check_lines("routes.csv")
+    assert code == 0 and summary.count("  sound\n") == len(sections) and read_back == sections
+    return lines
+
+
+# The same routes are offered, in any order, with each bend on whole metres.
+found, rounded = check_routes(""), check_routes("--round 1")
+assert len(found) == len(rounded)
+for stakes in rounded:
+    assert (stakes[0], stakes[-1]) == (found[0][0], found[0][-1])
+    assert all(x % 1 == 0 and y % 1 == 0 for x, y in stakes)
+    assert any(
+        all(abs(p - q) < 1 for pair in zip(points, stakes) for p, q in zip(*pair))
+        for points in found
+        if len(points) == len(stakes)
+    )
 
 # A walked track has a point every few metres, so nearly all its bends are too close together.
 track = [(100 + 3 * i, SIDE * 5 + i % 2) for i in range(SIDE * 3)]

@@ -28,6 +28,12 @@ expect_text out '4 corridors'
 cheapest=$(awk '$1 == "1" { gsub(",", "", $2); print $2; exit }' out)
 [ "$cheapest" -le 1350000 ] || { echo "the cheapest route costs $cheapest"; exit 1; }
 
+# The README's rounded routes.
+expect_exit 0 "$PROGRAM" "$valley" $ends --width 30 --round 1
+expect_text out '1      1,347,886       1,771      3       6  cost'
+expect_text out 'bend 1  500219.00  4100435.00      31.0'
+[ ! -s err ] || { echo "unexpected warnings: $(cat err)"; exit 1; }
+
 # The README's line, with its second bend at the given place.
 fence() {
   echo line,easting,northing
