@@ -42,6 +42,7 @@ pub spec fn has_no_idle_points(points: [Point]) -> Bool {
 pub fn simplified(points: [Point]) -> List<Point> {
   claim has_no_idle_points(result)
   claim if has_no_idle_points(points) { result == points }
+  claim every point in result { points.has(point) }
 
   var kept = List<Point>()
   for point in points {

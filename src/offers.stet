@@ -128,6 +128,12 @@ pub fn fill_up(
   count: Int,
   difference: Difference,
 ) -> List<Route> {
+  claim is_fair_choice(result) and has_no_near_copies(result, difference)
+  claim every one in result { offered.has(one) or spares.has(one) }
+  claim if count > 0 {
+    result.size <= count and (offered.is_empty() or result.size >= 1)
+  }
+
   fitting = spares.filter(spare => can_join(offered, spare, difference))
   choose(offered + choose(fitting, count - offered.size, difference), count, difference)
 }

@@ -86,6 +86,18 @@ fn offer(
   rivals: [Route],
   found: [Route],
 ) -> List<Route> {
+  proved require every one in found {
+    one.is_fit_to_offer(land, asked) and offers.adds_something(one, rivals, request.difference)
+  }
+
+  claim every one in result {
+    one.is_fit_to_offer(land, asked) and offers.adds_something(one, rivals, request.difference)
+  }
+
+  claim offers.is_fair_choice(result) and offers.has_no_near_copies(result, request.difference)
+  claim if request.count > 0 { result.size <= request.count }
+  claim if request.count > 0 and rivals.is_empty() and found.size >= 1 { result.size >= 1 }
+
   Request { count, difference, .. } = request
   chosen = offers.choose(found, count, difference)
   step = request.step else return chosen
@@ -98,6 +110,8 @@ fn offer(
 }
 
 fn round_all(land: Site, asked: Terms, step: Width, routes: [Route]) -> List<Route> {
+  claim result.size == routes.size and every one in result { one.is_fit_to_offer(land, asked) }
+
   parallel.map(routes, one => rounding.round(land, asked, step, one))
 }
 
