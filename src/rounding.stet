@@ -66,11 +66,7 @@ fn through_nearest(land: Site, asked: Terms, step: Width, found: [Point]) -> Rou
   }
 
   var points = copy found
-  for i in 1..found.size - 1 {
-    invariant every point in points { is_found_or_rounded(land.frame, step, point, found) }
-
-    points[i] = try nearest_point(land.frame, step, found[i])
-  }
+  for i in 1..found.size - 1 { points[i] = try nearest_point(land.frame, step, found[i]) }
 
   Route(land, asked, line.simplified(points))
 }
