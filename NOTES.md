@@ -2,7 +2,7 @@
 
 ## Open questions
 - What should `--round` do where the nearest points would put the strip on forbidden ground, or break the rules on bends, spans or loops? Those rules outrank it. For now it rounds some coordinates the other way, and if no such choice will do, it leaves as few bends as it can unrounded, and warns of each. It could leave the route out instead.
-- If the nearest points bring in two owners, and only one of them can be avoided, should that one be? For now a choice has to avoid them all, or the nearest points stand.
+- If the nearest points bring in two owners, and only one of them can be avoided, should that one be? For now a choice has to avoid them all, or the nearest points stand. On a long route with a coarse step, that can cost several negotiations.
 
 ## Rules that must always hold
 1. No part of a corridor's width is on forbidden ground.
@@ -32,7 +32,7 @@
 - Bends are at least `--min-span` apart so that one sharp turn can't pass as two gentle ones. The first and last legs may be shorter.
 - Routes are compared by their measures as printed, in whole metres and whole units of money. Routes that tie on all four may both be offered.
 - A route has to add something to the user's lines: it's left out if a sound line beats it, or if it's a near copy of one and no cheaper. A faulty line counts for nothing.
-- Of the other routes that were found, the cheapest is always offered. Then come those with the fewest owners, the fewest bends and the least length, among the ones that may still be offered, and after that the cheapest. So a shorter route may be left out for being too like a cheaper one.
+- Of the other routes that were found, the cheapest before any rounding is always chosen. Then come those with the fewest owners, the fewest bends and the least length, among the ones that may still be offered, and after that the cheapest. So a shorter route may be left out for being too like a cheaper one.
 - Fewer routes than `--routes` are offered if no more are distinct and unbeaten. That isn't an error.
 - Areas are rounded to whole square metres, and a parcel that's touched at all is listed with at least 1.
 - Angles are printed to a tenth of a degree, but the limit applies to the unrounded angle.
@@ -59,4 +59,4 @@
 - `--round` takes each coordinate of a bend, as printed, to the nearest multiple of the step, or to the even one if it's halfway. The other way is the multiple on its other side, so a coordinate that's already round never moves.
 - Of the ways to round a route that keep rules 1, 2 and 7 and `--min-span`, the one that's used leaves the fewest bends unrounded, then brings in no new owner if it can, then moves the bends least, and then rounds the fewest coordinates the other way.
 - The distance that the bends move is the sum of the straight distances from where each was found, counting those that are then dropped.
-- `--round` rounds the routes that would be offered without it, and then compares them again, by rules 4, 5 and 11 and as additions to the user's lines. Only if that leaves one out are the other routes that were found rounded too, to fill the free places.
+- `--round` rounds the routes that would be offered without it, and then compares them again, by rules 4, 5 and 11 and as additions to the user's lines. Only if that leaves one out are the other routes that were found rounded too, to fill the free places. They're chosen in the usual order, starting with the cheapest, and never displace a route that was kept.

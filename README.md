@@ -19,6 +19,36 @@ A line never crosses or touches itself. Legs that don't share a bend stay at lea
 
 It exits with 1 if it finds no route, 2 for a mistake in the input, 3 if it can't write its output, and 4 if a line of your own is faulty.
 
+## Round coordinates
+To put the bends on whole metres, for staking:
+
+    tmp/corridor examples/valley --from 500075,4100550 --to 501725,4100575 --width 30 --round 1
+
+All that's printed, drawn or saved is then of the rounded lines:
+
+    Route       Cost  Length (m)  Bends  Owners  Best for
+    1      1,347,886       1,771      3       6  cost
+    2      1,378,224       1,898      2       6  a compromise
+    3      1,412,489       1,650      0       8  length, bends
+    4      1,638,317       2,009      3       3  owners
+
+These are route 1's points:
+
+    Point     Easting    Northing  Turn (°)
+    start   500075.00  4100550.00
+    bend 1  500219.00  4100435.00      31.0
+    bend 2  500718.00  4100368.00       5.2
+    bend 3  501103.00  4100280.00      38.2
+    end     501725.00  4100575.00
+
+Each easting and northing goes to the nearest multiple of the step, or to the even one if it's halfway. A bend is dropped if it then repeats a point next to it, or the line runs straight on through it. The two ends and your own lines are never rounded.
+
+Some coordinates go the other way if the nearest points would bring in a new owner, or break a rule on ground, bends, spans or loops. That's why bend 1, which was found at 500219.55,4100434.85, went west. Of the choices that keep the rules and bring in nobody, the one that moves the bends least in all is used. If there's none, the nearest points stand, or else the nearest that keep the rules.
+
+If no choice keeps the rules, as in a lane that's no wider than the strip, as few bends as possible **stay unrounded**. Each gets a warning on standard error, and the exit code is the same. A smaller step may help.
+
+The rounded routes are compared again, so their order may change. One that's now beaten, or too like another, gives its place to another route that was found, if any fits.
+
 ## Lines of your own
 To move a bend, first save the routes:
 
@@ -86,11 +116,11 @@ Neither `--map` nor `--save` may overwrite a site's file, the `--lines` file or 
 ## How far to trust it
 The search tries a lattice of bends under many different weights, and then moves the bends freely. It finds good routes, but **not always the best**, and it can miss one through a very tight gap, down a narrow lane with a long `--min-span`, or with a limit on bends under about 7°. It can also miss an alternative that's far dearer, or only just `--separation` away. Where the cheapest line would be a loop, it searches again from each end for lines that keep clear of themselves. It can miss one that needs the same ground as a cheaper loop whichever end it starts from, as may happen with two such corners on one line. It says "no route exists" only when forbidden ground cuts the ends off.
 
-On four cores, the example takes 3 seconds, and a grid of 2,000 by 2,000 cells about 30 seconds and 200 MB. A site where loops come up takes several times as long. If it finds no route at first, it tries finer lattices, which can take 700 MB. With a limit on bends of 5°, they can take minutes and 2.5 GB, or 4.5 GB if one of them has a route. Giving `--spacing` prevents that. With sound lines of your own, the search takes about twice as long. Measuring a sound line takes about a second for every 50 legs on that large grid.
+On four cores, the example takes 3 seconds, and a grid of 2,000 by 2,000 cells about 30 seconds and 200 MB. A site where loops come up takes several times as long. If it finds no route at first, it tries finer lattices, which can take 700 MB. With a limit on bends of 5°, they can take minutes and 2.5 GB, or 4.5 GB if one of them has a route. Giving `--spacing` prevents that. With sound lines of your own, the search takes about twice as long. `--round` adds about a tenth on that large grid, or half if a route has to be replaced. Measuring a sound line takes about a second for every 50 legs on that large grid.
 
 The proofs start from the options as they were parsed, and the site and your lines as they were read. They end at the lines and routes that are handed to the report, the map and `--save`.
 
-**Checked on every route.** Whatever the search proposes goes through a check. It's proved that only routes that passed are handed on, that the check uses your options, and that passing means:
+**Checked on every route.** Whatever the search proposes goes through a check, and goes through it again once it's rounded, so all that follows holds of the rounded line. It's proved that only routes that passed are handed on, that the check uses your options, and that passing means:
 - The strip is on the grid, and no point of a home, a wetland or ground with no data is nearer than half the width to any point of the centre line.
 - The route joins the two ends, and its bends are at least `--min-span` apart.
 - Two legs that share no bend have no point in common, and every point of one is at least the width from every point of the other, or `--min-span` if that's less.
@@ -113,11 +143,14 @@ If the strip along the straight line between the ends is clear, it's proved that
 - A sound line has all that's proved above of a route's parcels, owners and measures. A faulty line has at least one fault.
 - A verdict names the first sound line with the same two ends that beats the line, or else the first route that does, and is "sound" just when there's neither.
 
-It's also proved that choosing among the routes that were found, and that add something to your lines, holds none back. They're listed cheapest first, starting with the cheapest of all. If there are fewer than `--routes`, every other one is too like an offered route or is beaten by one.
+It's proved that each point of a rounded route is where one was found, or has an easting and a northing that are multiples of the step, each less than a step from that point's.
+
+It's also proved that, before any rounding, choosing among the routes that were found, and that add something to your lines, holds none back. They're listed cheapest first, starting with the cheapest of all. If there are fewer than `--routes`, every other one is too like an offered route or is beaten by one.
 
 **Only tested:**
 - Parsing the options, most of their defaults, reading the files, placing their cells and matching names.
-- Rounding your lines' points, that dropping some leaves the same line, and checking their ends.
+- That `--round` is applied to each offered route, and which way each bend goes, or whether it stays. That's compared with trying every choice, on routes of up to five bends. Filling the place of a route that rounding rules out is only tested too.
+- Rounding your lines' points to centimetres, that dropping some leaves the same line, and checking their ends.
 - Which faults are listed for a faulty line, their order and their places.
 - That a saved route's file reads back as the same points, with the same areas and costs, and that no output overwrites another file that you named.
 - The size of each area, and so that no ground is missed or counted twice. Areas are worked out directly along a leg, and in thin slices around its ends. In tests, each parcel's area and the ground's cost are within 0.2% of a separate calculation, apart from rounding, and areas along a leg are within a millionth.
