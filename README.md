@@ -118,16 +118,16 @@ The search tries a lattice of bends under many different weights, and then moves
 
 On four cores, the example takes 3 seconds, and a grid of 2,000 by 2,000 cells about 30 seconds and 200 MB. A site where loops come up takes several times as long. If it finds no route at first, it tries finer lattices, which can take 700 MB. With a limit on bends of 5°, they can take minutes and 2.5 GB, or 4.5 GB if one of them has a route. Giving `--spacing` prevents that. With sound lines of your own, the search takes about twice as long. `--round` adds about a tenth on that large grid, or half if a route has to be replaced. Measuring a sound line takes about a second for every 50 legs on that large grid.
 
-The proofs start from the options as they were parsed, and the site and your lines as they were read. They end at the lines and routes that are handed to the report, the map and `--save`.
+The proofs start from the options as they were parsed, and the site and your lines as they were read. They end at the lines and routes that are handed to the report, the map and `--save`. They don't say that the program finishes, or in what time or memory.
 
-**Checked on every route.** Whatever the search proposes goes through a check, and goes through it again once it's rounded, so all that follows holds of the rounded line. It's proved that only routes that passed are handed on, that the check uses your options, and that passing means:
+**Checked on every route.** Whatever the search proposes goes through a check, and goes through it again if it's rounded. It's proved that only routes that passed are handed on, that the check uses your options, and that passing means:
 - The strip is on the grid, and no point of a home, a wetland or ground with no data is nearer than half the width to any point of the centre line.
 - The route joins the two ends, and its bends are at least `--min-span` apart.
 - Two legs that share no bend have no point in common, and every point of one is at least the width from every point of the other, or `--min-span` if that's less.
 - No bend is over `--max-bend`. The proof goes as far as the sine and cosine that are given to the standard arctangent. That this returns the true angle is only tested.
 - No two routes are the same line, and each is measured to have `--difference` percent of its length at least `--separation` from each other one. That measuring is only tested, to a twentieth of a percentage point. Of the default separation, it's only proved that it's at least two widths.
 
-**Proved** of those routes:
+**Proved** of those routes, rounded or not:
 - A route lists just the parcels that its strip covers some of, each once, with at least a square metre.
 - It lists just the owners of those parcels, each once, and its cost has each one's fee once.
 - Its length is the sum of its legs, in floating point and rounded to a metre. Its number of bends is the number of points between its ends, and its cost is the sum of its four parts.
@@ -143,13 +143,14 @@ If the strip along the straight line between the ends is clear, it's proved that
 - A sound line has all that's proved above of a route's parcels, owners and measures. A faulty line has at least one fault.
 - A verdict names the first sound line with the same two ends that beats the line, or else the first route that does, and is "sound" just when there's neither.
 
-It's proved that each point of a rounded route is where one was found, or has an easting and a northing that are multiples of the step, each less than a step from that point's.
-
-It's also proved that, before any rounding, choosing among the routes that were found, and that add something to your lines, holds none back. They're listed cheapest first, starting with the cheapest of all. If there are fewer than `--routes`, every other one is too like an offered route or is beaten by one.
+**Proved of one step alone.** That the report gets what these steps return is only tested.
+- Rounding puts no point far from the route's own. Each point either stays where one was found, or goes to multiples of the step, less than a step from it in easting and in northing. Leaving every bend unrounded would meet this too.
+- Without `--round`, no route is held back, among those that were found and add something to your lines. They're listed cheapest first, starting with the cheapest of all. If there are fewer than `--routes`, every other one is too like an offered route or is beaten by one. With `--round`, a route that was found may be left out even though it beats an offered one.
 
 **Only tested:**
 - Parsing the options, most of their defaults, reading the files, placing their cells and matching names.
-- That `--round` is applied to each offered route, and which way each bend goes, or whether it stays. That's compared with trying every choice, on routes of up to five bends. Filling the place of a route that rounding rules out is only tested too.
+- That `--round` rounds each bend that it can, picks the nearest multiples and spares new owners. That's compared with trying every choice, on routes of up to five bends.
+- Filling the place of a route that rounding rules out.
 - Rounding your lines' points to centimetres, that dropping some leaves the same line, and checking their ends.
 - Which faults are listed for a faulty line, their order and their places.
 - That a saved route's file reads back as the same points, with the same areas and costs, and that no output overwrites another file that you named.
