@@ -73,3 +73,55 @@ The search's limits and the rounding of a grid's corner aren't listed again, sin
 - Outputs aimed at inputs or each other, through hard, symbolic and dangling links. A full disk, a missing folder, and `--lines` from a pipe.
 - A grid that's cut short or doubled is refused. An owners.csv that's cut inside its last fee is read as the smaller fee, which no program could tell.
 - Names with commas, markup and control characters, a byte-order mark, CRLF, half centimetres, a line that returns to its start, and the ends of the ranges of `--round`, `--routes`, `--difference`, `--max-bend` and the prices.
+
+## 2027-01-09, second review, at 2cf50b6
+This one left `--round` alone, and looked at the search and the input. It found two more bugs. The code hasn't changed since the first review, so bugs 1 and 2 are still open.
+
+### Bug 3: on a large site, a short line gets only huge detours, with no warning
+**Input.** Save this as pad.py, and run it. It writes the valley in the corner of a grid of 2,000 by 2,000 cells, with no data in the rest, so the usable ground is just the same.
+
+```python
+import shutil
+shutil.copytree("examples/valley", "padded", dirs_exist_ok=True)
+for name in "ground", "parcels", "homes", "wetlands", "roads":
+    lines = open(f"examples/valley/{name}.asc").read().splitlines()
+    with open(f"padded/{name}.asc", "w") as f:
+        print("ncols 2000\nnrows 2000", *lines[2:6], sep="\n", file=f)
+        for row in [""] * 1956 + lines[6:]:
+            print(row, "-9999 " * (2000 - len(row.split())), file=f)
+```
+
+    tmp/main padded --from 500300,4100700 --to 500200,4100200 --width 30
+
+**Right answer.** About 454,000, 510 m, 1 bend and 3 owners, as on examples/valley itself. NOTES.md lets the search miss a route "within the limits that README.md gives", and this is none of the cases listed there. The gap isn't tight: on the valley, even a strip of 120 m gets through with one bend, in 519 m. README.md does say "not always the best", but it also says "good routes", and six times the length isn't one.
+
+**What it did.** It offered two routes, and exited with 0. The cheaper is **2,603,291, 3,031 m, 5 bends and 8 owners**, for ends that are 510 m apart. Nothing hints that the search was too coarse. With `--spacing 25` it finds the right route, in the same 1.3 s.
+
+It's common. For 11 of 80 random pairs of ends, the cheapest route cost over a quarter more than on the valley, and for 6 of them over three times as much. It doesn't need ground with no data: with the valley repeated to fill 2,016 by 1,980 cells, those ends get 2,641,546. A line of 600 m through scattered homes, in the middle of an open site of 20 by 20 km, cost over a quarter more than on a site cut down to those homes in 14 of 40 tries.
+
+### Bug 4 (minor): a spreadsheet's blank row makes a `--lines` file unreadable
+**Input.** A spreadsheet saves a blank row as `,,`. Put this in mine.csv, and run `tmp/main examples/valley --width 30 --lines mine.csv`.
+
+    line,easting,northing
+    a,500075,4100550
+    a,501725,4100575
+    ,,
+    b,500075,4100550
+    b,500305.52,4100254.14
+    b,500850,4100150
+    b,501725,4100575
+
+**Right answer.** Two sound lines, as with an empty line there. The ticket for `--lines` (4a24425) says that the file is "read as the site's tables are", and owners.csv and parcels.csv both skip a row of bare commas.
+
+**What it did.** It exited with 2, and said "mine.csv: a line has no name", with no row number. Such a row at the end of the file does the same.
+
+### For the owner to decide
+5. **Should a long owner's name be wrapped on the map?** The list under each `--map` panel has columns 320 pixels apart, with the area last. "101 State Department of Natural Resources and Conservation: 893 m²" needs about 400, so the next entry would be printed over its area. That's from the SVG's coordinates, since nothing here could draw it.
+
+### What else was tried, and was right
+- Known answers: 200 sites built around a sound line, with wetland, dear owners or dear ground beside it, and limits on bends from 10° to 90°. The cheapest route never cost over 10% more than that line. It also followed a road of 60 m across sites of up to 20 km.
+- 300 road junctions among dear farms, where loops tempt. It always found a route. The cheapest never cost over 15% more than a route that was found with even ground and one owner, and then priced for real.
+- About 5,000 small generated sites, with cells from 1 cm to 20 km, grids of one row or column, and prices, spans and angles at their limits. Nothing panicked, and the slowest took 20 s. Each saved file read back as sound with the same four measures, and each map was well-formed XML.
+- Time: a line of 100 km with 421 owners took 11 s, a strip of 60 m on 2,000 by 2,000 cells of 1 m took 16 s, and the valley with `--routes 1000000 --difference 0` took 10 s.
+- Grids with tabs, centre headers, parcel numbers as floats and other marks for no data. Fees with thousands marks, repeated columns, and Latin-1 are refused. The exception is an unquoted `20,000` that fills a spare column, which is a valid row with a fee of 20.
+- `--save` to standard output, and piped into `--lines`. A `--map` that's a link to itself exits with 2, where `--save` gives 3.
