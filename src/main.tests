@@ -1384,3 +1384,89 @@ test "a bend that can't be rounded stays where it was found, with a warning" wit
     }
   })
 }
+
+fn with_two_halves(rows: Str, scene: fn()) {
+  with_neighbours("111111222222\n".repeat(6), "0", "0", 1, () => {
+    scenarios.write_file("mine.csv", heading_row + rows)
+    scene()
+  })
+}
+
+test "a blank row in the lines is skipped, and doesn't end a line" with scenarios {
+  expected = """
+    2 lines of your own, checked for a width of 10 m and bends up to 60°
+
+    Line     Cost  Length (m)  Bends  Owners  Verdict
+    a      54,079         100      0       2  sound
+    b     109,722         104      1       2  beaten by line a
+
+    Line a
+
+    +------------+
+    |     .      |
+    | A*********B|
+    |     .      |
+    +------------+
+    A start  B end  O bend  * line  . property line  = road  H home  ~ wetland  ? no data
+    North is up. Each character is 10 m wide and 20 m tall.
+
+    Point  Easting  Northing  Turn (°)
+    start    10.00     30.00
+    end     110.00     30.00
+
+    Parcel  Owner  Area (m²)
+    1       Ames         539
+    2       Birch        539
+    Total              1,078
+
+    Item                      Cost
+    Ground                   1,079
+    Line                    50,000
+    Bends                        0
+    Negotiating with Ames    1,000
+    Negotiating with Birch   2,000
+    Total                   54,079
+
+    Line b
+
+    +------------+
+    |    **O*    |
+    | A** .  ***B|
+    |     .      |
+    +------------+
+    A start  B end  O bend  * line  . property line  = road  H home  ~ wetland  ? no data
+    North is up. Each character is 10 m wide and 20 m tall.
+
+    Point   Easting  Northing  Turn (°)
+    start     10.00     30.00
+    bend 1    60.00     45.00      33.4
+    end      110.00     30.00
+
+    Parcel  Owner  Area (m²)
+    1       Ames         561
+    2       Birch        561
+    Total              1,122
+
+    Item                       Cost
+    Ground                    1,122
+    Line                     52,202
+    Bends                    53,398
+    Negotiating with Ames     1,000
+    Negotiating with Birch    2,000
+    Total                   109,722
+
+    """
+  with_two_halves(",,\na,10,30\na,110,30\n,,\n,,\nb,10,30\nb,60,45\n,,\nb,110,30\n,,\n", () => {
+    expect run_command(mine_alone) == CommandResult { stdout: expected }
+  })
+}
+
+test "blank rows are no lines, and a row with coordinates still needs a name" with scenarios {
+  (rows, message) = each(
+    (",,\n,,\n", "there are no lines"),
+    ("a,10,30\n,,\n,60,45\na,110,30\n", "a line has no name"),
+  )
+  with_two_halves(rows, () => {
+    expect run_command(mine_alone) == refusal(2, "mine.csv: {message}")
+  })
+}
