@@ -40,6 +40,35 @@ test "lines are read as the site's tables are, and keep the file's order" {
   ) == [("West, Ann", [at(2, 1), at(4, 3)]), ("East", [at(6, 5), at(8, 7)])]
 }
 
+// Any number of cells, each with nothing in it but spaces.
+fn blank_row(edit rng: random.Rng) -> Text {
+  List.filled_by(1 + rng.below(6), _ => ["", "", " ", "\t", `""`][rng.below(5)]).join(",")
+}
+
+// What's read, or else why it's refused.
+fn outcome(rows: [Text], ending: Str) -> Text {
+  "{read(rows.join(ending))}" catch e { e.message }
+}
+
+// Some of the files have a mistake, whose message may give its line's number.
+test "a row of empty cells reads just as an empty line does" (seed: u64) {
+  var rng = random.new(seed)
+  var spaced: List<Text> = ["line,easting,northing,note"], padded = copy spaced
+  last = ["b,4,4,", "b,4,4,", ",4,4,", ",,,gate", "b,4", "b,4\",4,"][rng.below(6)]
+  for row in ["a,1,1,", "a,2,2,\"two\n,,,\nnotes\"", "b,3,3,", last, ""] {
+    for _ in 0..rng.below(3) {
+      spaced.push("")
+      padded.push(blank_row(edit rng))
+    }
+
+    spaced.push(row)
+    padded.push(row)
+  }
+
+  ending = each("\n", "\r\n")
+  expect outcome(padded, ending) == outcome(spaced, ending)
+}
+
 test "coordinates are rounded before idle points are dropped" {
   expect read("{heading}a,-0.004,1.0049\na,0,1\na,9.9951,0.996\na,2e1,1\na,20.005,5.015\n")
     == [("a", [at(0, 1), at(20, 1), Point { x: 2000, y: 502 }])]
@@ -52,6 +81,10 @@ test "a mistake is named, with its line" {
   expect refusal("a,1,1\na,2,2\nb,1,1\n") == "line b has fewer than two points"
   expect refusal("a,1,1\na,1.004,1\n") == "line a has fewer than two points"
   expect refusal("a,1,1\na,2\n").contains("line 3")
+  expect read("line,easting,northing,note\n,,,gate\n") fails Problem {
+    message: "a line has no name",
+  }
+
   for place in ["-0.006,1", "39.996,1", "1,20", "1e300,1", "1,-92233720368547758"] {
     expect refusal("a,1,1\na,{place}\n") == "line a: {place} is off the grid"
   }
