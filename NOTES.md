@@ -46,6 +46,7 @@
 - A site's file can't be a link that leads out of its folder.
 - `--map` and `--save` may replace an existing file, but not one of the site's, the `--lines` file or each other's, by any name.
 - Lines' names are matched as owners' are, and a line is shown by the name in its first row.
+- In `--lines`, a row under the heading is blank if its cells hold nothing but spaces and tabs, however many cells it has.
 - A line's coordinate that's halfway between two centimetres goes to the even one, as a grid's corner does.
 - A point on the grid's northern or eastern edge is off the grid, in a line as in `--from`.
 - An offered route turns at each of its bends, since reading it back would drop a point where it didn't.

@@ -77,7 +77,7 @@ A line is sound if it keeps a route's rules on ground, bends, spans and loops. A
 
     Leg 3 touches a wetland at 501162.50,4100362.50.
 
-Consecutive rows with one name are a line's points. They're rounded to centimetres, and a point is dropped if it repeats the one before or the line runs straight on through it.
+Consecutive rows with one name are a line's points, and an empty line or a row of empty cells among them is skipped. The points are rounded to centimetres, and a point is dropped if it repeats the one before or the line runs straight on through it.
 
 Add `--from` and `--to` to compare your lines with the search's routes. Each line then has to join those two, either way round. The search also looks for alternatives to your sound lines, and leaves out a route if one of them beats it, or if it's a near copy of one and no cheaper. So it may offer a slightly cheaper version of your line, or say that it has no route to add, which is no error. A sound line's verdict names the first line, or else the first route, that beats it: one that joins the same two ends, either way round, and is better on some of the four measures and worse on none.
 

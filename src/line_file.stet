@@ -16,6 +16,9 @@ pub type Drawn { pub readonly name: Text, pub readonly points: List<Point> }
 data Row { line: Text, easting: Text, northing: Text }
 Row is csv.Csv
 
+// What's trimmed from each cell as it's read.
+const padding = ascii_set(" \t")
+
 pub fn Drawn.new(name: Str, points: [Point]) -> Drawn {
   claim succeeds == (line.simplified(points).size >= 2)
   claim if succeeds { result.points == line.simplified(points) }
@@ -34,7 +37,7 @@ pub fn Drawn.end(self) -> Point { @points[@points.size - 1] }
 
 // Names are compared by their keys, as owners' names are.
 pub fn parse(contents: Str, grid: Frame) -> List<Drawn> {
-  rows = register.decode<Row>(contents)
+  rows = register.decode<Row>(without_blank_rows(contents))
   if rows.is_empty() { fail Problem { message: "there are no lines" } }
 
   var groups = Map<Text, List<Row>>(), last_key = ""
@@ -50,6 +53,23 @@ pub fn parse(contents: Str, grid: Frame) -> List<Drawn> {
   }
 
   groups.map((_, group) => Drawn(group[0].line, group.map(row => row.point(grid))))
+}
+
+// Each row of empty cells under the heading becomes an empty line, so the others keep their
+// numbers. The library's `skip_empty_rows` would miss one with spaces, or with too few or too many
+// cells.
+fn without_blank_rows(contents: Str) -> Text {
+  var lines = contents.split('\n').list(), rows = csv.reader(contents, ',')
+  {
+    _ = rows.next()
+    while rows.next() {
+      if rows.row.all(cell => cell.trim_chars(padding).is_empty()) { lines[rows.line - 1] = "" }
+    }
+  } catch e {
+    fail Problem { message: "{e}" }
+  }
+
+  lines.join("\n")
 }
 
 fn Row.point(self, grid: Frame) -> Point {
