@@ -146,7 +146,13 @@ test "a route isn't hidden by a loop that shares its ground" {
 
 // Each route is given by how far north it is halfway along. The straight one, at 45, has three
 // owners, and the others have one.
-fn offered(norths: [Int], step: Width?, separation: Size, rivals: [Int] = []) -> List<Int> {
+fn offered(
+  norths: [Int],
+  step: Width?,
+  separation: Size,
+  rivals: [Int] = [],
+  count: Int = 2,
+) -> List<Int> {
   row = "{"a".repeat(20)}\n"
   land = site_of(row.repeat(4) + "aaaaaaaaabcaaaaaaaaa\n" + row.repeat(4))
   asked = terms_of(at(5, 45), at(195, 45))
@@ -155,7 +161,7 @@ fn offered(norths: [Int], step: Width?, separation: Size, rivals: [Int] = []) ->
     Route(land, asked, [asked.start] + bends + [asked.end]) else panic("it's allowed")
   })) else panic("that's two groups")
 
-  request = Request { count: 2, difference: Difference { separation, percent: 30 }, step }
+  request = Request { count, difference: Difference { separation, percent: 30 }, step }
   offer(land, asked, request, lines, found).map(one => one.points[1].y / 100)
 }
 
@@ -177,7 +183,11 @@ test "a route that adds nothing to the user's lines once it's rounded is left ou
 }
 
 // With a step of 16 m, 71 would go to 64, where it would be the cheaper.
-test "the routes that are rounded are the ones that would be offered anyway" {
+test "if they fill every place, the routes that are rounded are the ones that would be offered" {
   expect offered([71, 20], step: none, separation: 500) == [20]
-  expect offered([71, 20], step: 1600, separation: 500) == [16]
+  expect offered([71, 20], step: 1600, separation: 500, count: 1) == [16]
+}
+
+test "while a place is empty, a route gives way to one that beats it once they're rounded" {
+  expect offered([71, 20], step: 1600, separation: 500) == [64]
 }

@@ -34,6 +34,11 @@ expect_text out '1      1,347,886       1,771      3       6  cost'
 expect_text out 'bend 1  500219.00  4100435.00      31.0'
 [ ! -s err ] || { echo "unexpected warnings: $(cat err)"; exit 1; }
 
+# Once they're rounded, a route that wasn't chosen at first beats one that was, of 1,654,483.
+expect_exit 0 "$PROGRAM" "$valley" --from 500200,4101050 --to 501450,4100425 --width 20 \
+  --spacing 50 --round 50
+expect_text out '1,361,164       1,874      4       5'
+
 # The README's line, with its second bend at the given place.
 fence() {
   echo line,easting,northing
