@@ -64,6 +64,16 @@ pub spec fn adds_something(one: Route, rivals: [Route], difference: Difference) 
   every rival in rivals { adds_to(one, rival, difference) }
 }
 
+// The route adds something to the user's lines, and nothing that's offered makes it needless.
+pub spec fn deserves_a_place(
+  one: Route,
+  offered: [Route],
+  rivals: [Route],
+  difference: Difference,
+) -> Bool {
+  adds_something(one, rivals, difference) and not is_needless(one, offered, difference)
+}
+
 // The `rivals` are the user's sound lines.
 pub fn worth_adding(found: [Route], rivals: [Route], difference: Difference) -> List<Route> {
   claim every one in result { found.has(one) and adds_something(one, rivals, difference) }

@@ -23,6 +23,10 @@ pub data Proposal { asked: Terms, routes: List<Route>, wanted: Int }
 // `cut_off` means that no route exists. After `not_found`, one still may, on a finer lattice.
 pub type NoRoute = cut_off | not_found(spacing: Width)
 
+spec fn as_offered(land: Site, asked: Terms, step: Width?, found: Route) -> Route {
+  if step is some(size) { rounding.round(land, asked, size, found) } else { found }
+}
+
 // Each refinement takes four times the time and memory.
 const max_refinements = 2
 
@@ -44,6 +48,18 @@ pub fn propose(land: Site, asked: Terms, request: Request, rivals: [Route] = [])
   claim if succeeds and request.count > 0 and rivals.is_empty() { result.size >= 1 }
   claim if succeeds {
     every one in result { offers.adds_something(one, rivals, request.difference) }
+  }
+
+  // A place is only left empty if no route that was found deserves it, once it's rounded.
+  claim if succeeds and result.size < request.count {
+    last explore.find_routes returned found and every one in found {
+      not offers.deserves_a_place(
+        as_offered(land, asked, request.step, one),
+        result,
+        rivals,
+        request.difference,
+      )
+    }
   }
 
   // Nobody is told that there's no route when the straight line is clear.
