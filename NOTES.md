@@ -18,6 +18,7 @@
 11. No offered route is beaten by a sound line of the user's.
 12. Every angle, length, area, owner and cost shown for a route is that of the line through its printed points.
 13. Rounding never moves an end, or a point of a line of the user's.
+14. With or without `--round`, a place is only left empty if no route that was found deserves it. Each, as it would be offered, is too like an offered route, is beaten by one, or adds nothing to the user's lines.
 
 ## Other rules
 - Forbidden ground is homes, wetlands, land with no data, and everything beyond the edge of the grid.
@@ -60,4 +61,4 @@
 - `--round` takes each coordinate of a bend, as printed, to the nearest multiple of the step, or to the even one if it's halfway. The other way is the multiple on its other side, so a coordinate that's already round never moves.
 - Of the ways to round a route that keep rules 1, 2 and 7 and `--min-span`, the one that's used leaves the fewest bends unrounded, then brings in no new owner if it can, then moves the bends least, and then rounds the fewest coordinates the other way.
 - The distance that the bends move is the sum of the straight distances from where each was found, counting those that are then dropped.
-- `--round` rounds the routes that would be offered without it, and then compares them again, by rules 4, 5 and 11 and as additions to the user's lines. Only if that leaves one out are the other routes that were found rounded too, to fill the free places. They're chosen in the usual order, starting with the cheapest, and never displace a route that was kept.
+- `--round` rounds the routes that would be offered without it, and then compares them again, by rules 4, 5 and 11 and as additions to the user's lines. If a place is then empty, all the other routes that were found are rounded too. Those that can join the kept routes are chosen in the usual order, starting with the cheapest. While a place is still empty, the cheapest one that's distinct and unbeaten takes the place of the routes that it beats.

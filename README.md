@@ -47,7 +47,7 @@ Some coordinates go the other way if the nearest points would bring in a new own
 
 If no choice keeps the rules, as in a lane that's no wider than the strip, as few bends as possible **stay unrounded**. Each gets a warning on standard error, and the exit code is the same. A smaller step may help.
 
-The rounded routes are compared again, so their order may change. One that's now beaten, or too like another, gives its place to another route that was found, if any fits.
+The rounded routes are compared again, so their order may change. One that's now beaten, or too like another, is left out. If there are then fewer than `--routes`, the other routes that were found are rounded too. They fill the free places, and while one is still free, a route gives way to a distinct one that beats it.
 
 ## Lines of your own
 To move a bend, first save the routes:
@@ -145,12 +145,13 @@ If the strip along the straight line between the ends is clear, it's proved that
 
 **Proved of one step alone.** That the report gets what these steps return is only tested.
 - Rounding puts no point far from the route's own. Each point either stays where one was found, or goes to multiples of the step, less than a step from it in easting and in northing. Leaving every bend unrounded would meet this too.
-- Without `--round`, no route is held back, among those that were found and add something to your lines. They're listed cheapest first, starting with the cheapest of all. If there are fewer than `--routes`, every other one is too like an offered route or is beaten by one. With `--round`, a route that was found may be left out even though it beats an offered one.
+- If there are fewer routes than `--routes`, then every route that the search found, once it's rounded if you asked for that, is too like an offered route, is beaten by one, or adds nothing to your lines.
+- Without `--round`, the routes are listed cheapest first, starting with the cheapest of all that were found and add something to your lines.
 
 **Only tested:**
 - Parsing the options, most of their defaults, reading the files, placing their cells and matching names.
 - That `--round` rounds each bend that it can, picks the nearest multiples and spares new owners. That's compared with trying every choice, on routes of up to five bends.
-- Filling the place of a route that rounding rules out.
+- Which route fills the place of one that rounding rules out.
 - Rounding your lines' points to centimetres, that dropping some leaves the same line, and checking their ends.
 - Which faults are listed for a faulty line, their order and their places.
 - That a saved route's file reads back as the same points, with the same areas and costs, and that no output overwrites another file that you named.

@@ -132,6 +132,7 @@ pub fn choose(found: [Route], count: Int, difference: Difference) -> List<Route>
 }
 
 // The `offered` routes, which were chosen together, and as many of the `spares` as can join them.
+// While a place is still empty, a route gives way to a spare that beats it.
 pub fn fill_up(
   offered: [Route],
   spares: [Route],
@@ -144,8 +145,31 @@ pub fn fill_up(
     result.size <= count and (offered.is_empty() or result.size >= 1)
   }
 
+  claim if result.size < count {
+    every one in spares { is_needless(one, result, difference) }
+  }
+
   fitting = spares.filter(spare => can_join(offered, spare, difference))
-  choose(offered + choose(fitting, count - offered.size, difference), count, difference)
+  var filled =
+    choose(offered + choose(fitting, count - offered.size, difference), count, difference)
+
+  // A route that gives way stays beaten from then on, so this ends.
+  while filled.size < count {
+    next = spares
+        .filter(spare => not is_ruled_out(filled, spare, difference))
+        .min_by(spare => Aim.cheapest.rank(spare.measures))
+      else break
+    filled = choose(filled + [next], count, difference)
+  }
+
+  filled
+}
+
+fn is_ruled_out(offered: [Route], candidate: Route, difference: Difference) -> Bool {
+  offered.any(
+    other => beats(other.measures, candidate.measures)
+      or not are_distinct(candidate.points, other.points, difference)
+  )
 }
 
 // Every measure breaks ties, so a route is never picked before one that beats it.

@@ -75,15 +75,13 @@ pub fn propose(land: Site, asked: Terms, request: Request, rivals: [Route] = [])
   loop {
     net = Network(land, asked, spacing)
     found = explore.find_routes(land, asked, net, request.count, request.difference, rivals)
-    additions = offers.worth_adding(found, rivals, request.difference)
-    if not additions.is_empty() { return offer(land, asked, request, rivals, additions) }
 
     // The search only estimates what's clear, so the exact check may have refused its line.
-    if straight is some(one) {
-      return offers.worth_adding([one], rivals, request.difference)
+    if straight is some(one) and offers.worth_adding(found, rivals, request.difference).is_empty() {
+      return offer(land, asked, request, rivals, found + [one])
     }
 
-    if not found.is_empty() { return [] }
+    if not found.is_empty() { return offer(land, asked, request, rivals, found) }
 
     half = network.half_cell(land)
     is_fine = spacing <= max(half, asked.width / enough_points_across)
@@ -94,7 +92,7 @@ pub fn propose(land: Site, asked: Terms, request: Request, rivals: [Route] = [])
 }
 
 // Rounding changes the chosen routes' measures and how far apart they are, so they're compared
-// again. If that leaves one out, the others that were found get their turn.
+// again. If a place is then empty, all the others that were found get their turn.
 fn offer(
   land: Site,
   asked: Terms,
@@ -102,10 +100,7 @@ fn offer(
   rivals: [Route],
   found: [Route],
 ) -> List<Route> {
-  proved require every one in found {
-    one.is_fit_to_offer(land, asked) and offers.adds_something(one, rivals, request.difference)
-  }
-
+  proved require every one in found { one.is_fit_to_offer(land, asked) }
   claim every one in result {
     one.is_fit_to_offer(land, asked) and offers.adds_something(one, rivals, request.difference)
   }
@@ -113,20 +108,33 @@ fn offer(
   claim offers.is_fair_choice(result) and offers.has_no_near_copies(result, request.difference)
   claim if request.count > 0 { result.size <= request.count }
   claim if request.count > 0 and rivals.is_empty() and found.size >= 1 { result.size >= 1 }
+  claim if result.size < request.count {
+    every one in found {
+      not offers.deserves_a_place(
+        as_offered(land, asked, request.step, one),
+        result,
+        rivals,
+        request.difference,
+      )
+    }
+  }
 
   Request { count, difference, .. } = request
-  chosen = offers.choose(found, count, difference)
+  chosen = offers.choose(offers.worth_adding(found, rivals, difference), count, difference)
   step = request.step else return chosen
   rounded = round_all(land, asked, step, chosen)
   kept = offers.choose(offers.worth_adding(rounded, rivals, difference), count, difference)
-  if kept.size == chosen.size { return kept }
+  if kept.size == count { return kept }
 
   spares = round_all(land, asked, step, found.filter(one => not chosen.has(one)))
-  offers.fill_up(kept, offers.worth_adding(spares, rivals, difference), count, difference)
+  all = rounded + spares
+  prove every one in found { all.has(as_offered(land, asked, step, one)) }
+  offers.fill_up(kept, offers.worth_adding(all, rivals, difference), count, difference)
 }
 
 fn round_all(land: Site, asked: Terms, step: Width, routes: [Route]) -> List<Route> {
   claim result.size == routes.size and every one in result { one.is_fit_to_offer(land, asked) }
+  claim every one in routes { result.has(as_offered(land, asked, step, one)) }
 
   parallel.map(routes, one => rounding.round(land, asked, step, one))
 }

@@ -191,3 +191,9 @@ test "if they fill every place, the routes that are rounded are the ones that wo
 test "while a place is empty, a route gives way to one that beats it once they're rounded" {
   expect offered([71, 20], step: 1600, separation: 500) == [64]
 }
+
+// The line is cheaper than the route that was found, but not once that's rounded to 60.
+test "a route that only adds to the user's lines once it's rounded is offered" {
+  expect offered([66], step: none, separation: 500, rivals: [62]) == []
+  expect offered([66], step: 2000, separation: 500, rivals: [62]) == [60]
+}
