@@ -1470,3 +1470,264 @@ test "blank rows are no lines, and a row with coordinates still needs a name" wi
     expect run_command(mine_alone) == refusal(2, "mine.csv: {message}")
   })
 }
+
+// Each character is a cell of 10 m: a parcel's number, or `~` for a wetland. Parcel 1 is Ames's, 2
+// is Birch's, 3 is Cole's and 4 is the `fourth` owner's.
+fn with_smallholders(drawing: Str, west: Str, south: Str, fourth: Str, scene: fn()) {
+  cells = drawing.lines().join("").bytes
+  header = "ncols {drawing.lines()[0].size}\nnrows {drawing.lines().size}\n"
+    + "xllcorner {west}\nyllcorner {south}\ncellsize 10\n"
+  with_site(() => {
+    for (name, values) in [
+      ("ground", cells.map(_ => 1)),
+      ("parcels", cells.map(cell => Int(cell.to_digit(10) else 1))),
+      ("homes", cells.map(_ => 0)),
+      ("wetlands", cells.map(cell => Int(cell == '~'))),
+      ("roads", cells.map(_ => 0)),
+    ] {
+      scenarios.write_file("site/{name}.asc", header + values.map(value => "{value}").join(" "))
+    }
+
+    scenarios.write_file("site/parcels.csv", "parcel,owner\n1,Ames\n2,Birch\n3,Cole\n4,{fourth}\n")
+    scenarios.write_file(
+      "site/owners.csv",
+      "owner,negotiation_cost\nAmes,1000\nBirch,20000\nCole,30000\nDunn,40000\n",
+    )
+    scene()
+  })
+}
+
+const one_route = "--max-bend 90 --routes 1 --width 10"
+
+test "a bend is rounded to bring in one owner, and not two" with scenarios {
+  drawing = """
+    1111111111111111
+    1111111111111111
+    1111111111111111
+    1111111111111111
+    1111111122111111
+    1111111111111111
+    1111311111111111
+    1114111~~1111111
+    1111111~~1111111
+    1111111~~1111111
+    1111111~~1111111
+    """
+  expected = """
+    1 corridor, 10 m wide, with no bend over 90°
+
+    Route     Cost  Length (m)  Bends  Owners  Best for
+    1      217,133         183      1       2  cost, length, bends, owners
+
+    Route 1
+
+    +----------------+
+    |                |
+    |     O          |
+    |   ** ***.      |
+    | **..   .***    |
+    | A  .  ~~   ***B|
+    |       ~~       |
+    +----------------+
+    A start  B end  O bend  * line  . property line  = road  H home  ~ wetland  ? no data
+    North is up. Each character is 10 m wide and 20 m tall.
+
+    Point   Easting  Northing  Turn (°)
+    start   1017.20   2048.10
+    bend 1  1060.00   2100.00      83.0
+    end     1157.20   2038.10
+
+    Parcel  Owner  Area (m²)
+    1       Ames       1,813
+    2       Birch         86
+    Total              1,899
+
+    Item                       Cost
+    Ground                    1,900
+    Line                     91,254
+    Bends                   102,979
+    Negotiating with Ames     1,000
+    Negotiating with Birch   20,000
+    Total                   217,133
+
+    """
+  with_smallholders(drawing, "1007.2", "2018.1", "Dunn", () => {
+    expect run_command("site --from=1017.2,2048.1 --to=1157.2,2038.1 {one_route} --round 20")
+      == CommandResult { stdout: expected }
+  })
+}
+
+test "a new owner counts once, whatever their fee" with scenarios {
+  drawing = """
+    1111111111111111
+    1111111111111111
+    1111111111111111
+    1111111111111111
+    1111111111111111
+    1111111111111111
+    1111111211111111
+    1111111~~1131111
+    1114111~~1111111
+    1111111~~1111111
+    1111111~~1111111
+    """
+  expected = """
+    1 corridor, 10 m wide, with no bend over 90°
+
+    Route     Cost  Length (m)  Bends  Owners  Best for
+    1      249,083         196      1       2  cost, length, bends, owners
+
+    Route 1
+
+    +----------------+
+    |                |
+    |       O*       |
+    |     **  **     |
+    |   ** ..   ***  |
+    | **.   ~~     *B|
+    | A .   ~~       |
+    +----------------+
+    A start  B end  O bend  * line  . property line  = road  H home  ~ wetland  ? no data
+    North is up. Each character is 10 m wide and 20 m tall.
+
+    Point   Easting  Northing  Turn (°)
+    start   1010.80   2022.10
+    bend 1  1075.00   2100.00      87.9
+    end     1150.80   2042.10
+
+    Parcel  Owner  Area (m²)
+    1       Ames       2,032
+    4       Dunn           5
+    Total              2,037
+
+    Item                      Cost
+    Ground                   2,037
+    Line                    98,165
+    Bends                  107,881
+    Negotiating with Ames    1,000
+    Negotiating with Dunn   40,000
+    Total                  249,083
+
+    """
+  with_smallholders(drawing, "1000.8", "2012.1", "Dunn", () => {
+    expect run_command("site --from=1010.8,2022.1 --to=1150.8,2042.1 {one_route} --round 25")
+      == CommandResult { stdout: expected }
+  })
+}
+
+test "a new owner counts once, however many parcels they have" with scenarios {
+  drawing = """
+    1111111111111111
+    1111111111111111
+    1111111111111111
+    1111111111111111
+    1111111111111111
+    1111111112111111
+    1111111331411111
+    1111111~~1111111
+    1111111~~1111111
+    1111111~~1111111
+    1111111~~1111111
+    """
+  expected = """
+    1 corridor, 10 m wide, with no bend over 90°
+
+    Route     Cost  Length (m)  Bends  Owners  Best for
+    1      206,135         177      1       2  cost, length, bends, owners
+
+    Route 1
+
+    +----------------+
+    |                |
+    |                |
+    |       *O*      |
+    |    ***...**    |
+    | A**   ~~ . **  |
+    |       ~~     *B|
+    +----------------+
+    A start  B end  O bend  * line  . property line  = road  H home  ~ wetland  ? no data
+    North is up. Each character is 10 m wide and 20 m tall.
+
+    Point   Easting  Northing  Turn (°)
+    start   1029.90   2026.20
+    bend 1  1100.00   2075.00      74.9
+    end     1169.90   2016.20
+
+    Parcel  Owner  Area (m²)
+    1       Ames       1,672
+    2       Birch         90
+    4       Birch         82
+    Total              1,844
+
+    Item                       Cost
+    Ground                    1,843
+    Line                     88,378
+    Bends                    94,914
+    Negotiating with Ames     1,000
+    Negotiating with Birch   20,000
+    Total                   206,135
+
+    """
+  with_smallholders(drawing, "1019.9", "2006.2", "Birch", () => {
+    expect run_command("site --from=1029.9,2026.2 --to=1169.9,2016.2 {one_route} --round 25")
+      == CommandResult { stdout: expected }
+  })
+}
+
+test "of the ways that bring in as few owners, the nearest is used" with scenarios {
+  drawing = """
+    1111111111111111
+    1111111111111111
+    1111111111111111
+    1111111111111111
+    1111111111141111
+    1111111111111111
+    1111111133111111
+    1111111~~2111111
+    1111111~~1111111
+    1111111~~1111111
+    1111111~~1111111
+    """
+  expected = """
+    1 corridor, 10 m wide, with no bend over 90°
+
+    Route     Cost  Length (m)  Bends  Owners  Best for
+    1      188,497         160      1       2  cost, length, bends, owners
+
+    Route 1
+
+    +----------------+
+    |                |
+    |                |
+    |          ..    |
+    |    *****O**    |
+    | A**   ~~.  **  |
+    |       ~~     *B|
+    +----------------+
+    A start  B end  O bend  * line  . property line  = road  H home  ~ wetland  ? no data
+    North is up. Each character is 10 m wide and 20 m tall.
+
+    Point   Easting  Northing  Turn (°)
+    start   1018.60   2034.00
+    bend 1  1100.00   2060.00      55.8
+    end     1158.60   2014.00
+
+    Parcel  Owner  Area (m²)
+    1       Ames       1,632
+    3       Cole          45
+    Total              1,677
+
+    Item                      Cost
+    Ground                   1,677
+    Line                    79,975
+    Bends                   75,845
+    Negotiating with Ames    1,000
+    Negotiating with Cole   30,000
+    Total                  188,497
+
+    """
+  with_smallholders(drawing, "1008.6", "2004", "Dunn", () => {
+    expect run_command("site --from=1018.6,2034 --to=1158.6,2014 {one_route} --round 20")
+      == CommandResult { stdout: expected }
+  })
+}

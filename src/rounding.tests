@@ -79,7 +79,7 @@ test "a coordinate that's halfway stays on the even multiple if another goes the
 }
 
 // The first bend could keep off b's land, but the last is hemmed in by c's.
-test "the nearest points stand unless every new owner can be avoided" {
+test "a new owner is avoided even if another can't be" {
   land = site_of("""
     aaaaaaaaaaaaaaaaaaaa
     aaaaaaaaaaaaaaaacccc
@@ -95,5 +95,5 @@ test "the nearest points stand unless every new owner can be avoided" {
     at(120, 30),
     at(170, 24),
     at(195, 25),
-  ]) == [at(5, 25), at(30, 20), at(60, 30), at(90, 20), at(120, 30), at(170, 20), at(195, 25)]
+  ]) == [at(5, 25), at(30, 30), at(60, 30), at(90, 20), at(120, 30), at(170, 20), at(195, 25)]
 }

@@ -34,6 +34,12 @@ expect_text out '1      1,347,886       1,771      3       6  cost'
 expect_text out 'bend 1  500219.00  4100435.00      31.0'
 [ ! -s err ] || { echo "unexpected warnings: $(cat err)"; exit 1; }
 
+# The route has 4 owners as it's found, and the nearest round point would make that 6.
+expect_exit 0 "$PROGRAM" "$valley" --from 500425,4100300 --to 501175,4100700 --width 30 \
+  --spacing 50 --routes 1 --round 50
+expect_text out 'bend 1  501000.00  4100700.00'
+expect_text out '  5  cost, length, bends, owners'
+
 # Once they're rounded, a route that wasn't chosen at first beats one that was, of 1,654,483.
 expect_exit 0 "$PROGRAM" "$valley" --from 500200,4101050 --to 501450,4100425 --width 20 \
   --spacing 50 --round 50
