@@ -2,7 +2,9 @@
 import random
 import ./frame { Frame, Metres, Place }
 import ./model
+import ./register { Owner, Parcel }
 import ./rounding
+import ./site { Cell }
 import ./sketch { at, site_of, terms_of }
 
 // The multiples that are less than a step away.
@@ -38,15 +40,16 @@ fn every_choice(grid: Frame, step: Int, bends: [Point]) -> List<Choice> {
 // There's more than one if they tie.
 fn best_routes(land: Site, asked: Terms, step: Int, found: Route) -> List<Route> {
   bends = found.points[1..found.points.size - 1]
-  var best = List<Route>(), least = (bends.size + 1, true, 0.0)
+  var best = List<Route>(), least = (bends.size + 1, 0, 0.0)
   for choice in every_choice(land.frame, step, bends).sorted_by(one => (one.unrounded, one.moved)) {
-    if choice.unrounded > least.0 or (not least.1 and choice.moved > least.2 + 1e-6) { break }
+    is_farther = choice.moved > least.2 + 1e-6
+    if choice.unrounded > least.0 or (not best.is_empty() and least.1 == 0 and is_farther) { break }
     points = line.simplified([asked.start] + choice.bends + [asked.end])
     one = Route(land, asked, points) else continue
-    adds_owner = not Set.of(found.owners).has_all(Set.of(one.owners))
-    if best.is_empty() or (least.1 and not adds_owner) {
-      (best, least) = ([one], (choice.unrounded, adds_owner, choice.moved))
-    } else if adds_owner == least.1 and choice.moved <= least.2 + 1e-6 {
+    new_owners = Set.of(one.owners).difference(Set.of(found.owners)).size
+    if best.is_empty() or new_owners < least.1 {
+      (best, least) = ([one], (choice.unrounded, new_owners, choice.moved))
+    } else if new_owners == least.1 and not is_farther {
       best.push(one)
     }
   }
@@ -54,14 +57,21 @@ fn best_routes(land: Site, asked: Terms, step: Int, found: Route) -> List<Route>
   best
 }
 
-// 80 m square, with its corner near the map's origin. Some cells are other owners', or wetlands.
+// 80 m square, with its corner near the map's origin. Some cells are wetlands, and others are among
+// the 60 parcels of 20 owners.
 fn random_site(edit rng: random.Rng) -> Site {
-  symbols = "bc~" + "a".repeat(5 + rng.below(40))
+  symbols = "~" + "b".repeat(2 + rng.below(30)) + "a".repeat(5 + rng.below(40))
   rows = List.filled_by(
     8,
     _ => List.filled_by(8, _ => "{Char(symbols[rng.below(symbols.size)])}").join(""),
   )
   var land = site_of(rows.join("\n"))
+  land.parcels = List.filled_by(60, number => Parcel { number, owner: number % 20 })
+  land.owners = List.filled_by(20, number => Owner { name: "{number}", fee: rng.below(1000) })
+  for edit cell in land.cells {
+    if cell.parcel != 0 { cell.parcel = u32(rng.below(60)) }
+  }
+
   corner = Place {
     easting: Metres.units(50 * rng.below(200) - 8000),
     northing: Metres.units(-rng.below(8000)),
@@ -100,6 +110,20 @@ test "no other way to round a route is better" (seed: u64) {
     land = random_site(edit rng)
     (asked, found) = random_route(edit rng, land) else continue
     step = [100, 250, 333, 500, 1000, 2500][rng.below(6)]
+    expect best_routes(land, asked, step, found).has(rounding.round(land, asked, step, found))
+    tried += 1
+  }
+}
+
+// No cell is a wetland, and few have the same owner, so a coarse step can seldom spare them all.
+test "no other way to round a route brings in fewer owners" (seed: u64) {
+  set_time_limit(120s)
+  var rng = random.new(seed), tried = 0
+  while tried < 20 {
+    var land = random_site(edit rng)
+    for edit cell in land.cells { cell = Cell { cover: :open, parcel: u32(rng.below(60)) } }
+    (asked, found) = random_route(edit rng, land) else continue
+    step = 1500 + rng.below(1500)
     expect best_routes(land, asked, step, found).has(rounding.round(land, asked, step, found))
     tried += 1
   }
