@@ -1,8 +1,7 @@
 # Notes
 
 ## Open questions
-- What should `--round` do where the nearest points would put the strip on forbidden ground, or break the rules on bends, spans or loops? Those rules outrank it. For now it rounds some coordinates the other way, and if no such choice will do, it leaves as few bends as it can unrounded, and warns of each. It could leave the route out instead.
-- If the nearest points bring in two owners, and only one of them can be avoided, should that one be? For now a choice has to avoid them all, or the nearest points stand. On a long route with a coarse step, that can cost several negotiations.
+None.
 
 ## Rules that must always hold
 1. No part of a corridor's width is on forbidden ground.
@@ -59,6 +58,7 @@
 - A line is only beaten by a line that joins the same two ends, either way round.
 - With `--save` but no `--lines`, a search that finds nothing exits with 1 and leaves the file alone.
 - `--round` takes each coordinate of a bend, as printed, to the nearest multiple of the step, or to the even one if it's halfway. The other way is the multiple on its other side, so a coordinate that's already round never moves.
-- Of the ways to round a route that keep rules 1, 2 and 7 and `--min-span`, the one that's used leaves the fewest bends unrounded, then brings in no new owner if it can, then moves the bends least, and then rounds the fewest coordinates the other way.
+- Of the ways to round a route that keep rules 1, 2 and 7 and `--min-span`, the one that's used leaves the fewest bends unrounded, then brings in the fewest new owners, then moves the bends least, and then rounds the fewest coordinates the other way. A new owner is one whom the route didn't need as it was found, and counts once, whatever their parcels or fee.
+- The rules on ground, bends, spans and loops outrank `--round`. A route that can't be wholly rounded is still offered, with its warnings on standard error.
 - The distance that the bends move is the sum of the straight distances from where each was found, counting those that are then dropped.
 - `--round` rounds the routes that would be offered without it, and then compares them again, by rules 4, 5 and 11 and as additions to the user's lines. If a place is then empty, all the other routes that were found are rounded too. Those that can join the kept routes are chosen in the usual order, starting with the cheapest. While a place is still empty, the cheapest one that's distinct and unbeaten takes the place of the routes that it beats.

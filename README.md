@@ -43,7 +43,7 @@ These are route 1's points:
 
 Each easting and northing goes to the nearest multiple of the step, or to the even one if it's halfway. A bend is dropped if it then repeats a point next to it, or the line runs straight on through it. The two ends and your own lines are never rounded.
 
-Some coordinates go the other way if the nearest points would bring in a new owner, or break a rule on ground, bends, spans or loops. That's why bend 1, which was found at 500219.55,4100434.85, went west. Of the choices that keep the rules and bring in nobody, the one that moves the bends least in all is used. If there's none, the nearest points stand, or else the nearest that keep the rules.
+Some coordinates go the other way if the nearest points would bring in a new owner, or break a rule on ground, bends, spans or loops. That's why bend 1, which was found at 500219.55,4100434.85, went west. Of the choices that keep the rules, those that bring in the fewest new owners come first, and of those, the one that moves the bends least in all is used. Each new owner counts once, whatever their parcels or fee.
 
 If no choice keeps the rules, as in a lane that's no wider than the strip, as few bends as possible **stay unrounded**. Each gets a warning on standard error, and the exit code is the same. A smaller step may help.
 
@@ -150,7 +150,7 @@ If the strip along the straight line between the ends is clear, it's proved that
 
 **Only tested:**
 - Parsing the options, most of their defaults, reading the files, placing their cells and matching names.
-- That `--round` rounds each bend that it can, picks the nearest multiples and spares new owners. That's compared with trying every choice, on routes of up to five bends.
+- That `--round` rounds each bend that it can, brings in the fewest new owners and picks the nearest multiples. That's compared with trying every choice, on routes of up to five bends.
 - Which route fills the place of one that rounding rules out.
 - Rounding your lines' points to centimetres, that dropping some leaves the same line, and checking their ends.
 - Which faults are listed for a faulty line, their order and their places.
