@@ -85,7 +85,7 @@ fn random_site(edit rng: random.Rng) -> Site {
 fn random_route(edit rng: random.Rng, land: Site) -> (Terms, Route)? {
   var points: List<Point> = [at(20 + rng.below(40), 20 + rng.below(40))]
   reach = 5 + rng.below(25)
-  for _ in 0..2 + rng.below(5) {
+  for _ in 0..2 + rng.below(6) {
     last = points[points.size - 1]
     (east, north) = (rng.below(4 * reach) - 2 * reach, rng.below(4 * reach) - 2 * reach)
     points.push(try land.frame.point(last.x + 50 * east, last.y + 50 * north))
@@ -142,4 +142,36 @@ test "the work doesn't multiply with each bend" {
   rounded = rounding.round(land, asked, 400, found).points
   expect rounded.filter(point => point.x % 400 != 0 or point.y % 400 != 0)
     == points.first_items(1) + points.last_items(3)
+}
+
+// A zigzag to the east, which comes back a little to the north. Some cells are other owners'.
+fn random_hairpin(edit rng: random.Rng) -> (Site, Terms, Route) {
+  (bends, gap) = (10 + rng.below(20), 12 + rng.below(20))
+  var land = site_of("{"a".repeat(7 * bends + 10)}\n".repeat(16))
+  land.parcels = List.filled_by(60, number => Parcel { number, owner: number })
+  land.owners = List.filled_by(60, number => Owner { name: "{number}", fee: 1 })
+  for edit cell in land.cells {
+    if rng.below(4) == 0 { cell.parcel = u32(rng.below(60)) }
+  }
+
+  out = List.filled_by(bends, i => at(21 + 70 * i + rng.below(9), 43 + 25 * (i % 2) + rng.below(9)))
+  points = out + out.reversed().map(point => Point { ..point, y: point.y + 100 * gap })
+  asked = terms_of(points[0], points[points.size - 1], width: 8, max_bend: 130.0)
+  (land, asked, Route(land, asked, points) else panic("it's allowed"))
+}
+
+// The warning for an unrounded bend says that rounding it would break a rule.
+test "any long route is rounded in good time, and no bend is needlessly unrounded" (seed: u64) {
+  set_time_limit(120s)
+  var rng = random.new(seed)
+  (land, asked, found) = random_hairpin(edit rng)
+  step = 500 + rng.below(6000)
+  points = rounding.round(land, asked, step, found).points
+  for i in 1..points.size - 1 {
+    if rounding.is_round(land.frame, step, points[i]) { continue }
+    for choice in every_choice(land.frame, step, [points[i]]) {
+      moved = line.simplified(points[..i] + choice.bends + points[i + 1..])
+      expect choice.unrounded == 1 or Route(land, asked, moved) is none
+    }
+  }
 }
