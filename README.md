@@ -47,6 +47,8 @@ Some coordinates go the other way if the nearest points would bring in a new own
 
 If no choice keeps the rules, as in a lane that's no wider than the strip, as few bends as possible **stay unrounded**. Each gets a warning on standard error, and the exit code is the same. A smaller step may help.
 
+A route of **up to six bends** always gets the best rounding. A longer one does too, unless there are too many choices to weigh in about a tenth of a second, as where it doubles back beside itself and the step is several widths. It's then rounded a stretch at a time. That keeps the rules and is the same on every run, but it may leave more bends unrounded than the best would, bring in more owners, or move the bends further.
+
 The rounded routes are compared again, so their order may change. One that's now beaten, or too like another, is left out. If there are then fewer than `--routes`, the other routes that were found are rounded too. They fill the free places, and while one is still free, a route gives way to a distinct one that beats it.
 
 ## Lines of your own
@@ -150,7 +152,7 @@ If the strip along the straight line between the ends is clear, it's proved that
 
 **Only tested:**
 - Parsing the options, most of their defaults, reading the files, placing their cells and matching names.
-- That `--round` rounds each bend that it can, brings in the fewest new owners and picks the nearest multiples. That's compared with trying every choice, on routes of up to five bends.
+- That `--round` rounds each bend that it can, brings in the fewest new owners and picks the nearest multiples. That's compared with trying every choice, on routes of up to six bends. On long routes that double back, it's tested that rounding finishes, and that no unrounded bend could be rounded by itself.
 - Which route fills the place of one that rounding rules out.
 - Rounding your lines' points to centimetres, that dropping some leaves the same line, and checking their ends.
 - Which faults are listed for a faulty line, their order and their places.

@@ -1,8 +1,10 @@
 // Picks one of a few spots for each point of a route, so that the line through them keeps the rules
-// and disturbs the route least. It's Dijkstra's search over the beginnings of such lines.
+// and disturbs the route least. If that's too much work, it places a stretch of bends at a time,
+// while the others stay put.
 import ./footprint
 import ./geometry { Leg, Point }
 import ./line
+import ./picking { Link, Upset }
 import ./route { Route }
 import ./site { Site }
 import ./terms { Terms }
@@ -10,115 +12,110 @@ import ./terms { Terms }
 // `flips` counts the coordinates that aren't at their nearest multiple.
 pub data Spot { point: Point, flips: Int = 0, is_unrounded: Bool = false }
 
-// How much a line disturbs the route. Each field outranks the ones after it.
-type Upset { unrounded: Int = 0, new_owners: Int = 0, moved: F64 = 0.0, flips: Int = 0 }
+// This many bends always get their best spots. With five spots each, that's 15,625 ways at most.
+const sure_bends = 6
 
-fn Upset.rank(self) -> (Int, Int, F64, Int) { (@unrounded, @new_owners, @moved, @flips) }
+// The limit for a longer stretch. It keeps a search to about a tenth of a second and 10 MB.
+const max_work = 500_000
 
-// The beginning of a line. `picks` has a spot's position for each of the route's points so far,
-// and `points` is the line through those spots, without the ones that are dropped.
-type Draft { picks: List<Size>, points: List<Point>, new_owners: List<Size> = [], upset: Upset }
+// One stretch's new spots may free better ones for another, but that soon settles.
+const max_passes = 12
 
-// All that decides how a draft can go on. Of the drafts that share it, only the best is followed,
-// or the work would multiply with each bend. `exposed` has the legs that a later one may come near,
-// and `counted` has the new owners that a later one may touch again.
-type Outlook { size: Size, last_leg: List<Point>, exposed: List<Leg>, counted: List<Size> }
+// The bends at positions first..after among the route's points.
+type Stretch { first: Size, after: Size }
 
-// A clear way from a spot of one point to the spot at position `pick` among the next point's.
-type Link { leg: Leg, pick: Size, new_owners: List<Size> }
+fn Stretch.has(self, position: Int) -> Bool { @first <= position < @after }
 
-// Returns a position in each of the `spots`. An end has just one spot, and each bend's include the
-// place where it was found, so there's always a line to return.
+// `links` has a group for each of the route's legs. The line through the `picks` keeps the rules.
+type Placer { asked: Terms, spots: [List<Spot>], links: List<List<Link>>, picks: List<Size> }
+
+// Returns a position in each of the `spots`. A point's last spot has to be the place where it was
+// found, and an end has no other.
 pub fn best_picks(land: Site, asked: Terms, found: Route, spots: [List<Spot>]) -> List<Size> {
-  links =
-    List.filled_by(spots.size - 1, i => clear_links(land, asked, found, spots[i], spots[i + 1]))
-  last_touches = last_touches_of(links)
-  var queue = Heap<Draft>(), seen = Set<Outlook>(), exposure = Map<Leg, Int>()
-  queue.push(Draft { picks: [0], points: [asked.start], upset: Upset {} }, is_better)
-  while queue.pop(is_better) is some(draft) {
-    next = draft.picks.size
-    if next == spots.size { return draft.picks }
-
-    legs =
-      List.filled_by(draft.points.size - 1, i => footprint.leg_to(draft.points, i + 1, asked.width))
-    outlook = Outlook {
-      size: next,
-      last_leg: draft.points.last_items(2),
-      exposed: legs.filter(
-        leg => next <= exposure.get_or_insert_by(leg, () => exposed_until(asked, links, leg))
-      ),
-      counted: draft.new_owners.filter(owner => next <= last_touches[owner]),
-    }
-
-    if seen.has(outlook) { continue }
-    seen.add(outlook)
-    for link in links[next - 1] {
-      longer = draft.extended(asked, link, spots[next][link.pick], found.points[next]) else continue
-      queue.push(longer, is_better)
-    }
+  var placer = Placer {
+    asked,
+    spots,
+    links: List.filled_by(spots.size - 1, i => clear_links(land, asked, found, spots, i + 1)),
+    picks: spots.map(choices => Size(choices.size - 1)),
   }
 
-  panic("the route keeps the rules as it was found")
-}
-
-fn is_better(a: Draft, b: Draft) -> Bool { a.upset.rank() < b.upset.rank() }
-
-// Returns none if the link starts elsewhere, or breaks a rule. Later points can't mend that, since
-// they only add legs, or make the last one longer.
-fn Draft.extended(self, asked: Terms, link: Link, spot: Spot, found_at: Point) -> Draft? {
-  if @points.last() != link.leg.from { return none }
-  points = line.simplified(@points + [spot.point])
-  last = points.size - 1
-  if last > 0
-      and not (Terms { ..asked, end: spot.point }.allows_shape(points)
-        and asked.allows_leg(points[..last - 1], points[last - 1], points[last])) {
-    return none
+  var stretches: List<Stretch> = [Stretch { first: 1, after: spots.size - 1 }]
+  for _ in 0..max_passes {
+    before = copy placer.picks
+    stretches = stretches.flat_map(stretch => placer.place(stretch))
+    if stretches.size == 1 or placer.picks == before { break }
   }
 
-  fresh = link.new_owners.filter(owner => not @new_owners.has(owner))
-  Draft {
-    picks: @picks + [link.pick],
-    points,
-    new_owners: (@new_owners + fresh).sorted(),
-    upset: Upset {
-      unrounded: @upset.unrounded + Int(spot.is_unrounded),
-      new_owners: @upset.new_owners + fresh.size,
-      moved: @upset.moved + found_at.distance(spot.point),
-      flips: @upset.flips + spot.flips,
-    },
+  placer.picks
+}
+
+// Returns the stretches that it was placed in. Its halves overlap, so that bends on either side of
+// the middle can move together.
+fn Placer.place(edit self, stretch: Stretch) -> List<Stretch> {
+  Stretch { first, after } = stretch
+  limit = if after - first > sure_bends { max_work } else { none }
+  if picking.best_line(@asked, @links_for(stretch), limit) is some(picks) {
+    @picks = picks
+    return [stretch]
   }
+
+  middle = (first + after) / 2
+  @place(Stretch { first, after: middle + 1 }) + @place(Stretch { first: middle - 1, after })
 }
 
-// The last of the route's points that has a link to it which comes too near this leg.
-fn exposed_until(asked: Terms, links: [List<Link>], leg: Leg) -> Int {
-  last = links.find_last_where(group => {
-    group.any(link => not asked.allows_pair(leg.from, leg.to, link.leg.from, link.leg.to))
-  })
+// The links that are left if only the stretch's bends may move. What the other bends disturb is
+// left out, since it's the same for every line.
+fn Placer.links_for(self, stretch: Stretch) -> List<List<Link>> {
+  points = List.filled_by(@picks.size, i => @spots[i][@picks[i]].point)
+  var groups = List<List<Link>>(), settled = Set<Size>()
+  for i, group in @links {
+    groups.push(group.filter(link => {
+      (stretch.has(i) or link.leg.from == points[i])
+        and (stretch.has(i + 1) or link.pick == @picks[i + 1])
+    }))
 
-  (last else panic("a leg meets the links that it's made of")) + 1
-}
+    if not stretch.has(i) and not stretch.has(i + 1) { settled.extend(groups[i][0].new_owners) }
+  }
 
-// For each new owner, the last of the route's points that has a link to it over their land.
-fn last_touches_of(links: [List<Link>]) -> Map<Size, Int> {
-  var last_touches = Map<Size, Int>()
-  for i, group in links {
-    for link in group {
-      for owner in link.new_owners { last_touches[owner] = i + 1 }
+  // No link in the stretch can share a bend with these legs, so one that's too near is no use.
+  head = line.simplified(points[..stretch.first]).reversed()
+  tail = line.simplified(points[stretch.after..])
+  far_lines = [head, tail].map(rest => rest.last_items(max(rest.size - 2, 0)))
+  for edit group in groups[stretch.first - 1..stretch.after] {
+    group.retain(link => far_lines.all(far => @asked.allows_leg(far, link.leg.from, link.leg.to)))
+  }
+
+  for i, edit group in groups {
+    for edit link in group {
+      link.new_owners.retain(owner => not settled.has(owner))
+      if not stretch.has(i + 1) { link.upset = Upset {} }
     }
   }
 
-  last_touches
+  groups
 }
 
-fn clear_links(land: Site, asked: Terms, found: Route, from: [Spot], to: [Spot]) -> List<Link> {
+// The links to the point at position `next`.
+fn clear_links(
+  land: Site,
+  asked: Terms,
+  found: Route,
+  spots: [List<Spot>],
+  next: Size,
+) -> List<Link> {
   var links = List<Link>()
-  for here in from {
-    for pick, there in to {
+  for here in spots[next - 1] {
+    for pick, there in spots[next] {
       leg = Leg { from: here.point, to: there.point, width: asked.width }
       owners = owners_under(land, leg) else continue
       links.push(Link {
         leg,
         pick,
+        upset: Upset {
+          unrounded: Int(there.is_unrounded),
+          moved: found.points[next].distance(there.point),
+          flips: there.flips,
+        },
         new_owners: owners.filter(owner => not found.owners.has(owner)),
       })
     }

@@ -79,7 +79,7 @@ fn nearest_point(grid: Frame, step: Width, bend: Point) -> Point? {
   grid.point(nearest(west + bend.x, step) - west, nearest(south + bend.y, step) - south)
 }
 
-// The round points around a bend that are on the grid, and the bend itself.
+// The round points around a bend that are on the grid, and last the bend itself.
 fn spots_for(grid: Frame, step: Width, bend: Point) -> List<Spot> {
   claim every spot in result {
     spot.point == bend or is_rounded_from(grid, step, spot.point, bend)

@@ -37,15 +37,16 @@ def run(options):
     return subprocess.run(command, capture_output=True, text=True, check=True, timeout=60)
 
 
-def check_rounding(step):
-    """Checks that the routes are sound, with a warning for each unrounded bend."""
-    done = run(f"--from 11.3,107.7 --to 11.3,172.7 --round {step} --save routes.csv")
+def check_rounding(step, more=""):
+    """Checks that the routes are sound, and returns their bends and the unrounded ones."""
+    done = run(f"--from 11.3,107.7 --to 11.3,172.7 --round {step} --save routes.csv {more}")
     run("--lines routes.csv")
     with open("routes.csv") as saved:
         points = [(float(row["easting"]), float(row["northing"])) for row in csv.DictReader(saved)]
     bends = [(x, y) for x, y in points if x != 11.3]
-    assert sum(x % step != 0 or y % step != 0 for x, y in bends) == done.stderr.count("\n")
-    return done.stdout, done.stderr
+    unrounded = [(x, y) for x, y in bends if x % step != 0 or y % step != 0]
+    assert len(unrounded) == done.stderr.count("\n")
+    return bends, unrounded
 
 
 write_creek(5)
@@ -53,3 +54,7 @@ assert check_rounding(40) == check_rounding(40)
 write_creek(12)
 check_rounding(40)
 check_rounding(50)
+
+# With one place to fill, it goes to the longest route, and nearly all of that can be rounded.
+bends, unrounded = check_rounding(40, "--routes 1")
+assert len(bends) >= 45 and len(unrounded) <= 3
