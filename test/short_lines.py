@@ -1,7 +1,9 @@
 #!/usr/bin/env python3
 # Plans short lines in the valley, where it's the corner of a site of about 2,000 by 2,000 cells.
 # Far-off ground mustn't make them much dearer than they are on the valley alone.
+import math
 import os
+import random
 import re
 import shutil
 import subprocess
@@ -51,6 +53,27 @@ def check(start, end, more=""):
         assert cost <= 1.1 * alone, f"{site}, from {start} to {end}: {cost:,}, against {alone:,}"
 
 
+def forbidden_cells():
+    """The south-west corner of each home and wetland, in metres from the valley's."""
+    for name in "homes", "wetlands":
+        for y, row in enumerate(reversed(read_layer(name)[1])):
+            yield from ((25 * x, 25 * y) for x, value in enumerate(row) if float(value) > 0)
+
+
+def random_end(rng, obstacles, most_room):
+    """A place with room for the strip, that's at most `most_room` from forbidden ground."""
+    while True:
+        x, y = rng.randint(15, 1785), rng.randint(15, 1085)
+        gaps = [(max(w - x, 0, x - w - 25), max(s - y, 0, y - s - 25)) for w, s in obstacles]
+        if 15 <= min(math.hypot(*gap) for gap in gaps) <= most_room:
+            return f"{500000 + x},{4100000 + y}"
+
+
 write_site("padded", padded)
 write_site("repeated", repeated)
 check("500300,4100700", "500200,4100200")
+
+# Each start is hard by an obstacle, where a coarse lattice does worst, and so is every other end.
+rng, obstacles = random.Random(1), list(forbidden_cells())
+for most_room in [30, math.inf] * 4:
+    check(random_end(rng, obstacles, 30), random_end(rng, obstacles, most_room), "--routes 1")
