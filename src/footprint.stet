@@ -66,6 +66,7 @@ pub fn touched_parcels(land: Site, points: [Point], width: Width) -> List<Bool> 
 }
 
 fn mark_row(land: Site, points: [Point], width: Width, row: Int, edit touched: [Bool]) {
+  require 0 <= row < land.frame.rows
   claim succeeds == is_row_clear(land, points, width, row, land.frame.columns)
   claim if succeeds {
     every parcel in 0..touched.size {
@@ -75,12 +76,42 @@ fn mark_row(land: Site, points: [Point], width: Width, row: Int, edit touched: [
     }
   }
 
-  for column in 0..land.frame.columns {
+  (first, after) = columns_in_reach(land.frame, points, width, row)
+  for column in first..after {
+    invariant is_row_clear(land, points, width, row, min(column, land.frame.columns))
+    invariant every parcel in 0..touched.size {
+      touched[parcel]
+        == ((old touched)[parcel]
+          or row_needs(land, points, width, parcel, row, min(column, land.frame.columns)))
+    }
+
     if not touches_cell(land.frame, points, width, column, row) { continue }
     cell = land.cell(column, row)
     if cell.cover.is_forbidden { fail Trespass { cover: cell.cover } }
     touched[cell.parcel] = true
   }
+}
+
+// The first column of the row that the strip may reach, and the one after the last.
+fn columns_in_reach(grid: Frame, points: [Point], width: Width, row: Int) -> (Int, Int) {
+  require 0 <= row < grid.rows
+  claim result.0 >= 0 and result.1 <= grid.columns
+  claim every column in 0..grid.columns {
+    if touches_cell(grid, points, width, column, row) { result.0 <= column < result.1 }
+  }
+
+  var first: Int = grid.columns, after = 0
+  for i in 1..points.size {
+    invariant every j in 1..i {
+      reach = cells_in_reach(grid, leg_to(points, j, width))
+      if reach.1 <= row < reach.3 { first <= reach.0 and reach.2 <= after }
+    }
+
+    (west, south, east, north) = cells_in_reach(grid, leg_to(points, i, width))
+    if south <= row < north { (first, after) = (min(first, west), max(after, east)) }
+  }
+
+  (first, after)
 }
 
 // The first column and row that a leg's strip may reach, and the ones after the last.

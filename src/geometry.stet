@@ -64,7 +64,7 @@ pub fn Leg.length(self) -> F64 { @from.distance(@to) }
 // Two convex shapes are apart just when some direction separates them. The best direction joins
 // their nearest points, so it leads from an end of the leg or is square to the leg.
 //
-// It's asked of every cell for each leg of each route, and a call would take half as long again.
+// It's asked of every cell near each route, for each leg, and a call would take half as long again.
 pub inline fn Leg.touches(self, rect: Rect) -> Bool {
   not (@is_apart_along(rect, @to.y - @from.y, @from.x - @to.x)
     or @is_apart_along(rect, @from.y - @to.y, @to.x - @from.x)
