@@ -41,7 +41,8 @@ None.
 - A cell has no data if it has the header's `NODATA_value`, or -9999 if the header gives none. All spellings of NaN are one mark, and so are all numbers from 3.4e38 up, or from -3.4e38 down.
 - Positions are whole centimetres. A grid's corner is rounded to that, and rule 1 is about the rounded grid. A cell size that isn't whole centimetres is refused.
 - To keep the arithmetic from overflowing, a site is at most 1,000 km across, ground costs at most a million a square metre, and a negotiation at most a trillion.
-- If no route is found and `--spacing` wasn't given, the spacing is halved up to twice, until it's half a cell or an eighth of the width. `--spacing` can't be less than half a cell.
+- Without `--spacing`, the ground around the ends is searched too, wherever that gives a lattice at least twice as fine as the whole site's. The first such area reaches half the direct distance beyond the ends, or 20 cells or 20 widths if that's more, and each of the others four times as far. Their routes compete with the whole site's.
+- If the whole site's lattice has no route and `--spacing` wasn't given, its spacing is halved up to twice, until it's half a cell or an eighth of the width, even if there's a route nearer the ends. `--spacing` can't be less than half a cell.
 - The printed sketch of a large site leaves out features too small to fill a character's width. `--map` draws them all.
 - A site's file can't be a link that leads out of its folder.
 - `--map` and `--save` may replace an existing file, but not one of the site's, the `--lines` file or each other's, by any name.

@@ -107,7 +107,7 @@ A site is a folder of seven files. The grids are Esri ASCII grids in metres, all
 | `--road-percent` | 50 | The share of its cost that's paid for ground on a road |
 | `--routes` | 4 | The most routes to offer |
 | `--difference`, `--separation` | 30; two widths, or 5% of the direct distance if that's more | That percentage of each route has to be that far from each other route |
-| `--spacing` | about 20,000 points in all | The gap between the points that are searched. Halving it takes about four times the time and memory |
+| `--spacing` | about 20,000 points in all, and more around the ends on a large site | The gap between the points that are searched, over the whole site. Halving it takes about four times the time and memory |
 | `--round` | | The step to put the routes' bends on multiples of, from 0.01 to 1,000,000 |
 | `--lines` | | A CSV file of your own lines, with the columns `line`, `easting` and `northing` |
 | `--map` | | An SVG file to save the maps in, of your lines and the routes |
@@ -117,6 +117,10 @@ Neither `--map` nor `--save` may overwrite a site's file, the `--lines` file or 
 
 ## How far to trust it
 The search tries a lattice of bends under many different weights, and then moves the bends freely. It finds good routes, but **not always the best**, and it can miss one through a very tight gap, down a narrow lane with a long `--min-span`, or with a limit on bends under about 7°. It can also miss an alternative that's far dearer, or only just `--separation` away. Where the cheapest line would be a loop, it searches again from each end for lines that keep clear of themselves. It can miss one that needs the same ground as a cheaper loop whichever end it starts from, as may happen with two such corners on one line. It says "no route exists" only when forbidden ground cuts the ends off.
+
+On a **large site**, of more than 45,000 cells, the lattice over the whole site is coarse: its points are about 360 m apart on 50 by 50 km. So the ground around the ends is also searched on finer lattices, which are finest at the ends themselves. That keeps far-off ground from spoiling a short line. But the further a place is from the ends, the coarser its lattice, and a line that's over about a tenth of the site's side gets only the coarse one. There the search can still miss a way that's narrow beside the lattice, or winds between close obstacles, and offer a long detour with no warning.
+
+Give `--spacing` if a long line, or one that has to swing far out, must thread such ground, or if the routes look needlessly long. Try a cell or two, or the strip's width. That spacing then covers the whole site, and nothing else is searched, so cut a very large site down to the ground that matters first.
 
 On four cores, the example takes 3 seconds, and a grid of 2,000 by 2,000 cells about 30 seconds and 200 MB. A site where loops come up takes several times as long. If it finds no route at first, it tries finer lattices, which can take 700 MB. With a limit on bends of 5°, they can take minutes and 2.5 GB, or 4.5 GB if one of them has a route. Giving `--spacing` prevents that. With sound lines of your own, the search takes about twice as long. `--round` adds about a tenth on that large grid, or half if a route has to be replaced. Measuring a sound line takes about a second for every 50 legs on that large grid.
 

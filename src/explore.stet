@@ -1,4 +1,4 @@
-// Gathers routes to choose from, by searching one network with many different weights.
+// Gathers routes to choose from, by searching a network with many different weights.
 import parallel
 import ./crowding { Crowding }
 import ./geometry { Point }
@@ -61,6 +61,25 @@ pub fn find_routes(
   found
 }
 
+// The routes in each of the close-ups around the ends. A small site has none.
+pub fn find_nearby(
+  land: Site,
+  asked: Terms,
+  count: Int,
+  difference: Difference,
+  rivals: [Route],
+) -> List<Route> {
+  claim every one in result { one.is_fit_to_offer(land, asked) }
+
+  var found = List<Route>()
+  for i, close_up in network.close_ups(land, asked) {
+    net = Network(land, asked, close_up, if i == 0 { network.doorsteps(land, asked) } else { [] })
+    found.append(find_routes(land, asked, net, count, difference, rivals))
+  }
+
+  found
+}
+
 // Each round looks for one more route, away from the rivals and the routes that would be offered
 // before it.
 fn Explorer.seek_alternatives(
@@ -80,7 +99,7 @@ fn Explorer.seek_alternatives(
     if chosen.size < taken { break }
     lines = (chosen + rivals).map(one => one.points)
     if lines.is_empty() { continue }
-    crowded = Crowding(@land.frame, @net.spacing, lines, difference.separation)
+    crowded = Crowding(@net.area, @net.spacing, lines, difference.separation)
     @try_all(
       Aim.all.flat_map(aim => pushes.map(push => {
         real.favouring(aim, mild, typical).avoiding(crowded, push, typical)

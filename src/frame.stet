@@ -48,6 +48,18 @@ pub fn Frame.rect(self, column: Int, row: Int) -> Rect {
   }
 }
 
+pub fn Frame.bounds(self) -> Rect { Rect { west: 0, south: 0, east: @width(), north: @height() } }
+
+// The part of the grid that's no more than `margin` beyond the box around two points.
+pub fn Frame.around(self, a: Point, b: Point, margin: Int) -> Rect {
+  Rect {
+    west: max(min(a.x, b.x) - margin, 0),
+    south: max(min(a.y, b.y) - margin, 0),
+    east: min(max(a.x, b.x) + margin, @width()),
+    north: min(max(a.y, b.y) + margin, @height()),
+  }
+}
+
 // Returns none for a position that's off the grid.
 pub fn Frame.point(self, x: Int, y: Int) -> Point? {
   if 0 <= x < @width() and 0 <= y < @height() { Point { x, y } } else { none }

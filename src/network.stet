@@ -2,7 +2,7 @@
 // lattice, and each links to its neighbours in many directions, and to both ends of the line. Links
 // run both ways, so a search can set out from either end.
 import parallel
-import ./geometry { Leg, Point, Width }
+import ./geometry { Leg, Point, Rect, Width }
 import ./site { Site }
 import ./strip
 import ./survey { Survey }
@@ -15,6 +15,7 @@ pub data Link { from: u32, to: u32, bearing: F32, ground_cost: F32, is_short: Bo
 // The links from point p are first_link[p]..first_link[p + 1], and `first_owner` divides up
 // `owners` among the links in the same way.
 pub type Network {
+  pub readonly area: Rect,
   pub readonly spacing: Width,
   pub readonly points: List<Point>,
   pub readonly links: List<Link> = [],
@@ -23,6 +24,9 @@ pub type Network {
   first_owner: List<Size> = [0],
 }
 
+// Where a lattice lies. Its points are at multiples of the spacing, unless they have to move aside.
+pub data Patch { area: Rect, spacing: Width }
+
 // The positions of the line's ends among the points.
 pub const start = 0
 pub const end = 1
@@ -30,13 +34,34 @@ pub const end = 1
 // The default spacing gives about this many points, which keeps a search to a fraction of a second.
 const usual_points = 20_000
 
+// Few enough that all the close-ups together take less time than the whole site.
+const close_up_points = 2500
+
+// The first close-up reaches at least this many cells, and this many widths, beyond the ends. Each
+// of the others reaches `margin_growth` times as far as the one before.
+const least_margin = 20
+const margin_growth = 4
+
+// How many points a doorstep has on each side of its end.
+const doorstep_reach = 10
+
 // The longest step along an axis that a link's direction may need. 3 gives 32 directions, at most
 // 18.5 degrees apart, and 8 gives 176, at most 7.2 degrees apart.
 const usual_reach = 3
 const max_reach = 8
 
-// `positions` has, row by row, where each lattice point is in `points`, if there's room for it.
-type Lattice { columns: Int, rows: Int, positions: List<Size?> }
+// Points are linked a batch at a time, since the surveys take more memory than the network does.
+const batch_size = 4096
+
+// `positions` has, row by row, where each lattice point is in `points`, if there's room for it, and
+// `spots` has the column and row for each of those positions.
+type Lattice {
+  columns: Int,
+  rows: Int,
+  steps: List<(Int, Int)>,
+  positions: List<Size?> = [],
+  spots: Map<Size, (Int, Int)> = Map(),
+}
 
 pub fn Network.links_from(self, point: Int) -> (Size, Size) {
   (@first_link[point], @first_link[point + 1])
@@ -47,44 +72,68 @@ pub fn Network.owners_under(self, link: Int) -> [u32] {
 }
 
 // A multiple of half a cell, so that the lattice runs down the middle of gaps in the grid.
-pub fn usual_spacing(land: Site) -> Width {
+pub fn usual_spacing(land: Site) -> Width { spacing_for(land, land.frame.bounds(), usual_points) }
+
+pub fn whole_site(land: Site, spacing: Width) -> Patch {
+  Patch { area: land.frame.bounds(), spacing }
+}
+
+fn spacing_for(land: Site, area: Rect, points: Int) -> Width {
   half = half_cell(land)
-  ideal = (land.frame.width() * land.frame.height() / usual_points).isqrt()
+  ideal = ((area.east - area.west) * (area.north - area.south) / points).isqrt()
   max(ideal.round_up(half), half)
+}
+
+// On a large site, the usual lattice can step over all the ground that matters to a short line. So
+// these areas around the ends, smallest first, get a lattice that's at least twice as fine.
+pub fn close_ups(land: Site, asked: Terms) -> List<Patch> {
+  var patches = List<Patch>()
+  var margin = max(
+    asked.start.squared_distance(asked.end).isqrt() / 2,
+    least_margin * max(land.frame.cell_size, asked.width),
+  )
+
+  unit = doorstep_spacing(land, asked)
+  loop {
+    area = land.frame.around(asked.start, asked.end, margin)
+    spacing = max(spacing_for(land, area, close_up_points), land.frame.cell_size).round_up(unit)
+    if 2 * spacing > usual_spacing(land) { return patches }
+    patches.push(Patch { area, spacing })
+    margin *= margin_growth
+  }
+}
+
+// An end may be hemmed in, so that the line needs a few tight bends to get away. These patches are
+// fine enough for that, and each close-up's spacing is a multiple of theirs, so the lattices meet.
+pub fn doorsteps(land: Site, asked: Terms) -> List<Patch> {
+  spacing = doorstep_spacing(land, asked)
+  [asked.start, asked.end].map(point => {
+    Patch { area: land.frame.around(point, point, doorstep_reach * spacing), spacing }
+  })
+}
+
+fn doorstep_spacing(land: Site, asked: Terms) -> Width {
+  half = half_cell(land)
+  max(asked.width / 2 / half, 1) * half
 }
 
 pub fn half_cell(land: Site) -> Width { land.frame.cell_size.ceil_div(2) }
 
-pub fn Network.new(land: Site, asked: Terms, spacing: Width) -> Network {
-  columns = land.frame.width() / spacing + 1
-  rows = land.frame.height() / spacing + 1
-  shifts = shifts_within(spacing, half_cell(land))
-  placed = parallel.filled_by(columns * rows, i => {
-    place_near(land, asked.width, i % columns * spacing, i / columns * spacing, shifts)
-  })
-
-  var points: List<Point> = [asked.start, asked.end], spots = List<(Int, Int)>()
-  var lattice = Lattice { columns, rows, positions: List.filled(placed.size, none) }
-  for i, place in placed {
-    point = place else continue
-    lattice.positions[i] = points.size
-    points.push(point)
-    spots.push((i % columns, i / columns))
-  }
-
-  steps = steps_for(asked, spacing)
-  var network = Network { spacing, points: copy points }
+// The `finer` patches add their points and links to the `main` one's.
+pub fn Network.new(land: Site, asked: Terms, main: Patch, finer: [Patch] = []) -> Network {
+  var points: List<Point> = [asked.start, asked.end]
+  lattices = ([main] + finer).map(patch => Lattice(land, asked, patch, edit points))
+  var network = Network { area: main.area, spacing: main.spacing, points: copy points }
   views = [start, end].map(
     from => parallel.filled_by(points.size, to => look(land, asked, points, from, to))
   )
   for from, sights in views { network.add_links(from, sights) }
 
-  // A batch at a time, since the surveys take more memory than the network does.
-  for batch in spots.chunks(4096) {
-    first = network.first_link.size - 1
-    found = parallel.filled_by(batch.size, i => {
+  for first in end + 1..points.size by batch_size {
+    found = parallel.filled_by(min(batch_size, points.size - first), i => {
       from = first + i
-      lattice.neighbours(batch[i], steps).map(to => look(land, asked, points, from, to))
+      neighbours = Set.of(lattices.flat_map(lattice => lattice.neighbours(from)))
+      neighbours.map(to => look(land, asked, points, from, to))
         + [start, end].map(to => views[to][from].map(sight => Sight { ..sight, to }))
     })
 
@@ -127,8 +176,41 @@ fn Network.add_links(edit self, from: Size, sights: [Sight?]) {
   @first_link.push(@links.size)
 }
 
-fn Lattice.neighbours(self, spot: (Int, Int), steps: [(Int, Int)]) -> List<Size> {
-  steps.filter_map(((east, north)) => {
+// Adds its points to `points`, apart from those that another lattice has put there.
+fn Lattice.new(land: Site, asked: Terms, patch: Patch, edit points: List<Point>) -> Lattice {
+  Patch { area, spacing } = patch
+  (west, south) = (area.west / spacing, area.south / spacing)
+  (columns, rows) = (area.east / spacing - west + 1, area.north / spacing - south + 1)
+  shifts = shifts_within(spacing, half_cell(land))
+  placed = parallel.filled_by(columns * rows, i => {
+    (x, y) = ((west + i % columns) * spacing, (south + i / columns) * spacing)
+    place_near(land, asked.width, x, y, shifts)
+  })
+
+  var known = Map<Point, Size>()
+  for position in end + 1..points.size { known[points[position]] = position }
+
+  var lattice = Lattice {
+    columns,
+    rows,
+    steps: steps_for(asked, spacing),
+    positions: List.filled(placed.size, none),
+  }
+
+  for i, place in placed {
+    point = place else continue
+    position = known.get(point) else points.size
+    if position == points.size { points.push(point) }
+    lattice.positions[i] = position
+    lattice.spots[position] = (i % columns, i / columns)
+  }
+
+  lattice
+}
+
+fn Lattice.neighbours(self, position: Size) -> List<Size> {
+  spot = @spots.get(position) else return []
+  @steps.filter_map(((east, north)) => {
     (column, row) = (spot.0 + east, spot.1 + north)
     if 0 <= column < @columns and 0 <= row < @rows {
       @positions[row * @columns + column]

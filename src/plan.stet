@@ -13,8 +13,8 @@ import ./site { Site }
 import ./terms { Terms }
 import ./weights { Weights }
 
-// `spacing` is the lattice's, and is chosen to suit the site if it's none. The bends are rounded to
-// multiples of `step`, if there is one.
+// `spacing` is the lattice's. If it's none, the lattices are chosen to suit the site and the ends.
+// The bends are rounded to multiples of `step`, if there is one.
 pub data Request { count: Int, difference: Difference, spacing: Width? = none, step: Width? = none }
 
 // What came of a search for up to `wanted` routes.
@@ -25,6 +25,24 @@ pub type NoRoute = cut_off | not_found(spacing: Width)
 
 spec fn as_offered(land: Site, asked: Terms, step: Width?, found: Route) -> Route {
   if step is some(size) { rounding.round(land, asked, size, found) } else { found }
+}
+
+spec fn holds_none_back(
+  land: Site,
+  asked: Terms,
+  request: Request,
+  rivals: [Route],
+  found: [Route],
+  offered: [Route],
+) -> Bool {
+  every one in found {
+    not offers.deserves_a_place(
+      as_offered(land, asked, request.step, one),
+      offered,
+      rivals,
+      request.difference,
+    )
+  }
 }
 
 // Each refinement takes four times the time and memory.
@@ -52,14 +70,13 @@ pub fn propose(land: Site, asked: Terms, request: Request, rivals: [Route] = [])
 
   // A place is only left empty if no route that was found deserves it, once it's rounded.
   claim if succeeds and result.size < request.count {
-    last explore.find_routes returned found and every one in found {
-      not offers.deserves_a_place(
-        as_offered(land, asked, request.step, one),
-        result,
-        rivals,
-        request.difference,
-      )
-    }
+    last explore.find_routes returned found
+      and holds_none_back(land, asked, request, rivals, found, result)
+  }
+
+  claim if succeeds and result.size < request.count and request.spacing is none {
+    last explore.find_nearby returned found
+      and holds_none_back(land, asked, request, rivals, found, result)
   }
 
   // Nobody is told that there's no route when the straight line is clear.
@@ -70,22 +87,33 @@ pub fn propose(land: Site, asked: Terms, request: Request, rivals: [Route] = [])
 
   straight = Route(land, asked, [asked.start, asked.end])
   if straight is none and not are_connected(land, asked.start, asked.end) { fail NoRoute.cut_off }
+  Request { count, difference, .. } = request
+  nearby = if request.spacing is none {
+    explore.find_nearby(land, asked, count, difference, rivals)
+  } else {
+    []
+  }
+
   var spacing = request.spacing else network.usual_spacing(land)
   var refinements_left = if request.spacing is none { max_refinements } else { 0 }
   loop {
-    net = Network(land, asked, spacing)
-    found = explore.find_routes(land, asked, net, request.count, request.difference, rivals)
+    net = Network(land, asked, network.whole_site(land, spacing))
+    across = explore.find_routes(land, asked, net, count, difference, rivals)
+    found = across + nearby
 
     // The search only estimates what's clear, so the exact check may have refused its line.
-    if straight is some(one) and offers.worth_adding(found, rivals, request.difference).is_empty() {
+    if straight is some(one) and offers.worth_adding(found, rivals, difference).is_empty() {
       return offer(land, asked, request, rivals, found + [one])
     }
 
-    if not found.is_empty() { return offer(land, asked, request, rivals, found) }
-
+    // A route nearby is no reason to stop refining, since a better one may swing far out.
     half = network.half_cell(land)
     is_fine = spacing <= max(half, asked.width / enough_points_across)
-    if refinements_left == 0 or is_fine { fail NoRoute.not_found(spacing) }
+    if not across.is_empty() or straight is not none or refinements_left == 0 or is_fine {
+      if found.is_empty() { fail NoRoute.not_found(spacing) }
+      return offer(land, asked, request, rivals, found)
+    }
+
     spacing = (spacing / 2).round_up(half)
     refinements_left -= 1
   }
@@ -109,14 +137,7 @@ fn offer(
   claim if request.count > 0 { result.size <= request.count }
   claim if request.count > 0 and rivals.is_empty() and found.size >= 1 { result.size >= 1 }
   claim if result.size < request.count {
-    every one in found {
-      not offers.deserves_a_place(
-        as_offered(land, asked, request.step, one),
-        result,
-        rivals,
-        request.difference,
-      )
-    }
+    holds_none_back(land, asked, request, rivals, found, result)
   }
 
   Request { count, difference, .. } = request

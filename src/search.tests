@@ -3,8 +3,8 @@ import ./sketch { at, site_of, terms_of }
 
 fn route_found(drawing: Str, asked: Terms) -> Route? {
   land = site_of(drawing, fee: 5000)
-  points =
-    try find_line(Network(land, asked, 500), asked, Weights.real(land, asked), each(Pass.all))
+  net = Network(land, asked, network.whole_site(land, 500))
+  points = try find_line(net, asked, Weights.real(land, asked), each(Pass.all))
   Route(land, asked, points) else panic("the search broke a rule")
 }
 

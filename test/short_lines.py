@@ -77,3 +77,21 @@ check("500300,4100700", "500200,4100200")
 rng, obstacles = random.Random(1), list(forbidden_cells())
 for most_room in [30, math.inf] * 4:
     check(random_end(rng, obstacles, 30), random_end(rng, obstacles, most_room), "--routes 1")
+
+# These ends are hemmed in, so the line has to bend close by them.
+check("500785,4100267", "500818,4100334", "--routes 1")
+check("501197,4100670", "500711,4100305", "--routes 1")
+
+# A spacing that's given is the only one that's used.
+assert cheapest("padded", "500300,4100700", "500200,4100200", "--spacing 362.5") > 2_000_000
+
+
+def walled(rows):
+    """The valley, 10 times each way, with no data down one column but for its northern 2 km."""
+    rows = [row * 10 for row in rows] * 10
+    return rows[:80] + [row[:10] + ["-9999"] + row[11:] for row in rows[80:]]
+
+
+# The ends are 350 m apart, and the only way round is 9 km to the north.
+write_site("walled", walled)
+assert cheapest("walled", "500075,4100550", "500425,4100550", "") < 12_000_000
