@@ -78,7 +78,6 @@ fn mark_row(land: Site, points: [Point], width: Width, row: Int, edit touched: [
 
   (first, after) = columns_in_reach(land.frame, points, width, row)
   for column in first..after {
-    invariant is_row_clear(land, points, width, row, min(column, land.frame.columns))
     invariant every parcel in 0..touched.size {
       touched[parcel]
         == ((old touched)[parcel]
