@@ -61,6 +61,6 @@ None.
 - `--round` takes each coordinate of a bend, as printed, to the nearest multiple of the step, or to the even one if it's halfway. The other way is the multiple on its other side, so a coordinate that's already round never moves.
 - Of the ways to round a route that keep rules 1, 2 and 7 and `--min-span`, the one that's used leaves the fewest bends unrounded, then brings in the fewest new owners, then moves the bends least, and then rounds the fewest coordinates the other way. A new owner is one whom the route didn't need as it was found, and counts once, whatever their parcels or fee.
 - The rules on ground, bends, spans and loops outrank `--round`. A route that can't be wholly rounded is still offered, with its warnings on standard error.
-- A route of up to six bends always gets that best way. So does a longer one, unless it takes more than a fixed amount of work. Then its halves are rounded in turn, each with the other held still, and are halved again if need be. That's repeated until nothing moves, at most twelve times. The result is the same on every run and every machine.
+- A route of up to six bends always gets that best way. So does a longer one, unless it takes more than a fixed amount of work. Then its halves are rounded in turn, each with the other held still, and are halved again if need be. That's repeated until nothing moves, at most twelve times. The result is the same on every run.
 - The distance that the bends move is the sum of the straight distances from where each was found, counting those that are then dropped.
 - `--round` rounds the routes that would be offered without it, and then compares them again, by rules 4, 5 and 11 and as additions to the user's lines. If a place is then empty, all the other routes that were found are rounded too. Those that can join the kept routes are chosen in the usual order, starting with the cheapest. While a place is still empty, the cheapest one that's distinct and unbeaten takes the place of the routes that it beats.

@@ -122,7 +122,7 @@ On a **large site**, of more than 45,000 cells, the lattice over the whole site 
 
 Give `--spacing` if a long line, or one that has to swing far out, must thread such ground, or if the routes look needlessly long. Try a cell or two, or the strip's width. That spacing then covers the whole site, and nothing else is searched, so cut a very large site down to the ground that matters first.
 
-On four cores, the example takes 3 seconds, and a grid of 2,000 by 2,000 cells about 30 seconds and 200 MB. A site where loops come up takes several times as long. If it finds no route at first, it tries finer lattices, which can take 700 MB. With a limit on bends of 5°, they can take minutes and 2.5 GB, or 4.5 GB if one of them has a route. Giving `--spacing` prevents that. With sound lines of your own, the search takes about twice as long. `--round` adds about a tenth on that large grid, or half if a route has to be replaced. Measuring a sound line takes about a second for every 50 legs on that large grid.
+On four cores, the example takes 3 seconds, and a line across a grid of 2,000 by 2,000 cells about 10 seconds and 200 MB. A short line on that grid takes a second or two. A site where loops come up takes several times as long. If it finds no route at first, it tries finer lattices, which can take 700 MB. With a limit on bends of 5°, they can take minutes and 2.5 GB, or 4.5 GB if one of them has a route. Giving `--spacing` prevents that. With sound lines of your own, the search takes about twice as long. `--round` adds little on that large grid, and a few seconds for routes of hundreds of bends.
 
 The proofs start from the options as they were parsed, and the site and your lines as they were read. They end at the lines and routes that are handed to the report, the map and `--save`. They don't say that the program finishes, or in what time or memory.
 
@@ -164,5 +164,5 @@ If the strip along the straight line between the ends is clear, it's proved that
 - The size of each area, and so that no ground is missed or counted twice. Areas are worked out directly along a leg, and in thin slices around its ends. In tests, each parcel's area and the ground's cost are within 0.2% of a separate calculation, apart from rounding, and areas along a leg are within a millionth.
 - The costs of the line and its bends, and that the line really turns at each bend.
 - That a line is only refused as a loop if it really comes too near itself.
-- That the search finds a good route when there is one, also where a loop would be cheaper, and that "no route exists" is true.
+- That the search finds a good route when there is one, also where a loop would be cheaper, and that "no route exists" is true. With the valley in the corner of a grid of 2,000 by 2,000 cells, the cheapest route is tested to cost at most a tenth more than on the valley alone.
 - All that's printed or drawn, including the angles, and the exit code.
