@@ -1,25 +1,21 @@
 // These tests run the real main on a simulated machine.
 import server/scenarios { CommandResult, run_command, start_command }
-
-fn grid(rows: Str) -> Text {
-  "ncols 6\nnrows 3\nxllcorner 1000\nyllcorner 2000\ncellsize 10\nNODATA_value -9\n{rows}\n"
+import ./command/sites {
+  DrawnSite, Plot, across_the_field, along_the_lane, along_the_road, county, field, lane,
+  neighbours, roadside, two_fields,
 }
+import ./frame { Place }
 
-// A home lies in the north-west, a wetland in the north-east, and a road along the south.
-fn with_site(scene: fn()) {
-  files = [
-    ("site/ground.asc", grid("2 2 2 2 2 2\n2 2 2 2 2 2\n2 2 2 2 2 2")),
-    ("site/parcels.asc", grid("7 7 8 8 9 9\n7 7 8 8 9 9\n7 7 8 8 9 9")),
-    ("site/homes.asc", grid("0 1 0 0 0 0\n0 0 0 0 0 0\n0 0 0 0 0 0")),
-    ("site/wetlands.asc", grid("0 0 0 0 1 0\n0 0 0 0 1 1\n0 0 0 0 0 0")),
-    ("site/roads.asc", grid("0 0 0 0 0 0\n0 0 0 0 0 0\n1 1 1 1 1 1")),
-    ("site/parcels.csv", "parcel,owner\n7,Ann\n8,Bo & Co\n9,Ann\n"),
-    ("site/owners.csv", "owner,negotiation_cost\nAnn,3000\nBo & Co,4000\n"),
-  ]
-  scenarios.run(main, autostart: false, files: files.map(((name, text)) => (name, text[..])), scene)
+// Runs the scene on a machine that has the command, and the site in the folder site/.
+fn with_site(land: DrawnSite, scene: fn()) {
+  files = sites.files_of(land)
+  scenarios.run(
+    main,
+    autostart: false,
+    files: files.map(((path, text)) => (path[..], text[..])),
+    scene,
+  )
 }
-
-const along_the_road = "site --from 1005,2005 --to 1055,2005 --width 10"
 
 fn refusal(exit_code: u8, message: Str) -> CommandResult {
   CommandResult { exit_code, stderr: "corridor: {message}\n" }
@@ -62,29 +58,15 @@ test "the whole report" with scenarios {
     Total                     32,579
 
     """
-  with_site(() => {
+  with_site(roadside, () => {
     expect run_command(along_the_road) == CommandResult { stdout: expected }
   })
 }
 
-// Replaces one of the site's grids with one of 2 m cells. `value` is given a column and a row.
-fn write_grid(name: Str, columns: Int, rows: Int, value: fn(Int, Int) -> Int) {
-  header = "ncols {columns}\nnrows {rows}\nxllcorner 0\nyllcorner 0\ncellsize 2\n"
-  cells = List.filled_by(columns * rows, i => "{value(i % columns, rows - 1 - i / columns)}")
-  scenarios.write_file("site/{name}.asc", header + cells.join(" "))
-}
-
-fn write_one_parcel(columns: Int, rows: Int, is_home: fn(Int, Int) -> Bool) {
-  write_grid("homes", columns, rows, (column, row) => Int(is_home(column, row)))
-  for (name, value) in [("ground", 1), ("parcels", 7), ("wetlands", 0), ("roads", 0)] {
-    write_grid(name, columns, rows, (_, _) => value)
-  }
-}
-
 // The lane is 10 m wide, and turns a right angle. Two bends only fit if they're close together.
 test "a sharp turn can't pass as two gentle ones, unless --min-span allows it" with scenarios {
-  with_site(() => {
-    write_one_parcel(15, 15, (column, row) => column < 10 and row >= 5)
+  drawing = "##########11111\n".repeat(10) + "111111111111111\n".repeat(5)
+  with_site(DrawnSite { ..field, drawing, cell_size: 2 }, () => {
     corner = "site --from 5,5 --to 25,25 --width 9 --max-bend 46"
     expect run_command(corner).stderr.contains("no route was found")
     expect run_command("{corner} --min-span 2").stdout.contains("bend 2")
@@ -93,9 +75,16 @@ test "a sharp turn can't pass as two gentle ones, unless --min-span allows it" w
 
 // The way north of the homes is cheaper, and the way south is shorter. They're up to 13 m apart.
 test "the options decide whether a second route is offered" with scenarios {
-  with_site(() => {
-    write_one_parcel(20, 12, (column, row) => 9 <= column < 11 and 4 <= row < 9)
-    write_grid("ground", 20, 12, (_, row) => if row < 4 { 1000 } else { 1 })
+  land = DrawnSite {
+    drawing: "11111111111111111111\n".repeat(3)
+      + "111111111##111111111\n".repeat(5)
+      + "22222222222222222222\n".repeat(4),
+    plots: [Plot { number: 1, owner: "Ann" }, Plot { number: 2, owner: "Ann", ground_cost: 1000 }],
+    fees: [("Ann", 3000)],
+    cell_size: 2,
+  }
+
+  with_site(land, () => {
     for (more, heading) in [
       ("", "2 corridors"),
       ("--separation 11", "1 corridor"),
@@ -114,8 +103,7 @@ test "the options decide whether a second route is offered" with scenarios {
 
 // The route's only bend is of 90 degrees. Its 40 m start on the road and end on open ground.
 test "the prices on the command line are the ones that are charged" with scenarios {
-  with_site(() => {
-    scenarios.write_file("site/homes.asc", grid("0 1 1 1 1 1\n0 1 1 1 1 1\n0 0 0 0 0 0"))
+  with_site(DrawnSite { ..roadside, drawing: "7#####\n7#####\n778899" }, () => {
     report = run_command(
       "site --from 1025,2005 --to 1005,2025 --width 10 --max-bend 90 "
         + "--line-cost 7 --bend-cost 1000 --degree-cost 3 --road-percent 25"
@@ -128,7 +116,7 @@ test "the prices on the command line are the ones that are charged" with scenari
 }
 
 test "the map shows the strip to scale, and escapes names" with scenarios {
-  with_site(() => {
+  with_site(roadside, () => {
     expect run_command("{along_the_road} --map out.svg").exit_code == 0
     map = scenarios.read_file("out.svg") else panic("it was saved")
     expect map.contains("points='80.00,400.00 880.00,400.00'")
@@ -139,7 +127,7 @@ test "the map shows the strip to scale, and escapes names" with scenarios {
 }
 
 test "an output can't replace an input, and one that can't be saved exits with 3" with scenarios {
-  with_site(() => {
+  with_site(roadside, () => {
     for option in ["--map", "--save"] {
       for input in site.Input.all {
         expect run_command("{along_the_road} {option} site/{input.file_name}")
@@ -152,7 +140,7 @@ test "an output can't replace an input, and one that can't be saved exits with 3
 }
 
 test "--save replaces its file with the routes, and leaves the report as it was" with scenarios {
-  with_site(() => {
+  with_site(roadside, () => {
     scenarios.write_file("out.csv", "older")
     expect run_command("{along_the_road} --save out.csv --map out.svg")
       == run_command(along_the_road)
@@ -162,7 +150,7 @@ test "--save replaces its file with the routes, and leaves the report as it was"
 }
 
 test "--save and --map can't share a file, whether or not it exists" with scenarios {
-  with_site(() => {
+  with_site(roadside, () => {
     both = "{along_the_road} --save out --map {each("out", "./out", "site/../out")}"
     expect run_command(both) == refusal(2, "--save and --map would overwrite each other")
     expect scenarios.read_file("out") is none
@@ -173,7 +161,7 @@ test "--save and --map can't share a file, whether or not it exists" with scenar
 }
 
 test "a search that fails saves nothing" with scenarios {
-  with_site(() => {
+  with_site(roadside, () => {
     command = "site --from 1005,2005 --to 1055,2025 --width 10 --save out"
     expect run_command(command).exit_code == 1
     expect scenarios.read_file("out") is none
@@ -184,7 +172,7 @@ test "a search that fails saves nothing" with scenarios {
 }
 
 test "no route exits with 1" with scenarios {
-  with_site(() => {
+  with_site(roadside, () => {
     expect run_command("site --from 1005,2005 --to 1055,2025 --width 10")
       == refusal(1, "no route exists: forbidden ground lies all the way between the two ends")
     straight = run_command("site --from 1005,2025 --to 1035,2025 --width 10 --max-bend 0")
@@ -194,7 +182,7 @@ test "no route exits with 1" with scenarios {
 }
 
 test "an end that can't be used exits with 2" with scenarios {
-  with_site(() => {
+  with_site(roadside, () => {
     expect run_command("site --from 5,5 --to 1055,2005 --width 10")
       == refusal(2, "--from 5,5 is off the grid")
     expect run_command("site --from 1005,2005 --to 1055,2004.9 --width 10")
@@ -207,7 +195,7 @@ test "an end that can't be used exits with 2" with scenarios {
 }
 
 test "a wrong option exits with 2" with scenarios {
-  with_site(() => {
+  with_site(roadside, () => {
     for wrong in [
       "--width 0", "--max-bend 180", "--max-bend nan", "--line-cost -1", "--routes 0", "--to 5",
     ] {
@@ -218,7 +206,7 @@ test "a wrong option exits with 2" with scenarios {
 }
 
 test "a spacing that's finer than the grid can use exits with 2" with scenarios {
-  with_site(() => {
+  with_site(roadside, () => {
     expect run_command("{along_the_road} --spacing 4.99")
       == refusal(2, "--spacing is less than half a cell")
     expect run_command("{along_the_road} --spacing 5").exit_code == 0
@@ -226,62 +214,41 @@ test "a spacing that's finer than the grid can use exits with 2" with scenarios 
 }
 
 test "a missing or damaged file exits with 2" with scenarios {
-  with_site(() => {
+  with_site(roadside, () => {
     expect run_command(along_the_road.replace("site", "other"))
       == refusal(2, "other/owners.csv: no such file or folder")
-    scenarios.write_file("site/wetlands.asc", grid("0 0"))
+    scenarios.write_file(
+      "site/wetlands.asc",
+      "ncols 6\nnrows 3\nxllcorner 1000\nyllcorner 2000\ncellsize 10\n0 0\n",
+    )
     expect run_command(along_the_road) == refusal(2, "wetlands.asc: expected 18 cells, but found 2")
   })
 }
 
 test "a reader that goes away ends the tool with 141" with scenarios {
-  with_site(() => {
+  with_site(roadside, () => {
     process = start_command(along_the_road)
     process.close_output()
     expect process.wait_for_exit(1m) == 141
   })
 }
 
-// Runs the command on a site of 10 m cells. `.` is the county's land, `f` a dear farm's, and `~` a
-// wetland.
-fn expect_outcome(drawing: Str, command: Str, expected: CommandResult) {
-  rows = drawing.lines()
-  header = "ncols {rows[0].size}\nnrows {rows.size}\nxllcorner 0\nyllcorner 0\ncellsize 10\n"
-  cells = rows.join("").bytes
-  with_site(() => {
-    for (name, usual, symbol) in [("parcels", 1, "f"), ("wetlands", 0, "~")] {
-      values = cells.map(cell => "{usual + Int(symbol.has(cell))}")
-      scenarios.write_file("site/{name}.asc", header + values.join(" "))
-    }
-
-    for (name, value) in [("ground", 1), ("homes", 0), ("roads", 0)] {
-      scenarios.write_file("site/{name}.asc", header + "{value} ".repeat(cells.size))
-    }
-
-    scenarios.write_file("site/parcels.csv", "parcel,owner\n1,County\n2,Farm\n")
-    scenarios.write_file("site/owners.csv", "owner,negotiation_cost\nCounty,1000\nFarm,1000000\n")
-    expect run_command(command) == expected
-  })
-}
-
 // Two roads meet at a right angle, with a field beyond the corner. The rows of `north` are the land
 // on either side of the road that leads north.
-fn junction(north: Str) -> Text {
-  "{north}\n".repeat(6) + "..............\n" + "~~~~~~........\n".repeat(7)
+fn junction(north: Str) -> DrawnSite {
+  county("{north}\n".repeat(6) + "11111111111111\n" + "~~~~~~11111111\n".repeat(7))
 }
 
 const round_the_corner = "site --from=5,75 --to=65,135 --width 10"
 
 test "a corner that's too sharp isn't turned by looping the other way" with scenarios {
-  expect_outcome(
-    junction("~~~~~~.~~~~~~~"),
-    round_the_corner,
-    refusal(
+  with_site(junction("~~~~~~1~~~~~~~"), () => {
+    expect run_command(round_the_corner) == refusal(
       1,
       "no route was found among points 5 m apart. "
         + "Try a smaller --width, --min-span or --spacing, or a larger --max-bend",
-    ),
-  )
+    )
+  })
 }
 
 test "a cheap loop doesn't take the place of a dear straight line" with scenarios {
@@ -325,12 +292,11 @@ test "a cheap loop doesn't take the place of a dear straight line" with scenario
     Total                    1,044,353
 
     """
-  land = junction("ffffff.~~~~~~~")
-  expect_outcome(land, round_the_corner, CommandResult { stdout: expected })
-
   no_others = "Every other route that was found is too like one of these, or is beaten by one.\n\n"
-  expect_outcome(land, "{round_the_corner} --routes 1", CommandResult {
-    stdout: expected.replace(no_others, ""),
+  with_site(junction("2222221~~~~~~~"), () => {
+    expect run_command(round_the_corner) == CommandResult { stdout: expected }
+    expect run_command("{round_the_corner} --routes 1")
+      == CommandResult { stdout: expected.replace(no_others, "") }
   })
 }
 
@@ -374,18 +340,18 @@ test "the corner is turned if the limit allows a right angle" with scenarios {
     Total                    172,273
 
     """
-  expect_outcome(junction("~~~~~~.~~~~~~~"), "{round_the_corner} --max-bend 90", CommandResult {
-    stdout: expected,
+  with_site(junction("~~~~~~1~~~~~~~"), () => {
+    expect run_command("{round_the_corner} --max-bend 90") == CommandResult { stdout: expected }
   })
 }
 
 test "a line may turn full circle if it keeps clear of itself" with scenarios {
   spiral = """
-    .......
-    ~~~~~~.
-    .....~.
-    .~~~~~.
-    .......
+    1111111
+    ~~~~~~1
+    11111~1
+    1~~~~~1
+    1111111
     """
   expected = """
     1 corridor, 10 m wide, with no bend over 90°
@@ -425,8 +391,9 @@ test "a line may turn full circle if it keeps clear of itself" with scenarios {
     Total                    553,257
 
     """
-  expect_outcome(spiral, "site --from=5,45 --to=45,25 --max-bend 90 --width 10", CommandResult {
-    stdout: expected,
+  with_site(county(spiral), () => {
+    expect run_command("site --from=5,45 --to=45,25 --max-bend 90 --width 10")
+      == CommandResult { stdout: expected }
   })
 }
 
@@ -465,19 +432,20 @@ test "two legs may be just the width apart" with scenarios {
     Total                    266,968
 
     """
-  expect_outcome(
-    "~~~~.....\n.....~~~~",
-    "site --from=5,5 --to=85,15 --max-bend 90 --width 10",
-    CommandResult { stdout: expected },
-  )
+  with_site(county("~~~~11111\n11111~~~~"), () => {
+    expect run_command("site --from=5,5 --to=85,15 --max-bend 90 --width 10")
+      == CommandResult { stdout: expected }
+  })
 }
 
 const heading_row = "line,easting,northing\n"
 const mine_alone = "site --width 10 --lines mine.csv"
 
+fn write_lines(rows: Str) { scenarios.write_file("mine.csv", heading_row + rows) }
+
 test "a line is checked with no search, and a faulty one exits with 4" with scenarios {
-  with_site(() => {
-    scenarios.write_file("mine.csv", "{heading_row}road,1005,2005\nroad,1055,2005\n")
+  with_site(roadside, () => {
+    write_lines("road,1005,2005\nroad,1055,2005\n")
     sound = run_command(mine_alone)
     expect sound.exit_code == 0 and not sound.stdout.contains("search")
     expect sound.stdout.cut_text("\nLine road\n").1
@@ -492,7 +460,7 @@ test "a line is checked with no search, and a faulty one exits with 4" with scen
 }
 
 test "the ends may only be left out together, with --lines and without --save" with scenarios {
-  with_site(() => {
+  with_site(roadside, () => {
     for (command, message) in [
       ("site --width 10", "--from is needed"),
       ("site --width 10 --from 1005,2005", "--to is needed"),
@@ -507,12 +475,12 @@ test "the ends may only be left out together, with --lines and without --save" w
 }
 
 test "a mistake in the lines exits with 2, and nothing is written" with scenarios {
-  with_site(() => {
+  with_site(roadside, () => {
     command = "{along_the_road} --lines mine.csv --save out.csv --map out.svg"
     expect run_command(command) == refusal(2, "mine.csv: no such file or folder")
-    scenarios.write_file("mine.csv", "{heading_row}a,1005,2005\na,1060,2005\n")
+    write_lines("a,1005,2005\na,1060,2005\n")
     expect run_command(command) == refusal(2, "mine.csv: line a: 1060,2005 is off the grid")
-    scenarios.write_file("mine.csv", "{heading_row}a,1005,2005\na,1030,2005\na,1005,2005\n")
+    write_lines("a,1005,2005\na,1030,2005\na,1005,2005\n")
     expect run_command(command) == refusal(2, "line a doesn't join --from and --to")
     expect run_command("{command} --map mine.csv")
       == refusal(2, "--map would overwrite the --lines file")
@@ -523,8 +491,8 @@ test "a mistake in the lines exits with 2, and nothing is written" with scenario
 // The first ends are cut off, and the second have no route that's straight.
 test "with lines, a search that finds nothing is no error" with scenarios {
   (from, to) = each(("1005,2005", "1055,2025"), ("1005,2025", "1035,2025"))
-  with_site(() => {
-    scenarios.write_file("mine.csv", "{heading_row}a,{from}\na,{to}\n")
+  with_site(roadside, () => {
+    write_lines("a,{from}\na,{to}\n")
     outcome = run_command("{mine_alone} --from {from} --to {to} --max-bend 0 --save out.csv")
     expect outcome.exit_code == 4 and outcome.stderr == ""
     expect outcome.stdout.contains("\n\nThe search has no route to add.\n\nLine a\n")
@@ -533,47 +501,34 @@ test "with lines, a search that finds nothing is no error" with scenarios {
 }
 
 test "lost output outranks a faulty line" with scenarios {
-  with_site(() => {
-    scenarios.write_file("mine.csv", "{heading_row}a,1005,2004\na,1055,2005\n")
+  with_site(roadside, () => {
+    write_lines("a,1005,2004\na,1055,2005\n")
     expect run_command("{mine_alone} --map missing/out.svg").exit_code == 3
   })
 }
 
-// Each character is a cell of 10 m: a parcel's number, `#` a home, `~` a wetland or `?` no data.
-fn with_lines(drawing: Str, west: Int, south: Int, rows: Str, scene: fn()) {
-  cells = drawing.lines().join("").bytes
-  header = "ncols {drawing.lines()[0].size}\nnrows {drawing.lines().size}\n"
-    + "xllcorner {west}\nyllcorner {south}\ncellsize 10\nNODATA_value -9999\n"
-  with_site(() => {
-    for (name, values) in [
-      ("ground", cells.map(cell => if cell == '?' { -9999 } else { 1 })),
-      ("parcels", cells.map(cell => Int(cell.to_digit(10) else 1))),
-      ("homes", cells.map(cell => Int(cell == '#'))),
-      ("wetlands", cells.map(cell => Int(cell == '~'))),
-      ("roads", cells.map(_ => 0)),
-    ] {
-      scenarios.write_file("site/{name}.asc", header + values.map(value => "{value}").join(" "))
-    }
-
-    scenarios.write_file("site/parcels.csv", "parcel,owner\n1,Ada\n2,Bo\n3,Ada\n4,Cy\n")
-    scenarios.write_file("site/owners.csv", "owner,negotiation_cost\nAda,1000\nBo,2000\nCy,4000\n")
-    scenarios.write_file("mine.csv", "{heading_row}{rows}\n")
-    scene()
-  })
+const farms = DrawnSite {
+  drawing: """
+    4444444444444444
+    4444444444444444
+    4444444444444444
+    4444444444444444
+    11111222##223333
+    1111122222223333
+    1111122222223333
+    11111222~~223333
+    111112~~~~2233?3
+    1111122222223333
+    """,
+  plots: [
+    Plot { number: 1, owner: "Ada" },
+    Plot { number: 2, owner: "Bo" },
+    Plot { number: 3, owner: "Ada" },
+    Plot { number: 4, owner: "Cy" },
+  ],
+  fees: [("Ada", 1000), ("Bo", 2000), ("Cy", 4000)],
+  corner: Place { easting: 1000, northing: 2000 },
 }
-
-const farms = """
-  4444444444444444
-  4444444444444444
-  4444444444444444
-  4444444444444444
-  11111222##223333
-  1111122222223333
-  1111122222223333
-  11111222~~223333
-  111112~~~~2233?3
-  1111122222223333
-  """
 
 test "sound lines are measured as routes are, and compared" with scenarios {
   rows = """
@@ -657,7 +612,8 @@ test "sound lines are measured as routes are, and compared" with scenarios {
     Total                 74,479
 
     """
-  with_lines(farms, 1000, 2000, rows, () => {
+  with_site(farms, () => {
+    write_lines(rows)
     expect run_command("site --width 10 --lines mine.csv") == CommandResult { stdout: expected }
   })
 }
@@ -736,7 +692,8 @@ test "a faulty line gets every fault, in order" with scenarios {
     Legs 1 and 4 come too near each other.
 
     """
-  with_lines(farms, 1000, 2000, rows, () => {
+  with_site(farms, () => {
+    write_lines(rows)
     expect run_command("site --width 10 --lines mine.csv")
       == CommandResult { exit_code: 4, stdout: expected }
   })
@@ -817,15 +774,12 @@ test "a line may be just at each limit, but not a centimetre over" with scenario
     Legs 1 and 3 come too near each other.
 
     """
-  with_lines(farms, 1000, 2000, rows, () => {
+  with_site(farms, () => {
+    write_lines(rows)
     expect run_command("site --max-bend 90 --width 10 --lines mine.csv")
       == CommandResult { exit_code: 4, stdout: expected }
   })
 }
-
-fn with_field(rows: Str, scene: fn()) { with_lines("111111111111\n".repeat(6), 0, 0, rows, scene) }
-
-const across_the_field = "site --from=10,30 --to=110,30 --width 10"
 
 test "a route that beats a line is offered, and adds nothing once it's saved and read back"
     with scenarios {
@@ -928,7 +882,8 @@ test "a route that beats a line is offered, and adds nothing once it's saved and
     Total                 52,079
 
     """
-  with_field("dogleg,110,30\ndogleg,60,40\ndogleg,10,30", () => {
+  with_site(field, () => {
+    write_lines("dogleg,110,30\ndogleg,60,40\ndogleg,10,30\n")
     expect run_command("{across_the_field} --lines mine.csv --save routes.csv")
       == CommandResult { stdout: expected }
     expect run_command("{across_the_field} --lines routes.csv")
@@ -996,61 +951,29 @@ test "a faulty line doesn't crowd out the route that's like it" with scenarios {
     Total                    167,173
 
     """
-  with_lines(
-    "~~~~~~1\n".repeat(5) + "1111111",
-    0,
-    0,
-    "short cut,5,5\nshort cut,64,6\nshort cut,65,55",
-    () => {
-      scenarios.write_file("site/parcels.csv", "parcel,owner\n1,County\n")
-      scenarios.write_file("site/owners.csv", "owner,negotiation_cost\nCounty,1000\n")
-      expect run_command("site --from=5,5 --to=65,55 --max-bend 90 --width 10 --lines mine.csv")
-        == CommandResult { exit_code: 4, stdout: expected }
-    },
-  )
+  with_site(lane, () => {
+    write_lines("short cut,5,5\nshort cut,64,6\nshort cut,65,55\n")
+    expect run_command("{along_the_lane} --lines mine.csv")
+      == CommandResult { exit_code: 4, stdout: expected }
+  })
 }
 
 test "a line that stops a centimetre short has the wrong ends" with scenarios {
-  with_field("whole,10,30\nwhole,110,30\nstub,10,30\nstub,109.99,30", () => {
+  with_site(field, () => {
+    write_lines("whole,10,30\nwhole,110,30\nstub,10,30\nstub,109.99,30\n")
     expect run_command("{across_the_field} --lines mine.csv")
       == refusal(2, "line stub doesn't join --from and --to")
   })
 }
 
 test "--save can't replace the lines, under another spelling" with scenarios {
-  rows = "whole,10,30\nwhole,110,30"
-  with_field(rows, () => {
+  rows = "whole,10,30\nwhole,110,30\n"
+  with_site(field, () => {
+    write_lines(rows)
     expect run_command("{across_the_field} --lines mine.csv --save ./mine.csv")
       == refusal(2, "--save would overwrite the --lines file")
-    expect scenarios.read_file("mine.csv") == "{heading_row}{rows}\n"
+    expect scenarios.read_file("mine.csv") == heading_row + rows
   })
-}
-
-// Each character is a cell of 10 m: `1` is Ames's land, at 1 a square metre, and `2` is Birch's.
-fn with_neighbours(drawing: Str, west: Str, south: Str, birch_ground: Int, scene: fn()) {
-  cells = drawing.lines().join("").bytes
-  header = "ncols {drawing.lines()[0].size}\nnrows {drawing.lines().size}\n"
-    + "xllcorner {west}\nyllcorner {south}\ncellsize 10\nNODATA_value -9999\n"
-  with_site(() => {
-    for (name, ames, birch) in [
-      ("ground", 1, birch_ground),
-      ("parcels", 1, 2),
-      ("homes", 0, 0),
-      ("wetlands", 0, 0),
-      ("roads", 0, 0),
-    ] {
-      values = cells.map(cell => "{if cell == '1' { ames } else { birch }}")
-      scenarios.write_file("site/{name}.asc", header + values.join(" "))
-    }
-
-    scenarios.write_file("site/parcels.csv", "parcel,owner\n1,Ames\n2,Birch\n")
-    scenarios.write_file("site/owners.csv", "owner,negotiation_cost\nAmes,1000\nBirch,2000\n")
-    scene()
-  })
-}
-
-fn with_two_fields(scene: fn()) {
-  with_neighbours("11111222\n".repeat(4), "1002.3", "2001.7", 2, scene)
 }
 
 test "a short stub elsewhere doesn't beat a whole line" with scenarios {
@@ -1149,17 +1072,14 @@ test "a short stub elsewhere doesn't beat a whole line" with scenarios {
     Total                   33,918
 
     """
-  with_two_fields(() => {
-    scenarios.write_file("mine.csv", heading_row + rows)
+  with_site(two_fields, () => {
+    write_lines(rows)
     expect run_command(mine_alone) == CommandResult { stdout: expected }
   })
 }
 
-// Birch's land is in the way, and the grid's corner isn't on a round coordinate.
-fn with_birch_between(birch_ground: Int, scene: fn()) {
-  drawing = "11111111111111\n".repeat(5) + "11111222211111\n".repeat(4)
-  with_neighbours(drawing, "1002.3", "2001.7", birch_ground, scene)
-}
+// Birch's land is in the way.
+const birch_between = "11111111111111\n".repeat(5) + "11111222211111\n".repeat(4)
 
 const past_birch =
   "site --from=1012.67,2026.91 --to=1131.94,2024.53 --max-bend 90 --routes 1 --width 10"
@@ -1211,7 +1131,7 @@ test "a rounded route is printed, drawn and saved, and isn't rounded again as a 
 
     """
   details = expected.cut_text("\nRoute 1\n").1 else panic("it has a route")
-  with_birch_between(400, () => {
+  with_site(neighbours(birch_between, birch_ground: 400), () => {
     expect run_command("{past_birch} --round 5 --save routes.csv --map out.svg")
       == CommandResult { stdout: expected }
     map = scenarios.read_file("out.svg") else panic("it was saved")
@@ -1222,7 +1142,8 @@ test "a rounded route is printed, drawn and saved, and isn't rounded again as a 
 }
 
 test "a line of the user's isn't rounded when there's a search either" with scenarios {
-  with_field("dogleg,110,30\ndogleg,61.23,41.23\ndogleg,10,30", () => {
+  with_site(field, () => {
+    write_lines("dogleg,110,30\ndogleg,61.23,41.23\ndogleg,10,30\n")
     command = "{across_the_field} --lines mine.csv"
     expect run_command("{command} --round 20") == run_command(command)
   })
@@ -1266,7 +1187,8 @@ test "a coordinate that's halfway goes to the even multiple, below zero too" wit
     Total                   38,444
 
     """
-  with_neighbours(drawing, "-101.5", "-200.5", 900, () => {
+  corner = Place { easting: -101.5, northing: -200.5 }
+  with_site(DrawnSite { ..neighbours(drawing, birch_ground: 900), corner }, () => {
     expect run_command(
       "site --from=-86.5,-185.5 --to=-46.5,-145.5 --max-bend 100 --line-cost 10 "
         + "--degree-cost 0 --routes 1 --width 10 --round 1"
@@ -1310,13 +1232,13 @@ test "the ends aren't rounded" with scenarios {
     Total                   33,792
 
     """
-  with_two_fields(() => {
+  with_site(two_fields, () => {
     expect run_command("{over_two_fields} --round 10") == CommandResult { stdout: expected }
   })
 }
 
 test "the step has the form and limits of the width" with scenarios {
-  with_two_fields(() => {
+  with_site(two_fields, () => {
     for wrong in ["0", "-1", "0.001", "1.005", "1000000.01", "nan"] {
       as_width = run_command("{over_two_fields} --width {wrong}").stderr
       expect run_command("{over_two_fields} --round {wrong}")
@@ -1365,31 +1287,28 @@ test "a bend is rounded the other way to spare an owner" with scenarios {
     Total                  151,020
 
     """
-  with_birch_between(1, () => {
-    scenarios.write_file("site/owners.csv", "owner,negotiation_cost\nAmes,1000\nBirch,90000\n")
+  land = DrawnSite { ..neighbours(birch_between), fees: [("Ames", 1000), ("Birch", 90_000)] }
+  with_site(land, () => {
     expect run_command("{past_birch} --round 2.5") == CommandResult { stdout: expected }
   })
 }
 
 // The lane is just as wide as the strip, so the bend has only one place to be.
 test "a bend that can't be rounded stays where it was found, with a warning" with scenarios {
-  with_lines("~~~~~~1\n".repeat(5) + "1111111", 0, 0, "", () => {
-    command = "site --from=5,5 --to=65,55 --max-bend 90 --width 10"
-    unrounded = run_command(command)
+  with_site(lane, () => {
+    unrounded = run_command(along_the_lane)
     expect unrounded.stdout.contains("bend 1    65.00      5.00      90.0")
-    expect run_command("{command} --round 5") == unrounded
-    expect run_command("{command} --round {each(2, 13, 1_000_000)}") == CommandResult {
+    expect run_command("{along_the_lane} --round 5") == unrounded
+    expect run_command("{along_the_lane} --round {each(2, 13, 1_000_000)}") == CommandResult {
       stdout: unrounded.stdout,
       stderr: "corridor: bend 1 of route 1 isn't rounded, since that would break a rule\n",
     }
   })
 }
 
-fn with_two_halves(rows: Str, scene: fn()) {
-  with_neighbours("111111222222\n".repeat(6), "0", "0", 1, () => {
-    scenarios.write_file("mine.csv", heading_row + rows)
-    scene()
-  })
+const two_halves = DrawnSite {
+  ..neighbours("111111222222\n".repeat(6)),
+  corner: Place { easting: 0, northing: 0 },
 }
 
 test "a blank row in the lines is skipped, and doesn't end a line" with scenarios {
@@ -1456,7 +1375,8 @@ test "a blank row in the lines is skipped, and doesn't end a line" with scenario
     Total                   109,722
 
     """
-  with_two_halves(",,\na,10,30\na,110,30\n,,\n,,\nb,10,30\nb,60,45\n,,\nb,110,30\n,,\n", () => {
+  with_site(two_halves, () => {
+    write_lines(",,\na,10,30\na,110,30\n,,\n,,\nb,10,30\nb,60,45\n,,\nb,110,30\n,,\n")
     expect run_command(mine_alone) == CommandResult { stdout: expected }
   })
 }
@@ -1466,35 +1386,25 @@ test "blank rows are no lines, and a row with coordinates still needs a name" wi
     (",,\n,,\n", "there are no lines"),
     ("a,10,30\n,,\n,60,45\na,110,30\n", "a line has no name"),
   )
-  with_two_halves(rows, () => {
+  with_site(two_halves, () => {
+    write_lines(rows)
     expect run_command(mine_alone) == refusal(2, "mine.csv: {message}")
   })
 }
 
-// Each character is a cell of 10 m: a parcel's number, or `~` for a wetland. Parcel 1 is Ames's, 2
-// is Birch's, 3 is Cole's and 4 is the `fourth` owner's.
-fn with_smallholders(drawing: Str, west: Str, south: Str, fourth: Str, scene: fn()) {
-  cells = drawing.lines().join("").bytes
-  header = "ncols {drawing.lines()[0].size}\nnrows {drawing.lines().size}\n"
-    + "xllcorner {west}\nyllcorner {south}\ncellsize 10\n"
-  with_site(() => {
-    for (name, values) in [
-      ("ground", cells.map(_ => 1)),
-      ("parcels", cells.map(cell => Int(cell.to_digit(10) else 1))),
-      ("homes", cells.map(_ => 0)),
-      ("wetlands", cells.map(cell => Int(cell == '~'))),
-      ("roads", cells.map(_ => 0)),
-    ] {
-      scenarios.write_file("site/{name}.asc", header + values.map(value => "{value}").join(" "))
-    }
-
-    scenarios.write_file("site/parcels.csv", "parcel,owner\n1,Ames\n2,Birch\n3,Cole\n4,{fourth}\n")
-    scenarios.write_file(
-      "site/owners.csv",
-      "owner,negotiation_cost\nAmes,1000\nBirch,20000\nCole,30000\nDunn,40000\n",
-    )
-    scene()
-  })
+// Plot 1 is Ames's, 2 is Birch's, 3 is Cole's and 4 is the `fourth` owner's.
+fn smallholders(drawing: Str, corner: Place, fourth: Str = "Dunn") -> DrawnSite {
+  DrawnSite {
+    drawing,
+    plots: [
+      Plot { number: 1, owner: "Ames" },
+      Plot { number: 2, owner: "Birch" },
+      Plot { number: 3, owner: "Cole" },
+      Plot { number: 4, owner: fourth },
+    ],
+    fees: [("Ames", 1000), ("Birch", 20_000), ("Cole", 30_000), ("Dunn", 40_000)],
+    corner,
+  }
 }
 
 const one_route = "--max-bend 90 --routes 1 --width 10"
@@ -1551,7 +1461,7 @@ test "a bend is rounded to bring in one owner, and not two" with scenarios {
     Total                   217,133
 
     """
-  with_smallholders(drawing, "1007.2", "2018.1", "Dunn", () => {
+  with_site(smallholders(drawing, Place { easting: 1007.2, northing: 2018.1 }), () => {
     expect run_command("site --from=1017.2,2048.1 --to=1157.2,2038.1 {one_route} --round 20")
       == CommandResult { stdout: expected }
   })
@@ -1609,7 +1519,7 @@ test "a new owner counts once, whatever their fee" with scenarios {
     Total                  249,083
 
     """
-  with_smallholders(drawing, "1000.8", "2012.1", "Dunn", () => {
+  with_site(smallholders(drawing, Place { easting: 1000.8, northing: 2012.1 }), () => {
     expect run_command("site --from=1010.8,2022.1 --to=1150.8,2042.1 {one_route} --round 25")
       == CommandResult { stdout: expected }
   })
@@ -1668,10 +1578,13 @@ test "a new owner counts once, however many parcels they have" with scenarios {
     Total                   206,135
 
     """
-  with_smallholders(drawing, "1019.9", "2006.2", "Birch", () => {
-    expect run_command("site --from=1029.9,2026.2 --to=1169.9,2016.2 {one_route} --round 25")
-      == CommandResult { stdout: expected }
-  })
+  with_site(
+    smallholders(drawing, Place { easting: 1019.9, northing: 2006.2 }, fourth: "Birch"),
+    () => {
+      expect run_command("site --from=1029.9,2026.2 --to=1169.9,2016.2 {one_route} --round 25")
+        == CommandResult { stdout: expected }
+    },
+  )
 }
 
 test "of the ways that bring in as few owners, the nearest is used" with scenarios {
@@ -1726,7 +1639,7 @@ test "of the ways that bring in as few owners, the nearest is used" with scenari
     Total                  188,497
 
     """
-  with_smallholders(drawing, "1008.6", "2004", "Dunn", () => {
+  with_site(smallholders(drawing, Place { easting: 1008.6, northing: 2004 }), () => {
     expect run_command("site --from=1018.6,2034 --to=1158.6,2014 {one_route} --round 20")
       == CommandResult { stdout: expected }
   })
