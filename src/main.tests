@@ -22,64 +22,10 @@ pub const heading_row = "line,easting,northing\n"
 // Writes the user's lines to mine.csv.
 pub fn write_lines(rows: Str) { scenarios.write_file("mine.csv", heading_row + rows) }
 
+pub const mine_alone = "site --width 10 --lines mine.csv"
+
 pub fn refusal(exit_code: u8, message: Str) -> CommandResult {
   CommandResult { exit_code, stderr: "corridor: {message}\n" }
-}
-
-test "the map shows the strip to scale, and escapes names" with scenarios {
-  with_site(roadside, () => {
-    expect run_command("{along_the_road} --map out.svg").exit_code == 0
-    map = scenarios.read_file("out.svg") else panic("it was saved")
-    expect map.contains("points='80.00,400.00 880.00,400.00'")
-      and map.contains("stroke-width='160'")
-    expect map.contains("<path d='M4 1H6v1H4zM4 2H5v1H4z' fill='#6db3d9'/>")
-    expect map.contains("8 Bo &amp; Co: 200 m²")
-  })
-}
-
-test "an output can't replace an input, and one that can't be saved exits with 3" with scenarios {
-  with_site(roadside, () => {
-    for option in ["--map", "--save"] {
-      for input in site.Input.all {
-        expect run_command("{along_the_road} {option} site/{input.file_name}")
-          == refusal(2, "{option} would overwrite {input.file_name}")
-      }
-
-      expect run_command("{along_the_road} {option} missing/out").exit_code == 3
-    }
-  })
-}
-
-test "--save replaces its file with the routes, and leaves the report as it was" with scenarios {
-  with_site(roadside, () => {
-    scenarios.write_file("out.csv", "older")
-    expect run_command("{along_the_road} --save out.csv --map out.svg")
-      == run_command(along_the_road)
-    expect scenarios.read_file("out.csv")
-      == "line,easting,northing\n1,1005.00,2005.00\n1,1055.00,2005.00\n"
-  })
-}
-
-test "--save and --map can't share a file, whether or not it exists" with scenarios {
-  with_site(roadside, () => {
-    both = "{along_the_road} --save out --map {each("out", "./out", "site/../out")}"
-    expect run_command(both) == refusal(2, "--save and --map would overwrite each other")
-    expect scenarios.read_file("out") is none
-    scenarios.write_file("out", "older")
-    expect run_command(both) == refusal(2, "--save and --map would overwrite each other")
-    expect scenarios.read_file("out") == "older"
-  })
-}
-
-test "a search that fails saves nothing" with scenarios {
-  with_site(roadside, () => {
-    command = "site --from 1005,2005 --to 1055,2025 --width 10 --save out"
-    expect run_command(command).exit_code == 1
-    expect scenarios.read_file("out") is none
-    scenarios.write_file("out", "older")
-    expect run_command(command).exit_code == 1
-    expect scenarios.read_file("out") == "older"
-  })
 }
 
 test "an end that can't be used exits with 2" with scenarios {
@@ -133,8 +79,6 @@ test "a reader that goes away ends the tool with 141" with scenarios {
     expect process.wait_for_exit(1m) == 141
   })
 }
-
-const mine_alone = "site --width 10 --lines mine.csv"
 
 test "a line is checked with no search, and a faulty one exits with 4" with scenarios {
   with_site(roadside, () => {
@@ -190,13 +134,6 @@ test "with lines, a search that finds nothing is no error" with scenarios {
     expect outcome.exit_code == 4 and outcome.stderr == ""
     expect outcome.stdout.contains("\n\nThe search has no route to add.\n\nLine a\n")
     expect scenarios.read_file("out.csv") == heading_row
-  })
-}
-
-test "lost output outranks a faulty line" with scenarios {
-  with_site(roadside, () => {
-    write_lines("a,1005,2004\na,1055,2005\n")
-    expect run_command("{mine_alone} --map missing/out.svg").exit_code == 3
   })
 }
 
@@ -656,16 +593,6 @@ test "a line that stops a centimetre short has the wrong ends" with scenarios {
     write_lines("whole,10,30\nwhole,110,30\nstub,10,30\nstub,109.99,30\n")
     expect run_command("{across_the_field} --lines mine.csv")
       == refusal(2, "line stub doesn't join --from and --to")
-  })
-}
-
-test "--save can't replace the lines, under another spelling" with scenarios {
-  rows = "whole,10,30\nwhole,110,30\n"
-  with_site(field, () => {
-    write_lines(rows)
-    expect run_command("{across_the_field} --lines mine.csv --save ./mine.csv")
-      == refusal(2, "--save would overwrite the --lines file")
-    expect scenarios.read_file("mine.csv") == heading_row + rows
   })
 }
 
