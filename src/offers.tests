@@ -1,6 +1,6 @@
 import random
 import ./model
-import ./sketch { at, site_of, terms_of }
+import ./sketch { allowed_route, at, site_of, terms_of }
 
 const usual = Difference { separation: 1000, percent: 30 }
 
@@ -22,7 +22,7 @@ fn routes_by(norths: [Int], start: Point = at(5, 45), end: Point = at(195, 45)) 
   land = site_of(drawing)
   norths.map(north => {
     bends: List<Point> = if north == 45 { [] } else { [at(100, north)] }
-    Route(land, terms_of(start, end), [start] + bends + [end]) else panic("it's allowed")
+    allowed_route(land, terms_of(start, end), [start] + bends + [end])
   })
 }
 
@@ -75,7 +75,7 @@ test "places go to the cheapest, then fewest owners, fewest bends and least leng
   asked = terms_of(at(5, 35), at(195, 35))
   [shortest, fewest_bends, fewest_owners, cheapest] = [36, 75, 55, 15].map(north => {
     bends: List<Point> = if north == 75 { [at(100, 75)] } else { [at(70, north), at(130, north)] }
-    Route(land, asked, [asked.start] + bends + [asked.end]) else panic("it's allowed")
+    allowed_route(land, asked, [asked.start] + bends + [asked.end])
   }) else panic("that's four routes")
 
   any_difference = Difference { separation: 0, percent: 0 }

@@ -5,7 +5,7 @@ import ./model
 import ./register { Owner, Parcel }
 import ./rounding
 import ./site { Cell }
-import ./sketch { at, site_of, terms_of }
+import ./sketch { allowed_route, at, site_of, terms_of }
 
 // The multiples that are less than a step away.
 fn multiples_around(coordinate: Int, step: Int) -> List<Int> {
@@ -138,7 +138,7 @@ test "the work doesn't multiply with each bend" {
   zigzag = List.filled_by(60, i => at(41 + 30 * i, 21 + 13 * (i % 2)))
   points = [at(5, 35)] + zigzag + [at(1951, 35), at(2025, 35), at(2025, 5)]
   asked = terms_of(at(5, 35), at(2025, 5))
-  found = Route(land, asked, points) else panic("it's allowed")
+  found = allowed_route(land, asked, points)
   rounded = rounding.round(land, asked, 400, found).points
   expect rounded.filter(point => point.x % 400 != 0 or point.y % 400 != 0)
     == points.first_items(1) + points.last_items(3)
@@ -157,7 +157,7 @@ fn random_hairpin(edit rng: random.Rng) -> (Site, Terms, Route) {
   out = List.filled_by(bends, i => at(21 + 70 * i + rng.below(9), 43 + 25 * (i % 2) + rng.below(9)))
   points = out + out.reversed().map(point => Point { ..point, y: point.y + 100 * gap })
   asked = terms_of(points[0], points[points.size - 1], width: 8, max_bend: 130.0)
-  (land, asked, Route(land, asked, points) else panic("it's allowed"))
+  (land, asked, allowed_route(land, asked, points))
 }
 
 // The warning for an unrounded bend says that rounding it would break a rule.

@@ -1,4 +1,4 @@
-import ./sketch { at, site_of, terms_of }
+import ./sketch { allowed_route, at, site_of, terms_of }
 
 const usual = Request { count: 4, difference: Difference { separation: 2000, percent: 30 } }
 
@@ -60,7 +60,7 @@ test "the search looks for an alternative to the user's line" {
 
 test "a poor line doesn't hide the better route beside it" {
   asked = terms_of(at(5, 40), at(195, 40))
-  poor = Route(lake(), asked, [asked.start, at(100, 15), asked.end]) else panic("it's allowed")
+  poor = allowed_route(lake(), asked, [asked.start, at(100, 15), asked.end])
   [north, south] = propose(lake(), asked, usual) else panic("expected two routes")
   expect propose(lake(), asked, usual, [north, poor]) == [south]
 }
@@ -158,7 +158,7 @@ fn offered(
   asked = terms_of(at(5, 45), at(195, 45))
   [found, lines] = [norths, rivals].map(group => group.map(north => {
     bends: List<Point> = if north == 45 { [] } else { [at(100, north)] }
-    Route(land, asked, [asked.start] + bends + [asked.end]) else panic("it's allowed")
+    allowed_route(land, asked, [asked.start] + bends + [asked.end])
   })) else panic("that's two groups")
 
   request = Request { count, difference: Difference { separation, percent: 30 }, step }

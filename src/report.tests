@@ -1,4 +1,4 @@
-import ./sketch { at, own_line_of, site_of, terms_of }
+import ./sketch { allowed_route, at, own_line_of, site_of, terms_of }
 
 // The owners are a to d, with fees of 1,000 to 4,000, and the parcels are numbered from 101.
 fn sample_site() -> Site {
@@ -28,9 +28,8 @@ fn tables(report: Str) -> Text {
 test "each route is printed with its own map, angles, areas and costs" {
   land = sample_site()
   asked = terms_of(at(5, 5), at(115, 5), max_bend: 82.5)
-  bent = Route(land, asked, [asked.start, at(25, 5), at(65, 35), at(95, 45), asked.end])
-    else panic("it's allowed")
-  straight = Route(land, asked, [asked.start, asked.end]) else panic("it's allowed")
+  bent = allowed_route(land, asked, [asked.start, at(25, 5), at(65, 35), at(95, 45), asked.end])
+  straight = allowed_route(land, asked, [asked.start, asked.end])
   report = text(land, [], Proposal { asked, routes: [bent, straight], wanted: 2 })
   expect report.lines().filter(row => row.starts_with("|A")) == ["|A*O**...  *B|", "|A**********B|"]
   expect tables(report) == """
@@ -94,8 +93,7 @@ test "each route is printed with its own map, angles, areas and costs" {
 test "a sound line is a rival for what a route is best for, and a faulty one isn't" {
   land = sample_site()
   asked = terms_of(at(5, 5), at(115, 5))
-  bent = Route(land, asked, [asked.start, at(25, 5), at(65, 35), at(95, 45), asked.end])
-    else panic("it's allowed")
+  bent = allowed_route(land, asked, [asked.start, at(25, 5), at(65, 35), at(95, 45), asked.end])
   proposal = Proposal { asked, routes: [bent], wanted: 1 }
   faulty = own_line_of(land, "edge", [at(5, 4), at(115, 5)])
   straight = own_line_of(land, "direct", [asked.start, asked.end])

@@ -1,5 +1,5 @@
 import ./frame { Place }
-import ./sketch { at, site_of, terms_of }
+import ./sketch { allowed_route, at, site_of, terms_of }
 
 expect [1249, 1250, 1251, 1500, 1750, -1250, -1251, -1750, -250].map(cm => nearest(cm, 500))
   == [1000, 1000, 1500, 1500, 2000, -1000, -1500, -2000, 0]
@@ -11,7 +11,7 @@ fn field() -> Site { site_of("aaaaaaaaaaaa\n".repeat(8)) }
 // The strip is 2 m wide, and the step is 10 m.
 fn rounded(land: Site, points: [Point], max_bend: F64 = 90.0) -> List<Point> {
   asked = terms_of(points[0], points[points.size - 1], width: 2, max_bend)
-  round(land, asked, 1000, Route(land, asked, points) else panic("it's allowed")).points
+  round(land, asked, 1000, allowed_route(land, asked, points)).points
 }
 
 test "the bends go to the nearest multiples, and the ends stay" {

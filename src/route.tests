@@ -1,11 +1,12 @@
-import ./sketch { at, site_of, terms_of }
+import ./sketch { allowed_route, at, site_of, terms_of }
 
 fn route_of(drawing: Str, points: [Point], width: Int = 10, max_bend: F64 = 90.0) -> Route? {
   Route(site_of(drawing), terms_of(points[0], points[points.size - 1], width, max_bend), points)
 }
 
 test "an owner is paid once, for two parcels and three crossings" {
-  route = route_of("aabAAbaa", [at(5, 5), at(75, 5)]) else panic("it's allowed")
+  asked = terms_of(at(5, 5), at(75, 5))
+  route = allowed_route(site_of("aabAAbaa"), asked, [asked.start, asked.end])
   expect route.owners == [0, 1]
   expect route.takings == [
     Taking { parcel: 0, area: 379 },
@@ -23,7 +24,8 @@ test "an owner counts if the strip's edge touches their land" {
 }
 
 test "a sliver is listed as a square metre" {
-  route = route_of("aaab", [at(5, 5), Point { x: 2501, y: 500 }]) else panic("it's allowed")
+  asked = terms_of(at(5, 5), Point { x: 2501, y: 500 })
+  route = allowed_route(site_of("aaab"), asked, [asked.start, asked.end])
   expect route.takings[1] == Taking { parcel: 1, area: 1 }
 }
 
@@ -64,6 +66,6 @@ test "a thin strip that runs nearly east takes its true area from each parcel" {
   var land = site_of("{"a".repeat(200)}bcdefgh{"a".repeat(193)}\n".repeat(3))
   land.frame.cell_size = 25_000
   asked = terms_of(at(750, 250), at(99_250, 490), width: 6)
-  route = Route(land, asked, [asked.start, asked.end]) else panic("it's allowed")
+  route = allowed_route(land, asked, [asked.start, asked.end])
   expect route.takings[1..].map(taking => taking.area) == List.filled(7, 6 * 250)
 }

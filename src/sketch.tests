@@ -4,6 +4,7 @@ import ./geometry { Point }
 import ./line_file { Drawn }
 import ./own_line { OwnLine }
 import ./register { Fee, Owner, Parcel }
+import ./route { Route }
 import ./site { Cell, Site }
 import ./terms { Degrees, Prices, Terms }
 
@@ -39,6 +40,11 @@ pub fn at(x: Int, y: Int) -> Point { Point { x: x * 100, y: y * 100 } }
 pub fn terms_of(start: Point, end: Point, width: Int = 10, max_bend: Degrees = 90.0) -> Terms {
   prices = Prices { per_metre: 3.0, per_bend: 100.0, per_degree: 2.0 }
   Terms { start, end, width: width * 100, max_bend, min_span: width * 100, prices }
+}
+
+// The line has to keep the rules.
+pub fn allowed_route(land: Site, asked: Terms, points: [Point]) -> Route {
+  Route(land, asked, points) else panic("it's allowed")
 }
 
 // The line is checked against the usual terms.

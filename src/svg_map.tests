@@ -1,12 +1,11 @@
-import ./sketch { at, own_line_of, site_of, terms_of }
+import ./sketch { allowed_route, at, own_line_of, site_of, terms_of }
 
 // A metre is 12 pixels, and the map is 360 high.
 test "each panel has its own route, measures and parcels" {
   land = site_of("aaaaaaaa\naaaaaaaa\naaabbaaa")
   asked = terms_of(at(5, 5), at(75, 5))
-  bent =
-    Route(land, asked, [asked.start, at(25, 20), at(55, 20), asked.end]) else panic("it's allowed")
-  straight = Route(land, asked, [asked.start, asked.end]) else panic("it's allowed")
+  bent = allowed_route(land, asked, [asked.start, at(25, 20), at(55, 20), asked.end])
+  straight = allowed_route(land, asked, [asked.start, asked.end])
   [_, first, second] = draw(land, asked.width, [], [bent, straight]).split_text(">Route ").list()
     else panic("expected two panels")
 
@@ -25,7 +24,7 @@ test "no character of an owner's name can make the map unreadable as XML" {
   var land = site_of("aaaa")
   land.owners[0].name = "A{each("\u{0}", "\u{1b}", "\u{fffe}", "\u{ffff}")}n"
   asked = terms_of(at(5, 5), at(35, 5))
-  straight = Route(land, asked, [asked.start, asked.end]) else panic("it's allowed")
+  straight = allowed_route(land, asked, [asked.start, asked.end])
   expect draw(land, asked.width, [], [straight]).contains(">0 A\u{fffd}n: 379 m²<")
 }
 
