@@ -1,34 +1,9 @@
 import random
+import ./detours { norths_of, routes_by }
 import ./model
 import ./sketch { allowed_route, at, site_of, terms_of }
 
 const usual = Difference { separation: 1000, percent: 30 }
-
-// The straight way has three owners, and the ways to the north and south have one.
-const drawing = """
-  aaaaaaaaaaaaaaaaaaaa
-  aaaaaaaaaaaaaaaaaaaa
-  aaaaaaaaaaaaaaaaaaaa
-  aaaaaaaaaaaaaaaaaaaa
-  aaaaaaaaabcaaaaaaaaa
-  aaaaaaaaaaaaaaaaaaaa
-  aaaaaaaaaaaaaaaaaaaa
-  aaaaaaaaaaaaaaaaaaaa
-  aaaaaaaaaaaaaaaaaaaa
-  """
-
-// Each route is given by how far north it is halfway along, and 45 is straight.
-fn routes_by(norths: [Int], start: Point = at(5, 45), end: Point = at(195, 45)) -> List<Route> {
-  land = site_of(drawing)
-  norths.map(north => {
-    bends: List<Point> = if north == 45 { [] } else { [at(100, north)] }
-    allowed_route(land, terms_of(start, end), [start] + bends + [end])
-  })
-}
-
-fn norths_of(routes: [Route]) -> List<Int> {
-  routes.map(one => if one.points.size == 2 { 45 } else { one.points[1].y / 100 })
-}
 
 fn offered(norths: [Int], count: Int = 9, difference: Difference = usual) -> List<Int> {
   norths_of(choose(routes_by(norths), count, difference))
@@ -48,7 +23,7 @@ test "a near copy of a line only adds something if it's cheaper" {
 }
 
 test "a line's own course adds nothing, either way round, even if no difference is asked for" {
-  rivals = each(routes_by([45]), routes_by([45], start: at(195, 45), end: at(5, 45)))
+  rivals = each(routes_by([45]), routes_by([45], detours.westward))
   expect worth_adding(routes_by([45]), rivals, Difference { separation: 0, percent: 0 }) == []
 }
 

@@ -1,3 +1,4 @@
+import ./detours { norths_of, routes_by }
 import ./sketch { allowed_route, at, site_of, terms_of }
 
 const usual = Request { count: 4, difference: Difference { separation: 2000, percent: 30 } }
@@ -144,8 +145,6 @@ test "a route isn't hidden by a loop that shares its ground" {
     == [[0, 1]]
 }
 
-// Each route is given by how far north it is halfway along. The straight one, at 45, has three
-// owners, and the others have one.
 fn offered(
   norths: [Int],
   step: Width?,
@@ -153,16 +152,8 @@ fn offered(
   rivals: [Int] = [],
   count: Int = 2,
 ) -> List<Int> {
-  row = "{"a".repeat(20)}\n"
-  land = site_of(row.repeat(4) + "aaaaaaaaabcaaaaaaaaa\n" + row.repeat(4))
-  asked = terms_of(at(5, 45), at(195, 45))
-  [found, lines] = [norths, rivals].map(group => group.map(north => {
-    bends: List<Point> = if north == 45 { [] } else { [at(100, north)] }
-    allowed_route(land, asked, [asked.start] + bends + [asked.end])
-  })) else panic("that's two groups")
-
   request = Request { count, difference: Difference { separation, percent: 30 }, step }
-  offer(land, asked, request, lines, found).map(one => one.points[1].y / 100)
+  norths_of(offer(detours.land(), detours.eastward, request, routes_by(rivals), routes_by(norths)))
 }
 
 test "a route that's beaten once it's rounded gives its place to another" {
