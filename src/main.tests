@@ -72,6 +72,14 @@ test "an end that can't be used exits with 2" with scenarios {
   })
 }
 
+test "an end may be just half the width from a home, but not a centimetre nearer" with scenarios {
+  with_site(roadside, () => {
+    expect run_command("site --from 1025,2025 --to 1035,2025 --width 10").exit_code == 0
+    expect run_command("site --from 1024.99,2025 --to 1035,2025 --width 10")
+      == refusal(2, "--from 1024.99,2025 is less than half the width from a home")
+  })
+}
+
 test "a missing or damaged file exits with 2" with scenarios {
   with_site(roadside, () => {
     expect run_command(along_the_road.replace("site", "other"))

@@ -131,6 +131,63 @@ test "sound lines are measured as routes are, and compared" with scenarios {
   })
 }
 
+// The two tables don't spell the owners' names alike.
+test "a line is charged the prices on the command line, and each owner's fee once" with scenarios {
+  land = DrawnSite {
+    drawing: "11112222333333\n".repeat(6),
+    plots: [
+      Plot { number: 1, owner: "Ames", ground_cost: 4 },
+      Plot { number: 2, owner: "BIRCH", ground_cost: 4 },
+      Plot { number: 3, owner: " ames ", ground_cost: 4 },
+    ],
+    fees: [("Ames", 1000), ("Birch", 2000)],
+    road_row: 1,
+  }
+
+  expected = """
+    1 line of your own, checked for a width of 10 m and bends up to 60°
+
+    Line   Cost  Length (m)  Bends  Owners  Verdict
+    road  7,767         130      1       2  sound
+
+    Line road
+
+    +--------------+
+    |   .   .     B|
+    |   .   . **** |
+    |=A*******O====|
+    +--------------+
+    A start  B end  O bend  * line  . property line  = road  H home  ~ wetland  ? no data
+    North is up. Each character is 10 m wide and 20 m tall.
+
+    Point   Easting  Northing  Turn (°)
+    start     10.00     15.00
+    bend 1    90.00     15.00      36.9
+    end      130.00     45.00
+
+    Parcel  Owner  Area (m²)
+    1       Ames         339
+    2       Birch        400
+    3       Ames         639
+    Total              1,378
+
+    Item                     Cost
+    Ground                  2,746
+    Line                      910
+    Bends                   1,111
+    Negotiating with Ames   1,000
+    Negotiating with Birch  2,000
+    Total                   7,767
+
+    """
+  with_site(land, () => {
+    write_lines("road,10,15\nroad,90,15\nroad,130,45\n")
+    expect run_command(
+      "{mine_alone} --road-percent 25 --line-cost 7 --bend-cost 1000 --degree-cost 3"
+    ) == CommandResult { stdout: expected }
+  })
+}
+
 test "a faulty line gets every fault, in order" with scenarios {
   rows = """
     marsh,1010,2020
@@ -293,6 +350,84 @@ test "a line may be just at each limit, but not a centimetre over" with scenario
   })
 }
 
+const two_halves = DrawnSite {
+  ..neighbours("111111222222\n".repeat(6)),
+  corner: Place { easting: 0, northing: 0 },
+}
+
+test "a least span that's under the width is also how near two legs may be" with scenarios {
+  rows = """
+    five,10,20
+    five,60,20
+    five,60,25
+    five,110,25
+    less,10,20
+    less,60,20
+    less,60,24.99
+    less,110,24.99
+    """
+  expected = """
+    2 lines of your own, checked for a width of 10 m and bends up to 90°
+
+    Line     Cost  Length (m)  Bends  Owners  Verdict
+    five  274,618         105      2       1  sound
+    less        -         105      2       -  2 faults
+
+    Line five
+
+    +------------+
+    |            |
+    | A****O****B|
+    |            |
+    +------------+
+    A start  B end  O bend  * line  . property line  = road  H home  ~ wetland  ? no data
+    North is up. Each character is 10 m wide and 20 m tall.
+
+    Point   Easting  Northing  Turn (°)
+    start     10.00     20.00
+    bend 1    60.00     20.00      90.0
+    bend 2    60.00     25.00      90.0
+    end      110.00     25.00
+
+    Parcel  Owner  Area (m²)
+    1       Ames       1,118
+    Total              1,118
+
+    Item                      Cost
+    Ground                   1,118
+    Line                    52,500
+    Bends                  220,000
+    Negotiating with Ames    1,000
+    Total                  274,618
+
+    Line less
+
+    +------------+
+    |            |
+    | A****O****B|
+    |            |
+    +------------+
+    A start  B end  O bend  * line  . property line  = road  H home  ~ wetland  ? no data
+    North is up. Each character is 10 m wide and 20 m tall.
+
+    Point   Easting  Northing  Turn (°)
+    start     10.00     20.00
+    bend 1    60.00     20.00      90.0
+    bend 2    60.00     24.99      90.0
+    end      110.00     24.99
+
+    Faults
+    Bends 1 and 2 are less than 5 m apart.
+    Legs 1 and 3 come too near each other.
+
+    """
+  with_site(DrawnSite { ..two_halves, drawing: "111111111111\n".repeat(6) }, () => {
+    write_lines(rows)
+    expect run_command("{mine_alone} --min-span 5 --max-bend 90")
+      == CommandResult { exit_code: 4, stdout: expected }
+  })
+}
+
 test "a short stub elsewhere doesn't beat a whole line" with scenarios {
   rows = """
     stub,1012.3,2021.7
@@ -393,11 +528,6 @@ test "a short stub elsewhere doesn't beat a whole line" with scenarios {
     write_lines(rows)
     expect run_command(mine_alone) == CommandResult { stdout: expected }
   })
-}
-
-const two_halves = DrawnSite {
-  ..neighbours("111111222222\n".repeat(6)),
-  corner: Place { easting: 0, northing: 0 },
 }
 
 test "a blank row in the lines is skipped, and doesn't end a line" with scenarios {

@@ -44,7 +44,8 @@ test "an output can't replace an input, and one that can't be saved exits with 3
           == refusal(2, "{option} would overwrite {input.file_name}")
       }
 
-      expect run_command("{along_the_road} {option} missing/out").exit_code == 3
+      expect run_command("{along_the_road} {option} missing/out")
+        == refusal(3, "the output is incomplete: missing/out: no such file or folder")
     }
   })
 }
