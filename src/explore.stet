@@ -7,6 +7,7 @@ import ./network { Network }
 import ./offers { Aim, Difference }
 import ./polish { polish }
 import ./route { Measures, Route }
+import ./scope
 import ./search
 import ./site { Site }
 import ./terms { Terms }
@@ -72,8 +73,8 @@ pub fn find_nearby(
   claim every one in result { one.is_fit_to_offer(land, asked) }
 
   var found = List<Route>()
-  for i, close_up in network.close_ups(land, asked) {
-    net = Network(land, asked, close_up, if i == 0 { network.doorsteps(land, asked) } else { [] })
+  for close_up in scope.close_ups(land, asked) {
+    net = Network(land, asked, close_up)
     found.append(find_routes(land, asked, net, count, difference, rivals))
   }
 

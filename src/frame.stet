@@ -37,6 +37,8 @@ pub fn Frame.width(self) -> Distance { @columns * @cell_size }
 
 pub fn Frame.height(self) -> Distance { @rows * @cell_size }
 
+pub fn Frame.half_cell(self) -> Width { @cell_size.ceil_div(2) }
+
 pub fn Frame.cell(self, column: Int, row: Int) -> Int { row * @columns + column }
 
 pub fn Frame.rect(self, column: Int, row: Int) -> Rect {

@@ -27,23 +27,12 @@ pub type Network {
 // Where a lattice lies. Its points are at multiples of the spacing, unless they have to move aside.
 pub data Patch { area: Rect, spacing: Width }
 
+// The lattices of one network. The `finer` ones add their points and links to the `main` one's.
+pub data Layout { main: Patch, finer: List<Patch> = [] }
+
 // The positions of the line's ends among the points.
 pub const start = 0
 pub const end = 1
-
-// The default spacing gives about this many points, which keeps a search to a fraction of a second.
-const usual_points = 20_000
-
-// Few enough that all the close-ups together take less time than the whole site.
-const close_up_points = 2500
-
-// The first close-up reaches at least this many cells, and this many widths, beyond the ends. Each
-// of the others reaches `margin_growth` times as far as the one before.
-const least_margin = 20
-const margin_growth = 4
-
-// How many points a doorstep has on each side of its end.
-const doorstep_reach = 10
 
 // The longest step along an axis that a link's direction may need. 3 gives 32 directions, at most
 // 18.5 degrees apart, and 8 gives 176, at most 7.2 degrees apart.
@@ -71,56 +60,8 @@ pub fn Network.owners_under(self, link: Int) -> [u32] {
   @owners[@first_owner[link]..@first_owner[link + 1]]
 }
 
-// A multiple of half a cell, so that the lattice runs down the middle of gaps in the grid.
-pub fn usual_spacing(land: Site) -> Width { spacing_for(land, land.frame.bounds(), usual_points) }
-
-pub fn whole_site(land: Site, spacing: Width) -> Patch {
-  Patch { area: land.frame.bounds(), spacing }
-}
-
-fn spacing_for(land: Site, area: Rect, points: Int) -> Width {
-  half = half_cell(land)
-  ideal = ((area.east - area.west) * (area.north - area.south) / points).isqrt()
-  max(ideal.round_up(half), half)
-}
-
-// On a large site, the usual lattice can step over all the ground that matters to a short line. So
-// these areas around the ends, smallest first, get a lattice that's at least twice as fine.
-pub fn close_ups(land: Site, asked: Terms) -> List<Patch> {
-  var patches = List<Patch>()
-  var margin = max(
-    asked.start.squared_distance(asked.end).isqrt() / 2,
-    least_margin * max(land.frame.cell_size, asked.width),
-  )
-
-  unit = doorstep_spacing(land, asked)
-  loop {
-    area = land.frame.around(asked.start, asked.end, margin)
-    spacing = max(spacing_for(land, area, close_up_points), land.frame.cell_size).round_up(unit)
-    if 2 * spacing > usual_spacing(land) { return patches }
-    patches.push(Patch { area, spacing })
-    margin *= margin_growth
-  }
-}
-
-// An end may be hemmed in, so that the line needs a few tight bends to get away. These patches are
-// fine enough for that, and each close-up's spacing is a multiple of theirs, so the lattices meet.
-pub fn doorsteps(land: Site, asked: Terms) -> List<Patch> {
-  spacing = doorstep_spacing(land, asked)
-  [asked.start, asked.end].map(point => {
-    Patch { area: land.frame.around(point, point, doorstep_reach * spacing), spacing }
-  })
-}
-
-fn doorstep_spacing(land: Site, asked: Terms) -> Width {
-  half = half_cell(land)
-  max(asked.width / 2 / half, 1) * half
-}
-
-pub fn half_cell(land: Site) -> Width { land.frame.cell_size.ceil_div(2) }
-
-// The `finer` patches add their points and links to the `main` one's.
-pub fn Network.new(land: Site, asked: Terms, main: Patch, finer: [Patch] = []) -> Network {
+pub fn Network.new(land: Site, asked: Terms, layout: Layout) -> Network {
+  Layout { main, finer } = layout
   var points: List<Point> = [asked.start, asked.end]
   lattices = ([main] + finer).map(patch => Lattice(land, asked, patch, edit points))
   var network = Network { area: main.area, spacing: main.spacing, points: copy points }
@@ -181,7 +122,7 @@ fn Lattice.new(land: Site, asked: Terms, patch: Patch, edit points: List<Point>)
   Patch { area, spacing } = patch
   (west, south) = (area.west / spacing, area.south / spacing)
   (columns, rows) = (area.east / spacing - west + 1, area.north / spacing - south + 1)
-  shifts = shifts_within(spacing, half_cell(land))
+  shifts = shifts_within(spacing, land.frame.half_cell())
   placed = parallel.filled_by(columns * rows, i => {
     (x, y) = ((west + i % columns) * spacing, (south + i / columns) * spacing)
     place_near(land, asked.width, x, y, shifts)

@@ -1,3 +1,4 @@
+import ./scope { whole_site }
 import ./sketch { at, site_of, terms_of }
 
 test "a lower limit on bends gets more directions" {
@@ -29,28 +30,11 @@ test "a link knows its owners, and none crosses a home" {
   expect network.owners_under(first) == [0] and network.owners_under(last - 1) == [0, 1]
 }
 
-fn field(side: Int) -> Site { site_of("{"a".repeat(side)}\n".repeat(side)) }
-
-test "a small site has no close-ups, and nor has a line that crosses a large one" {
-  expect close_ups(field(212), terms_of(at(5, 5), at(15, 5))) == []
-  expect close_ups(field(1000), terms_of(at(500, 500), at(9000, 5000))) == []
-}
-
-test "close-ups widen around a short line, and stay on the grid" {
-  patches = close_ups(field(1000), terms_of(at(500, 5000), at(600, 5050)))
-  expect patches == [
-    Patch {
-      area: Rect { west: 30_000, south: 480_000, east: 80_000, north: 525_000 },
-      spacing: 1000,
-    },
-    Patch { area: Rect { west: 0, south: 420_000, east: 140_000, north: 585_000 }, spacing: 3500 },
-  ]
-}
-
 test "a finer patch shares the points that it has in common with the main one" {
-  land = field(6)
+  land = site_of("aaaaaa\n".repeat(6))
   corner = Patch { area: Rect { west: 1000, south: 1000, east: 2000, north: 2000 }, spacing: 500 }
-  network = Network(land, terms_of(at(5, 5), at(55, 55)), whole_site(land, 2000), [corner, corner])
+  layout = Layout { ..whole_site(land, 2000), finer: [corner, corner] }
+  network = Network(land, terms_of(at(5, 5), at(55, 55)), layout)
   expect network.points.count(point => point == at(20, 20)) == 1
   (first, after) = network.links_from(network.points.find(at(20, 20)) else panic("it's there"))
   reached = network.links[first..after].map(link => network.points[link.to])

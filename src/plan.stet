@@ -8,6 +8,7 @@ import ./offers { Difference }
 import ./polish
 import ./rounding
 import ./route { Route }
+import ./scope
 import ./search
 import ./site { Site }
 import ./terms { Terms }
@@ -94,10 +95,10 @@ pub fn propose(land: Site, asked: Terms, request: Request, rivals: [Route] = [])
     []
   }
 
-  var spacing = request.spacing else network.usual_spacing(land)
+  var spacing = request.spacing else scope.usual_spacing(land)
   var refinements_left = if request.spacing is none { max_refinements } else { 0 }
   loop {
-    net = Network(land, asked, network.whole_site(land, spacing))
+    net = Network(land, asked, scope.whole_site(land, spacing))
     across = explore.find_routes(land, asked, net, count, difference, rivals)
     found = across + nearby
 
@@ -107,7 +108,7 @@ pub fn propose(land: Site, asked: Terms, request: Request, rivals: [Route] = [])
     }
 
     // A route nearby is no reason to stop refining, since a better one may swing far out.
-    half = network.half_cell(land)
+    half = land.frame.half_cell()
     is_fine = spacing <= max(half, asked.width / enough_points_across)
     if not across.is_empty() or straight is not none or refinements_left == 0 or is_fine {
       if found.is_empty() { fail NoRoute.not_found(spacing) }

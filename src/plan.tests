@@ -111,7 +111,7 @@ test "the lattice is refined before giving up, but not for a strip that dwarfs i
       + "{"a".repeat(60)}#{"a".repeat(59)}\n"
       + "{"a".repeat(120)}\n".repeat(30)
   )
-  expect network.usual_spacing(land) == 1000
+  expect scope.usual_spacing(land) == 1000
   narrow = terms_of(at(100, 305), at(1100, 305), width: 10, max_bend: 0.0)
   expect propose(land, Terms { ..narrow, min_span: 1_000_000 }, usual) fails :not_found(500)
   expect propose(

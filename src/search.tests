@@ -1,9 +1,10 @@
 import ./route { Route }
+import ./scope
 import ./sketch { at, site_of, terms_of }
 
 fn route_found(drawing: Str, asked: Terms) -> Route? {
   land = site_of(drawing, fee: 5000)
-  net = Network(land, asked, network.whole_site(land, 500))
+  net = Network(land, asked, scope.whole_site(land, 500))
   points = try find_line(net, asked, Weights.real(land, asked), each(Pass.all))
   Route(land, asked, points) else panic("the search broke a rule")
 }
