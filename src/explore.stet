@@ -4,7 +4,7 @@ import ./crowding { Crowding }
 import ./geometry { Point }
 import ./line
 import ./network { Network }
-import ./offers { Aim, Difference }
+import ./offers { Aim, Criteria }
 import ./polish { polish }
 import ./route { Measures, Route }
 import ./scope
@@ -25,15 +25,8 @@ const max_groups = 8
 
 type Explorer { land: read Site, asked: Terms, net: read Network }
 
-// Returns no routes if the network has none. The `rivals` are the user's sound lines.
-pub fn find_routes(
-  land: Site,
-  asked: Terms,
-  net: Network,
-  count: Int,
-  difference: Difference,
-  rivals: [Route],
-) -> List<Route> {
+// Returns no routes if the network has none.
+pub fn find_routes(land: Site, asked: Terms, net: Network, criteria: Criteria) -> List<Route> {
   claim every one in result { one.is_fit_to_offer(land, asked) }
 
   explorer = Explorer { land, asked, net }
@@ -54,28 +47,20 @@ pub fn find_routes(
   explorer.shed_owners(:fewest_owners, real.favouring(:fewest_owners, strong, typical), edit found)
 
   // A better route may run beside a poor line of the user's, so at first their lines are ignored.
-  explorer.seek_alternatives([], count, difference, typical, edit found)
-  if not rivals.is_empty() {
-    explorer.seek_alternatives(rivals, count, difference, typical, edit found)
-  }
+  explorer.seek_alternatives(Criteria { ..criteria, rivals: [] }, typical, edit found)
+  if not criteria.rivals.is_empty() { explorer.seek_alternatives(criteria, typical, edit found) }
 
   found
 }
 
 // The routes in each of the close-ups around the ends. A small site has none.
-pub fn find_nearby(
-  land: Site,
-  asked: Terms,
-  count: Int,
-  difference: Difference,
-  rivals: [Route],
-) -> List<Route> {
+pub fn find_nearby(land: Site, asked: Terms, criteria: Criteria) -> List<Route> {
   claim every one in result { one.is_fit_to_offer(land, asked) }
 
   var found = List<Route>()
   for close_up in scope.close_ups(land, asked) {
     net = Network(land, asked, close_up)
-    found.append(find_routes(land, asked, net, count, difference, rivals))
+    found.append(find_routes(land, asked, net, criteria))
   }
 
   found
@@ -85,9 +70,7 @@ pub fn find_nearby(
 // before it.
 fn Explorer.seek_alternatives(
   self,
-  rivals: [Route],
-  count: Int,
-  difference: Difference,
+  criteria: Criteria,
   typical: Measures,
   edit found: List<Route>,
 ) {
@@ -95,12 +78,12 @@ fn Explorer.seek_alternatives(
   claim every one in found { one.is_fit_to_offer(@land, @asked) }
 
   real = Weights.real(@land, @asked)
-  for taken in 0..count {
-    chosen = offers.choose(offers.worth_adding(found, rivals, difference), taken, difference)
+  for taken in 0..criteria.count {
+    chosen = Criteria { ..criteria, count: taken }.select(found)
     if chosen.size < taken { break }
-    lines = (chosen + rivals).map(one => one.points)
+    lines = (chosen + criteria.rivals).map(one => one.points)
     if lines.is_empty() { continue }
-    crowded = Crowding(@net.area, @net.spacing, lines, difference.separation)
+    crowded = Crowding(@net.area, @net.spacing, lines, criteria.difference.separation)
     @try_all(
       Aim.all.flat_map(aim => pushes.map(push => {
         real.favouring(aim, mild, typical).avoiding(crowded, push, typical)

@@ -9,6 +9,10 @@ import ./strip
 // other.
 pub data Difference { separation: Size, percent: Percent }
 
+// Up to `count` routes are wanted, which differ from each other and add something to the `rivals`.
+// Those are the user's sound lines.
+pub data Criteria { count: Int, difference: Difference, rivals: [Route] }
+
 // What a route can be best at.
 pub type Aim = cheapest | fewest_owners | fewest_bends | shortest
 
@@ -74,7 +78,11 @@ pub spec fn deserves_a_place(
   adds_something(one, rivals, difference) and not is_needless(one, offered, difference)
 }
 
-// The `rivals` are the user's sound lines.
+// The routes to offer, of those that were found.
+pub fn Criteria.select(self, found: [Route]) -> List<Route> {
+  choose(worth_adding(found, @rivals, @difference), @count, @difference)
+}
+
 pub fn worth_adding(found: [Route], rivals: [Route], difference: Difference) -> List<Route> {
   claim every one in result { found.has(one) and adds_something(one, rivals, difference) }
   claim every one in found {

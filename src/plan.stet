@@ -4,7 +4,7 @@ import ./explore
 import ./footprint
 import ./geometry { Point, Width }
 import ./network { Network }
-import ./offers { Difference }
+import ./offers { Criteria, Difference }
 import ./polish
 import ./rounding
 import ./route { Route }
@@ -31,18 +31,14 @@ spec fn as_offered(land: Site, asked: Terms, step: Width?, found: Route) -> Rout
 spec fn holds_none_back(
   land: Site,
   asked: Terms,
-  request: Request,
+  step: Width?,
+  difference: Difference,
   rivals: [Route],
   found: [Route],
   offered: [Route],
 ) -> Bool {
   every one in found {
-    not offers.deserves_a_place(
-      as_offered(land, asked, request.step, one),
-      offered,
-      rivals,
-      request.difference,
-    )
+    not offers.deserves_a_place(as_offered(land, asked, step, one), offered, rivals, difference)
   }
 }
 
@@ -72,12 +68,12 @@ pub fn propose(land: Site, asked: Terms, request: Request, rivals: [Route] = [])
   // A place is only left empty if no route that was found deserves it, once it's rounded.
   claim if succeeds and result.size < request.count {
     last explore.find_routes returned found
-      and holds_none_back(land, asked, request, rivals, found, result)
+      and holds_none_back(land, asked, request.step, request.difference, rivals, found, result)
   }
 
   claim if succeeds and result.size < request.count and request.spacing is none {
     last explore.find_nearby returned found
-      and holds_none_back(land, asked, request, rivals, found, result)
+      and holds_none_back(land, asked, request.step, request.difference, rivals, found, result)
   }
 
   // Nobody is told that there's no route when the straight line is clear.
@@ -88,23 +84,19 @@ pub fn propose(land: Site, asked: Terms, request: Request, rivals: [Route] = [])
 
   straight = Route(land, asked, [asked.start, asked.end])
   if straight is none and not are_connected(land, asked.start, asked.end) { fail NoRoute.cut_off }
-  Request { count, difference, .. } = request
-  nearby = if request.spacing is none {
-    explore.find_nearby(land, asked, count, difference, rivals)
-  } else {
-    []
-  }
+  criteria = Criteria { count: request.count, difference: request.difference, rivals }
+  nearby = if request.spacing is none { explore.find_nearby(land, asked, criteria) } else { [] }
 
   var spacing = request.spacing else scope.usual_spacing(land)
   var refinements_left = if request.spacing is none { max_refinements } else { 0 }
   loop {
     net = Network(land, asked, scope.whole_site(land, spacing))
-    across = explore.find_routes(land, asked, net, count, difference, rivals)
+    across = explore.find_routes(land, asked, net, criteria)
     found = across + nearby
 
     // The search only estimates what's clear, so the exact check may have refused its line.
-    if straight is some(one) and offers.worth_adding(found, rivals, difference).is_empty() {
-      return offer(land, asked, request, rivals, found + [one])
+    if straight is some(one) and offers.worth_adding(found, rivals, request.difference).is_empty() {
+      return offer(land, asked, criteria, request.step, found + [one])
     }
 
     // A route nearby is no reason to stop refining, since a better one may swing far out.
@@ -112,7 +104,7 @@ pub fn propose(land: Site, asked: Terms, request: Request, rivals: [Route] = [])
     is_fine = spacing <= max(half, asked.width / enough_points_across)
     if not across.is_empty() or straight is not none or refinements_left == 0 or is_fine {
       if found.is_empty() { fail NoRoute.not_found(spacing) }
-      return offer(land, asked, request, rivals, found)
+      return offer(land, asked, criteria, request.step, found)
     }
 
     spacing = (spacing / 2).round_up(half)
@@ -125,32 +117,36 @@ pub fn propose(land: Site, asked: Terms, request: Request, rivals: [Route] = [])
 fn offer(
   land: Site,
   asked: Terms,
-  request: Request,
-  rivals: [Route],
+  criteria: Criteria,
+  step: Width?,
   found: [Route],
 ) -> List<Route> {
   proved require every one in found { one.is_fit_to_offer(land, asked) }
   claim every one in result {
-    one.is_fit_to_offer(land, asked) and offers.adds_something(one, rivals, request.difference)
+    one.is_fit_to_offer(land, asked)
+      and offers.adds_something(one, criteria.rivals, criteria.difference)
   }
 
-  claim offers.is_fair_choice(result) and offers.has_no_near_copies(result, request.difference)
-  claim if request.count > 0 { result.size <= request.count }
-  claim if request.count > 0 and rivals.is_empty() and found.size >= 1 { result.size >= 1 }
-  claim if result.size < request.count {
-    holds_none_back(land, asked, request, rivals, found, result)
+  claim offers.is_fair_choice(result) and offers.has_no_near_copies(result, criteria.difference)
+  claim if criteria.count > 0 { result.size <= criteria.count }
+  claim if criteria.count > 0 and criteria.rivals.is_empty() and found.size >= 1 {
+    result.size >= 1
   }
 
-  Request { count, difference, .. } = request
-  chosen = offers.choose(offers.worth_adding(found, rivals, difference), count, difference)
-  step = request.step else return chosen
-  rounded = round_all(land, asked, step, chosen)
-  kept = offers.choose(offers.worth_adding(rounded, rivals, difference), count, difference)
+  claim if result.size < criteria.count {
+    holds_none_back(land, asked, step, criteria.difference, criteria.rivals, found, result)
+  }
+
+  chosen = criteria.select(found)
+  size = step else return chosen
+  rounded = round_all(land, asked, size, chosen)
+  kept = criteria.select(rounded)
+  Criteria { count, difference, rivals } = criteria
   if kept.size == count { return kept }
 
-  spares = round_all(land, asked, step, found.filter(one => not chosen.has(one)))
+  spares = round_all(land, asked, size, found.filter(one => not chosen.has(one)))
   all = rounded + spares
-  prove every one in found { all.has(as_offered(land, asked, step, one)) }
+  prove every one in found { all.has(as_offered(land, asked, size, one)) }
   offers.fill_up(kept, offers.worth_adding(all, rivals, difference), count, difference)
 }
 

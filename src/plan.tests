@@ -152,8 +152,10 @@ fn offered(
   rivals: [Int] = [],
   count: Int = 2,
 ) -> List<Int> {
-  request = Request { count, difference: Difference { separation, percent: 30 }, step }
-  norths_of(offer(detours.land(), detours.eastward, request, routes_by(rivals), routes_by(norths)))
+  difference = Difference { separation, percent: 30 }
+  lines = routes_by(rivals)
+  criteria = Criteria { count, difference, rivals: lines }
+  norths_of(offer(detours.land(), detours.eastward, criteria, step, routes_by(norths)))
 }
 
 test "a route that's beaten once it's rounded gives its place to another" {
