@@ -1,9 +1,9 @@
 // Gathers routes to choose from, by searching a network with many different weights.
 import parallel
 import ./crowding { Crowding }
-import ./geometry { Point }
+import ./geometry { Point, Width }
 import ./line
-import ./network { Network }
+import ./network { Layout, Network }
 import ./offers { Aim, Criteria }
 import ./polish { polish }
 import ./route { Measures, Route }
@@ -25,10 +25,39 @@ const max_groups = 8
 
 type Explorer { land: read Site, asked: Terms, net: read Network }
 
-// Returns no routes if the network has none.
-pub fn find_routes(land: Site, asked: Terms, net: Network, criteria: Criteria) -> List<Route> {
+// The routes in all of the close-ups around the ends.
+pub fn find_nearby(
+  land: Site,
+  asked: Terms,
+  close_ups: [Layout],
+  criteria: Criteria,
+) -> List<Route> {
   claim every one in result { one.is_fit_to_offer(land, asked) }
 
+  var found = List<Route>()
+  for close_up in close_ups { found.append(find_routes(land, asked, close_up, criteria)) }
+
+  found
+}
+
+// The routes across the whole site, at the first of the spacings that has any.
+pub fn find_across(land: Site, asked: Terms, spacings: [Width], criteria: Criteria) -> List<Route> {
+  claim every one in result { one.is_fit_to_offer(land, asked) }
+  claim if spacings.size >= 1 { last find_routes returned found and found == result }
+
+  for spacing in spacings {
+    found = find_routes(land, asked, scope.whole_site(land, spacing), criteria)
+    if not found.is_empty() { return found }
+  }
+
+  []
+}
+
+// Returns no routes if the layout's network has none.
+pub fn find_routes(land: Site, asked: Terms, layout: Layout, criteria: Criteria) -> List<Route> {
+  claim every one in result { one.is_fit_to_offer(land, asked) }
+
+  net = Network(land, asked, layout)
   explorer = Explorer { land, asked, net }
   real = Weights.real(land, asked)
   var found = List<Route>()
@@ -49,19 +78,6 @@ pub fn find_routes(land: Site, asked: Terms, net: Network, criteria: Criteria) -
   // A better route may run beside a poor line of the user's, so at first their lines are ignored.
   explorer.seek_alternatives(Criteria { ..criteria, rivals: [] }, typical, edit found)
   if not criteria.rivals.is_empty() { explorer.seek_alternatives(criteria, typical, edit found) }
-
-  found
-}
-
-// The routes in each of the close-ups around the ends. A small site has none.
-pub fn find_nearby(land: Site, asked: Terms, criteria: Criteria) -> List<Route> {
-  claim every one in result { one.is_fit_to_offer(land, asked) }
-
-  var found = List<Route>()
-  for close_up in scope.close_ups(land, asked) {
-    net = Network(land, asked, close_up)
-    found.append(find_routes(land, asked, net, criteria))
-  }
 
   found
 }

@@ -3,12 +3,11 @@ import parallel
 import ./explore
 import ./footprint
 import ./geometry { Point, Width }
-import ./network { Network }
 import ./offers { Criteria, Difference }
 import ./polish
 import ./rounding
 import ./route { Route }
-import ./scope
+import ./scope { Scope }
 import ./search
 import ./site { Site }
 import ./terms { Terms }
@@ -42,12 +41,6 @@ spec fn holds_none_back(
   }
 }
 
-// Each refinement takes four times the time and memory.
-const max_refinements = 2
-
-// A lattice with this many points across the strip's width seldom gains from more, and is slow.
-const enough_points_across = 8
-
 // There are no routes if nothing was searched.
 pub fn routes_of(proposal: Proposal?) -> List<Route> { proposal?.routes else [] }
 
@@ -71,7 +64,7 @@ pub fn propose(land: Site, asked: Terms, request: Request, rivals: [Route] = [])
       and holds_none_back(land, asked, request.step, request.difference, rivals, found, result)
   }
 
-  claim if succeeds and result.size < request.count and request.spacing is none {
+  claim if succeeds and result.size < request.count {
     last explore.find_nearby returned found
       and holds_none_back(land, asked, request.step, request.difference, rivals, found, result)
   }
@@ -84,32 +77,22 @@ pub fn propose(land: Site, asked: Terms, request: Request, rivals: [Route] = [])
 
   straight = Route(land, asked, [asked.start, asked.end])
   if straight is none and not are_connected(land, asked.start, asked.end) { fail NoRoute.cut_off }
+  Scope { close_ups, spacings } = Scope(land, asked, request.spacing)
   criteria = Criteria { count: request.count, difference: request.difference, rivals }
-  nearby = if request.spacing is none { explore.find_nearby(land, asked, criteria) } else { [] }
+  nearby = explore.find_nearby(land, asked, close_ups, criteria)
 
-  var spacing = request.spacing else scope.usual_spacing(land)
-  var refinements_left = if request.spacing is none { max_refinements } else { 0 }
-  loop {
-    net = Network(land, asked, scope.whole_site(land, spacing))
-    across = explore.find_routes(land, asked, net, criteria)
-    found = across + nearby
+  // With a straight line to fall back on, the lattice isn't refined. A route nearby is no reason to
+  // stop refining, since a better one may swing far out.
+  tried = if straight is none { spacings[..] } else { spacings[..1] }
+  var found = explore.find_across(land, asked, tried, criteria) + nearby
 
-    // The search only estimates what's clear, so the exact check may have refused its line.
-    if straight is some(one) and offers.worth_adding(found, rivals, request.difference).is_empty() {
-      return offer(land, asked, criteria, request.step, found + [one])
-    }
-
-    // A route nearby is no reason to stop refining, since a better one may swing far out.
-    half = land.frame.half_cell()
-    is_fine = spacing <= max(half, asked.width / enough_points_across)
-    if not across.is_empty() or straight is not none or refinements_left == 0 or is_fine {
-      if found.is_empty() { fail NoRoute.not_found(spacing) }
-      return offer(land, asked, criteria, request.step, found)
-    }
-
-    spacing = (spacing / 2).round_up(half)
-    refinements_left -= 1
+  // The search only estimates what's clear, so the exact check may have refused its line.
+  if straight is some(one) and offers.worth_adding(found, rivals, request.difference).is_empty() {
+    found.push(one)
   }
+
+  if found.is_empty() { fail NoRoute.not_found(tried[tried.size - 1]) }
+  offer(land, asked, criteria, request.step, found)
 }
 
 // Rounding changes the chosen routes' measures and how far apart they are, so they're compared

@@ -4,8 +4,18 @@ import ./network { Layout, Patch }
 import ./site { Site }
 import ./terms { Terms }
 
+// The `close_ups` are all searched. The whole site is searched at the first of the `spacings`, and
+// at each of the others for as long as it has no route.
+pub data Scope { close_ups: List<Layout>, spacings: List<Width> } where spacings.size >= 1
+
 // The default spacing gives about this many points, which keeps a search to a fraction of a second.
 const usual_points = 20_000
+
+// Each refinement takes four times the time and memory.
+const max_refinements = 2
+
+// A lattice with this many points across the strip's width seldom gains from more, and is slow.
+const enough_points_across = 8
 
 // Few enough that all the close-ups together take less time than the whole site.
 const close_up_points = 2500
@@ -18,8 +28,28 @@ const margin_growth = 4
 // How many points a doorstep has on each side of its end.
 const doorstep_reach = 10
 
+// If the user gave a `spacing`, the whole site is searched at that, and nothing else is searched.
+pub fn Scope.new(land: Site, asked: Terms, spacing: Width?) -> Scope {
+  if spacing is some(given) { return Scope { close_ups: [], spacings: [given] } }
+  Scope { close_ups: close_ups(land, asked), spacings: halving_spacings(land, asked) }
+}
+
 pub fn whole_site(land: Site, spacing: Width) -> Layout {
   Layout { main: Patch { area: land.frame.bounds(), spacing } }
+}
+
+// The usual spacing, and then its refinements.
+fn halving_spacings(land: Site, asked: Terms) -> List<Width> {
+  half = land.frame.half_cell()
+  fine_enough = max(half, asked.width / enough_points_across)
+  var spacing = usual_spacing(land), spacings: List<Width> = [spacing]
+  for _ in 0..max_refinements {
+    if spacing <= fine_enough { break }
+    spacing = (spacing / 2).round_up(half)
+    spacings.push(spacing)
+  }
+
+  spacings
 }
 
 pub fn usual_spacing(land: Site) -> Width { spacing_for(land, land.frame.bounds(), usual_points) }
@@ -33,7 +63,7 @@ fn spacing_for(land: Site, area: Rect, points: Int) -> Width {
 
 // On a large site, the usual lattice can step over all the ground that matters to a short line. So
 // the ground around the ends is searched too, and the smallest close-up has the ends' doorsteps.
-pub fn close_ups(land: Site, asked: Terms) -> List<Layout> {
+fn close_ups(land: Site, asked: Terms) -> List<Layout> {
   patches = widening_patches(land, asked)
   smallest = patches.first() else return []
   [Layout { main: smallest, finer: doorsteps(land, asked) }]
