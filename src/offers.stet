@@ -89,13 +89,7 @@ pub fn worth_adding(found: [Route], rivals: [Route], difference: Difference) -> 
     if adds_something(one, rivals, difference) { result.has(one) }
   }
 
-  found.filter(one => rivals.all(rival => can_stand_beside(one, rival, difference)))
-}
-
-fn can_stand_beside(one: Route, rival: Route, difference: Difference) -> Bool {
-  not beats(rival.measures, one.measures)
-    and (one.measures.cost < rival.measures.cost
-      or are_distinct(one.points, rival.points, difference))
+  found.filter(one => rivals.all(rival => adds_to_users_line(one, rival, difference)))
 }
 
 // Returns up to `count` routes, cheapest first. The aims take turns to pick their best route that
@@ -124,12 +118,12 @@ pub fn choose(found: [Route], count: Int, difference: Difference) -> List<Route>
   while offered.size < count {
     // No route is left out for beating an offered one, since it would have been picked first.
     invariant every one in found {
-      can_join(offered, one, difference) or is_needless(one, offered, difference)
+      fits_without_displacing(offered, one, difference) or is_needless(one, offered, difference)
     }
 
     aim = Aim.all.get(offered.size) else :cheapest
     next = found
-        .filter(candidate => can_join(offered, candidate, difference))
+        .filter(candidate => fits_without_displacing(offered, candidate, difference))
         .min_by(candidate => aim.rank(candidate.measures))
       else break
     offered.push(next)
@@ -157,27 +151,23 @@ pub fn fill_up(
     every one in spares { is_needless(one, result, difference) }
   }
 
-  fitting = spares.filter(spare => can_join(offered, spare, difference))
-  var filled =
-    choose(offered + choose(fitting, count - offered.size, difference), count, difference)
+  // Only the spares compete for the free places, so that none takes an offered route's place.
+  fitting = spares.filter(spare => fits_without_displacing(offered, spare, difference))
+  newcomers = choose(fitting, count - offered.size, difference)
+
+  // These all fit together, so choosing again drops none. It sorts them, and proves that they fit.
+  var filled = choose(offered + newcomers, count, difference)
 
   // A route that gives way stays beaten from then on, so this ends.
   while filled.size < count {
     next = spares
-        .filter(spare => not is_ruled_out(filled, spare, difference))
+        .filter(spare => not is_beaten_or_too_like(filled, spare, difference))
         .min_by(spare => Aim.cheapest.rank(spare.measures))
       else break
     filled = choose(filled + [next], count, difference)
   }
 
   filled
-}
-
-fn is_ruled_out(offered: [Route], candidate: Route, difference: Difference) -> Bool {
-  offered.any(
-    other => beats(other.measures, candidate.measures)
-      or not are_distinct(candidate.points, other.points, difference)
-  )
 }
 
 // Every measure breaks ties, so a route is never picked before one that beats it.
@@ -191,11 +181,28 @@ pub fn Aim.rank(self, measures: Measures) -> (Int, Int, Int, Int) {
   }
 }
 
-fn can_join(offered: [Route], candidate: Route, difference: Difference) -> Bool {
+// A line of the user's stays whatever is offered, so a route may beat it, or be a cheaper copy.
+fn adds_to_users_line(one: Route, rival: Route, difference: Difference) -> Bool {
+  not beats(rival.measures, one.measures)
+    and (one.measures.cost < rival.measures.cost
+      or are_distinct(one.points, rival.points, difference))
+}
+
+// The candidate is distinct from each offered route, and neither of the two beats the other.
+fn fits_without_displacing(offered: [Route], candidate: Route, difference: Difference) -> Bool {
   offered.all(
     other => not beats(other.measures, candidate.measures)
       and not beats(candidate.measures, other.measures)
       and are_distinct(other.points, candidate.points, difference)
+  )
+}
+
+// Unlike `fits_without_displacing`, this has nothing against a candidate that beats an offered
+// route.
+fn is_beaten_or_too_like(offered: [Route], candidate: Route, difference: Difference) -> Bool {
+  offered.any(
+    other => beats(other.measures, candidate.measures)
+      or not are_distinct(candidate.points, other.points, difference)
   )
 }
 
