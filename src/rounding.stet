@@ -2,7 +2,7 @@
 import ./frame { Frame }
 import ./geometry { Point, Width }
 import ./line
-import ./placing { Spot }
+import ./rounding/stretches { Spot }
 import ./route { Route }
 import ./site { Site }
 import ./terms { Terms }
@@ -49,7 +49,7 @@ pub fn round(land: Site, asked: Terms, step: Width, found: Route) -> Route {
     }
   })
 
-  picks = placing.best_picks(land, asked, found, spots)
+  picks = stretches.best_picks(land, asked, found, spots)
   points = List.filled_by(spots.size, i => spots[i][picks[i]].point)
   Route(land, asked, line.simplified(points)) else panic("the picks keep the rules")
 }

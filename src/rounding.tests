@@ -97,3 +97,18 @@ test "a new owner is avoided even if another can't be" {
     at(195, 25),
   ]) == [at(5, 25), at(30, 30), at(60, 30), at(90, 20), at(120, 30), at(170, 20), at(195, 25)]
 }
+
+// The last leg but one is in a lane that's just as wide as the strip, so every choice for the bends
+// before it is tried in vain.
+test "the work doesn't multiply with each bend" {
+  land = site_of(
+    "{"a".repeat(200)}~~~\n".repeat(2) + "{"a".repeat(203)}\n" + "{"a".repeat(200)}~~a\n".repeat(3)
+  )
+  zigzag = List.filled_by(60, i => at(41 + 30 * i, 21 + 13 * (i % 2)))
+  points = [at(5, 35)] + zigzag + [at(1951, 35), at(2025, 35), at(2025, 5)]
+  asked = terms_of(at(5, 35), at(2025, 5))
+  found = allowed_route(land, asked, points)
+  rounded = round(land, asked, 400, found).points
+  expect rounded.filter(point => point.x % 400 != 0 or point.y % 400 != 0)
+    == points.first_items(1) + points.last_items(3)
+}

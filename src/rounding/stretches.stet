@@ -1,13 +1,13 @@
 // Picks one of a few spots for each point of a route, so that the line through them keeps the rules
 // and disturbs the route least. If that's too much work, it places a stretch of bends at a time,
 // while the others stay put.
-import ./footprint
-import ./geometry { Leg, Point }
-import ./line
-import ./picking { Link, Upset }
-import ./route { Route }
-import ./site { Site }
-import ./terms { Terms }
+import ../footprint
+import ../geometry { Leg, Point }
+import ../line
+import ./hop_search { Link, Upset }
+import ../route { Route }
+import ../site { Site }
+import ../terms { Terms }
 
 // `flips` counts the coordinates that aren't at their nearest multiple.
 pub data Spot { point: Point, flips: Int = 0, is_unrounded: Bool = false }
@@ -54,7 +54,7 @@ pub fn best_picks(land: Site, asked: Terms, found: Route, spots: [List<Spot>]) -
 fn Placer.place(edit self, stretch: Stretch) -> List<Stretch> {
   Stretch { first, after } = stretch
   limit = if after - first > sure_bends { max_work } else { none }
-  if picking.best_line(@asked, @links_for(stretch), limit) is some(picks) {
+  if hop_search.best_line(@asked, @links_for(stretch), limit) is some(picks) {
     @picks = picks
     return [stretch]
   }

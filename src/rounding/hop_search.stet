@@ -1,8 +1,8 @@
 // Picks one link to each point of a route in turn, so that the line along them keeps the rules and
 // disturbs the route least. It's Dijkstra's search over the beginnings of such lines.
-import ./geometry { Leg, Point }
-import ./line
-import ./terms { Terms }
+import ../geometry { Leg, Point }
+import ../line
+import ../terms { Terms }
 
 // How much a line disturbs the route. Each field outranks the ones after it.
 pub data Upset { unrounded: Int = 0, new_owners: Int = 0, moved: F64 = 0.0, flips: Int = 0 }

@@ -1,11 +1,16 @@
-// Compares rounding with a model that tries every choice, on lines that are drawn at random.
+// Compares `rounding.round` with a model that tries every choice, on lines that are drawn at
+// random.
 import random
-import ./frame { Frame, Metres, Place }
-import ./model
-import ./register { Owner, Parcel }
-import ./rounding
-import ./site { Cell }
-import ./sketch { allowed_route, at, site_of, terms_of }
+import ../frame { Frame, Metres, Place }
+import ../geometry { Point }
+import ../line
+import ../model
+import ../register { Owner, Parcel }
+import ../rounding
+import ../route { Route }
+import ../site { Cell, Site }
+import ../sketch { allowed_route, at, site_of, terms_of }
+import ../terms { Terms }
 
 // The multiples that are less than a step away.
 fn multiples_around(coordinate: Int, step: Int) -> List<Int> {
@@ -127,21 +132,6 @@ test "no other way to round a route brings in fewer owners" (seed: u64) {
     expect best_routes(land, asked, step, found).has(rounding.round(land, asked, step, found))
     tried += 1
   }
-}
-
-// The last leg but one is in a lane that's just as wide as the strip, so every choice for the bends
-// before it is tried in vain.
-test "the work doesn't multiply with each bend" {
-  land = site_of(
-    "{"a".repeat(200)}~~~\n".repeat(2) + "{"a".repeat(203)}\n" + "{"a".repeat(200)}~~a\n".repeat(3)
-  )
-  zigzag = List.filled_by(60, i => at(41 + 30 * i, 21 + 13 * (i % 2)))
-  points = [at(5, 35)] + zigzag + [at(1951, 35), at(2025, 35), at(2025, 5)]
-  asked = terms_of(at(5, 35), at(2025, 5))
-  found = allowed_route(land, asked, points)
-  rounded = rounding.round(land, asked, 400, found).points
-  expect rounded.filter(point => point.x % 400 != 0 or point.y % 400 != 0)
-    == points.first_items(1) + points.last_items(3)
 }
 
 // A zigzag to the east, which comes back a little to the north. Some cells are other owners'.
