@@ -1,8 +1,13 @@
 // Puts a route's bends on round coordinates, which are multiples of a step on the map.
+//
+// If the nearest round points won't do, each bend gets a few spots to choose from. In rounding/,
+// clear_hops joins those spots, hop_search finds the best line through them, and stretches divides
+// up a route that's too much work to search at once.
 import ./frame { Frame }
 import ./geometry { Point, Width }
 import ./line
-import ./rounding/stretches { Spot }
+import ./rounding/clear_hops { Spot }
+import ./rounding/stretches
 import ./route { Route }
 import ./site { Site }
 import ./terms { Terms }
@@ -49,7 +54,7 @@ pub fn round(land: Site, asked: Terms, step: Width, found: Route) -> Route {
     }
   })
 
-  picks = stretches.best_picks(land, asked, found, spots)
+  picks = stretches.best_picks(asked, spots, clear_hops.find(land, asked, found, spots))
   points = List.filled_by(spots.size, i => spots[i][picks[i]].point)
   Route(land, asked, line.simplified(points)) else panic("the picks keep the rules")
 }
