@@ -1,5 +1,6 @@
 // Keeps the search for the best rounding within a fixed amount of work. If a route takes more, its
 // bends are placed a stretch at a time, while the others stay put.
+import ../geometry { Point }
 import ../line
 import ../terms { Terms }
 import ./clear_hops { Hop, Spot, Upset }
@@ -56,26 +57,43 @@ fn Placement.place(edit self, stretch: Stretch) -> List<Stretch> {
   @place(Stretch { first, after: middle + 1 }) + @place(Stretch { first: middle - 1, after })
 }
 
-// The hops that are left if only the stretch's bends may move. What the other bends disturb is
-// left out, since it's the same for every line.
+// The hops to search, if only the stretch's bends may move.
 fn Placement.hops_for(self, stretch: Stretch) -> List<List<Hop>> {
   points = List.filled_by(@picks.size, i => @spots[i][@picks[i]].point)
-  var groups = List<List<Hop>>(), settled = Set<Size>()
-  for i, group in @hops {
-    groups.push(group.filter(hop => {
-      (stretch.has(i) or hop.leg.from == points[i])
-        and (stretch.has(i + 1) or hop.pick == @picks[i + 1])
-    }))
+  var groups = @hops_with_others_held(stretch, points)
+  drop_hops_near_far_legs(@asked, stretch, points, edit groups)
+  discount_settled(stretch, edit groups)
+  groups
+}
 
-    if not stretch.has(i) and not stretch.has(i + 1) { settled.extend(groups[i][0].new_owners) }
-  }
+// The hops that keep each bend outside the stretch at its place among the `points`.
+fn Placement.hops_with_others_held(self, stretch: Stretch, points: [Point]) -> List<List<Hop>> {
+  List.filled_by(@hops.size, i => @hops[i].filter(hop => {
+    (stretch.has(i) or hop.leg.from == points[i])
+      and (stretch.has(i + 1) or hop.pick == @picks[i + 1])
+  }))
+}
 
-  // No hop in the stretch can share a bend with these legs, so one that's too near is no use.
+// No hop in the stretch can share a bend with the far legs, so one that's too near them is no use.
+fn drop_hops_near_far_legs(
+  asked: Terms,
+  stretch: Stretch,
+  points: [Point],
+  edit groups: [List<Hop>],
+) {
   head = line.simplified(points[..stretch.first]).reversed()
   tail = line.simplified(points[stretch.after..])
   far_lines = [head, tail].map(rest => rest.last_items(max(rest.size - 2, 0)))
   for edit group in groups[stretch.first - 1..stretch.after] {
-    group.retain(hop => far_lines.all(far => @asked.allows_leg(far, hop.leg.from, hop.leg.to)))
+    group.retain(hop => far_lines.all(far => asked.allows_leg(far, hop.leg.from, hop.leg.to)))
+  }
+}
+
+// What the bends outside the stretch disturb is left out, since it's the same for every line.
+fn discount_settled(stretch: Stretch, edit groups: [List<Hop>]) {
+  var settled = Set<Size>()
+  for i, group in groups {
+    if not stretch.has(i) and not stretch.has(i + 1) { settled.extend(group[0].new_owners) }
   }
 
   for i, edit group in groups {
@@ -84,6 +102,4 @@ fn Placement.hops_for(self, stretch: Stretch) -> List<List<Hop>> {
       if not stretch.has(i + 1) { hop.upset = Upset {} }
     }
   }
-
-  groups
 }
