@@ -101,9 +101,7 @@ fn leg_faults(land: Site, leg: Leg, number: Int) -> List<Fault> {
     }
   }
 
-  if not land.frame.has_room(leg.from, leg.width) or not land.frame.has_room(leg.to, leg.width) {
-    faults.push(:over_edge(number))
-  }
+  if not land.frame.has_room_for(leg) { faults.push(:over_edge(number)) }
 
   faults
 }

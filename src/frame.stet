@@ -80,6 +80,11 @@ pub fn Frame.has_room(self, point: Point, width: Width) -> Bool {
   2 * min(min(point.x, @width() - point.x), min(point.y, @height() - point.y)) >= width
 }
 
+// Whether the leg's whole strip is on the grid.
+pub fn Frame.has_room_for(self, leg: Leg) -> Bool {
+  @has_room(leg.from, leg.width) and @has_room(leg.to, leg.width)
+}
+
 // If both ends of a leg have room, so does the point that's `along / scale` of the way between
 // them.
 pub proof fn room_lasts_along_a_leg(frame: Frame, leg: Leg, scale: Int, along: Int) {

@@ -14,9 +14,7 @@ const least_weight = 0.01
 
 // Returns none if the strip leaves the grid or touches forbidden ground.
 pub fn Survey.new(land: Site, leg: Leg) -> Survey? {
-  if not land.frame.has_room(leg.from, leg.width) or not land.frame.has_room(leg.to, leg.width) {
-    return none
-  }
+  if not land.frame.has_room_for(leg) { return none }
 
   size = F64(land.frame.cell_size)
   band = Strip(leg)

@@ -49,9 +49,7 @@ fn hops_to(land: Site, asked: Terms, found: Route, spots: [List<Spot>], next: Si
 
 // The owners whose land the leg's strip touches, each once. Returns none if it isn't clear.
 fn owners_touched(land: Site, leg: Leg) -> List<Size>? {
-  if not land.frame.has_room(leg.from, leg.width) or not land.frame.has_room(leg.to, leg.width) {
-    return none
-  }
+  if not land.frame.has_room_for(leg) { return none }
 
   (west, south, east, north) = footprint.cells_in_reach(land.frame, leg)
   var owners = Set<Size>()
