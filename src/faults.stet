@@ -112,31 +112,32 @@ fn nearest_touched(land: Site, leg: Leg, cover: Cover) -> Point? {
   claim (result is none) == avoids(land, leg, cover)
 
   size = land.frame.cell_size
-  (west, south, east, north) = footprint.cells_in_reach(land.frame, leg)
   var nearest: Point? = none
-  for row in south..north {
-    invariant (nearest is none)
-      == every done in south..row { avoids_in_row(land, leg, cover, done) }
-
-    spec before = nearest
-    for column in west..east {
-      invariant (nearest is none)
-        == (before is none
-          and every done in west..column { not touches_cover(land, leg, cover, done, row) })
-
-      if land.cell(column, row).cover != cover or not leg.touches(land.frame.rect(column, row)) {
-        continue
+  footprint.cells_in_reach(land.frame, leg).each_cell((column, row) => {
+    invariant if nearest is none {
+      every y in 0..land.frame.rows {
+        every x in 0..land.frame.columns {
+          if y < row or (y == row and x < column) { not touches_cover(land, leg, cover, x, y) }
+        }
       }
-
-      centre = Point { x: column * size + size / 2, y: row * size + size / 2 }
-      if nearest is some(best)
-          and leg.from.squared_distance(best) <= leg.from.squared_distance(centre) {
-        continue
-      }
-
-      nearest = centre
+    } else {
+      not avoids(land, leg, cover)
     }
-  }
+
+    if land.cell(column, row).cover != cover or not leg.touches(land.frame.rect(column, row)) {
+      return
+    }
+
+    prove touches_cover(land, leg, cover, column, row)
+    prove not avoids_in_row(land, leg, cover, row)
+    centre = Point { x: column * size + size / 2, y: row * size + size / 2 }
+    if nearest is some(best)
+        and leg.from.squared_distance(best) <= leg.from.squared_distance(centre) {
+      return
+    }
+
+    nearest = centre
+  })
 
   nearest
 }

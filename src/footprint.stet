@@ -1,4 +1,5 @@
 // Exactly which ground a corridor touches. Whatever the search believes, this decides.
+import ./block { Block }
 import ./frame { Frame }
 import ./geometry { Leg, Point, Rect, Width }
 import ./site { Site }
@@ -103,36 +104,37 @@ fn columns_in_reach(grid: Frame, points: [Point], width: Width, row: Int) -> (In
   for i in 1..points.size {
     invariant every j in 1..i {
       reach = cells_in_reach(grid, leg_to(points, j, width))
-      if reach.1 <= row < reach.3 { first <= reach.0 and reach.2 <= after }
+      if reach.has_row(row) { first <= reach.west and reach.east <= after }
     }
 
-    (west, south, east, north) = cells_in_reach(grid, leg_to(points, i, width))
-    if south <= row < north { (first, after) = (min(first, west), max(after, east)) }
+    reach = cells_in_reach(grid, leg_to(points, i, width))
+    if reach.has_row(row) {
+      (first, after) = (min(first, reach.west), max(after, reach.east))
+    }
   }
 
   (first, after)
 }
 
-// The first column and row that a leg's strip may reach, and the ones after the last.
-pub fn cells_in_reach(grid: Frame, leg: Leg) -> (Int, Int, Int, Int) {
-  claim result.0 >= 0 and result.1 >= 0 and result.2 <= grid.columns and result.3 <= grid.rows
+// The cells that a leg's strip may touch.
+pub fn cells_in_reach(grid: Frame, leg: Leg) -> Block {
+  claim result.west >= 0 and result.east <= grid.columns
+  claim result.south >= 0 and result.north <= grid.rows
   claim every row in 0..grid.rows {
     every column in 0..grid.columns {
-      if leg.touches(grid.rect(column, row)) {
-        result.0 <= column < result.2 and result.1 <= row < result.3
-      }
+      if leg.touches(grid.rect(column, row)) { result.has(column, row) }
     }
   } by {
     geometry.touched_is_in_reach(leg, grid.rect(column, row))
   }
 
   Leg { from, to, width } = leg
-  (
-    max(min(from.x, to.x) - width, 0) / grid.cell_size,
-    max(min(from.y, to.y) - width, 0) / grid.cell_size,
-    min((max(from.x, to.x) + width) / grid.cell_size + 1, grid.columns),
-    min((max(from.y, to.y) + width) / grid.cell_size + 1, grid.rows),
-  )
+  Block {
+    west: max(min(from.x, to.x) - width, 0) / grid.cell_size,
+    south: max(min(from.y, to.y) - width, 0) / grid.cell_size,
+    east: min((max(from.x, to.x) + width) / grid.cell_size + 1, grid.columns),
+    north: min((max(from.y, to.y) + width) / grid.cell_size + 1, grid.rows),
+  }
 }
 
 // The rest says what `is_clear` and `needs_parcel` mean on the ground, without the code that they

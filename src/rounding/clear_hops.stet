@@ -1,6 +1,6 @@
 // Finds the hops that a rounded route may be made of, and what each would disturb. This is the only
 // part of the search for a rounding that looks at the ground.
-import ../footprint
+import ../footprint { Trespass }
 import ../geometry { Leg, Point }
 import ../route { Route }
 import ../site { Site }
@@ -30,7 +30,7 @@ fn hops_to(land: Site, asked: Terms, found: Route, spots: [List<Spot>], next: Si
   for here in spots[next - 1] {
     for pick, there in spots[next] {
       leg = Leg { from: here.point, to: there.point, width: asked.width }
-      owners = owners_touched(land, leg) else continue
+      owners = owners_touched(land, leg) catch _ { continue }
       hops.push(Hop {
         leg,
         pick,
@@ -47,20 +47,17 @@ fn hops_to(land: Site, asked: Terms, found: Route, spots: [List<Spot>], next: Si
   hops
 }
 
-// The owners whose land the leg's strip touches, each once. Returns none if it isn't clear.
-fn owners_touched(land: Site, leg: Leg) -> List<Size>? {
-  if not land.frame.has_room_for(leg) { return none }
+// The owners whose land the leg's strip touches, each once. Fails if the strip isn't clear.
+fn owners_touched(land: Site, leg: Leg) -> List<Size> {
+  if not land.frame.has_room_for(leg) { fail Trespass { cover: none } }
 
-  (west, south, east, north) = footprint.cells_in_reach(land.frame, leg)
   var owners = Set<Size>()
-  for row in south..north {
-    for column in west..east {
-      if not leg.touches(land.frame.rect(column, row)) { continue }
-      cell = land.cell(column, row)
-      if cell.cover.is_forbidden { return none }
-      owners.add(land.owner_of(cell))
-    }
-  }
+  footprint.cells_in_reach(land.frame, leg).each_cell((column, row) => {
+    if not leg.touches(land.frame.rect(column, row)) { return }
+    cell = land.cell(column, row)
+    if cell.cover.is_forbidden { fail Trespass { cover: cell.cover } }
+    owners.add(land.owner_of(cell))
+  })
 
   owners.keys()
 }
