@@ -31,6 +31,12 @@ pub fn turns(points: [Point]) -> List<F64> {
   List.filled_by(points.size - 2, i => turn_degrees(points[i], points[i + 1], points[i + 2]))
 }
 
+// Whether the two lines join the same ends, either way round.
+pub fn have_same_ends(a: [Point], b: [Point]) -> Bool {
+  ends = (a.first(), a.last())
+  ends == (b.first(), b.last()) or ends == (b.last(), b.first())
+}
+
 // No point repeats the one before, and the line doesn't run straight on through any.
 pub spec fn has_no_idle_points(points: [Point]) -> Bool {
   every i in 1..points.size { points[i - 1] != points[i] } and every i in 2..points.size {

@@ -121,7 +121,5 @@ pub fn OwnLine.verdict(self, lines: [OwnLine], routes: [Route]) -> Verdict {
 // A line between other ends is no alternative, however cheap it is.
 fn OwnLine.beats(self, other: Route) -> Bool {
   :sound(one) = @standing else return false
-  (start, end) = (one.points.first(), one.points.last())
-  ends = (other.points.first(), other.points.last())
-  (ends == (start, end) or ends == (end, start)) and offers.beats(one.measures, other.measures)
+  line.have_same_ends(one.points, other.points) and offers.beats(one.measures, other.measures)
 }

@@ -1,5 +1,6 @@
 // Checks the user's lines, and searches for routes to add to them, as the options ask.
 import ./footprint
+import ./line
 import ./line_file { Drawn }
 import ./offers
 import ./options { Options }
@@ -63,7 +64,8 @@ pub fn Study.new(given: Options, land: Site, drawn: [Drawn]) -> Study {
 
   asked = given.terms(land) else return Study { lines: check(given, land, drawn), proposal: none }
   request = given.request(land, asked)
-  if drawn.first_where(one => not joins_ends(asked, one)) is some(stray) {
+  ends = [asked.start, asked.end]
+  if drawn.first_where(one => not line.have_same_ends(one.points, ends)) is some(stray) {
     fail Problem { message: "line {stray.name} doesn't join --from and --to" }
   }
 
@@ -74,11 +76,6 @@ pub fn Study.new(given: Options, land: Site, drawn: [Drawn]) -> Study {
   }
 
   Study { lines, proposal: Proposal { asked, routes, wanted: given.routes } }
-}
-
-fn joins_ends(asked: Terms, one: Drawn) -> Bool {
-  ends = (one.start(), one.end())
-  ends == (asked.start, asked.end) or ends == (asked.end, asked.start)
 }
 
 fn check(given: Options, land: Site, drawn: [Drawn]) -> List<OwnLine> {
