@@ -67,8 +67,12 @@ pub fn Frame.point(self, x: Int, y: Int) -> Point? {
   if 0 <= x < @width() and 0 <= y < @height() { Point { x, y } } else { none }
 }
 
-pub fn Frame.point_at(self, place: Place) -> Point? {
-  @point(place.easting.units - @corner.easting.units, place.northing.units - @corner.northing.units)
+// The same, for a position on the map. It needn't be a `Place`, since a grid may reach past the
+// largest `Coordinate`, and so may a bend.
+pub fn Frame.point_at(self, easting: Metres, northing: Metres) -> Point? {
+  x = try easting.checked_sub(@corner.easting)
+  y = try northing.checked_sub(@corner.northing)
+  @point(x.units, y.units)
 }
 
 pub fn Frame.easting(self, point: Point) -> Metres { @corner.easting + Metres.units(point.x) }

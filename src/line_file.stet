@@ -77,15 +77,16 @@ fn Row.point(self, grid: Frame) -> Point {
     message: "line {@line}: expected two numbers, but found {@easting},{@northing}",
   }
 
-  nearest_point(grid, easting, northing)
+  point_to_the_centimetre(grid, easting, northing)
     else fail Problem { message: "line {@line}: {@easting},{@northing} is off the grid" }
 }
 
-// A grid may reach past the largest `Coordinate`, and so may a saved bend.
-fn nearest_point(grid: Frame, easting: F64, northing: F64) -> Point? {
-  x = try (try Metres.from_float(easting, :half_even)).checked_sub(grid.corner.easting)
-  y = try (try Metres.from_float(northing, :half_even)).checked_sub(grid.corner.northing)
-  grid.point(x.units, y.units)
+// Returns none if that's off the grid.
+fn point_to_the_centimetre(grid: Frame, easting: F64, northing: F64) -> Point? {
+  grid.point_at(
+    try Metres.from_float(easting, :half_even),
+    try Metres.from_float(northing, :half_even),
+  )
 }
 
 // The routes are named by their numbers in the report.

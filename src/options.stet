@@ -144,7 +144,8 @@ pub fn Options.request(self, land: Site, asked: Terms) -> Request {
 }
 
 fn Options.end_point(self, land: Site, name: Str, place: Place) -> Point {
-  point = land.frame.point_at(place) else fail Problem { message: "{name} {place} is off the grid" }
+  point = land.frame.point_at(place.easting, place.northing)
+    else fail Problem { message: "{name} {place} is off the grid" }
   _ = footprint.touched_parcels(land, [point, point], @width.units) catch trespass {
     obstacle = trespass.cover?.label else "the edge of the grid"
     fail Problem { message: "{name} {place} is less than half the width from {obstacle}" }

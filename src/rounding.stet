@@ -3,7 +3,7 @@
 // If the nearest round points won't do, each bend gets a few spots to choose from. In rounding/,
 // clear_hops joins those spots, hop_search finds the best line through them, and stretches divides
 // up a route that's too much work to search at once.
-import ./frame { Frame }
+import ./frame { Frame, Metres }
 import ./geometry { Point, Width }
 import ./line
 import ./rounding/clear_hops { Spot }
@@ -71,17 +71,20 @@ fn through_nearest(land: Site, asked: Terms, step: Width, found: [Point]) -> Rou
   }
 
   var points = copy found
-  for i in 1..found.size - 1 { points[i] = try nearest_point(land.frame, step, found[i]) }
+  for i in 1..found.size - 1 {
+    points[i] = try nearest_round_point(land.frame, step, found[i])
+  }
 
   Route(land, asked, line.simplified(points))
 }
 
 // Returns none if it's off the grid.
-fn nearest_point(grid: Frame, step: Width, bend: Point) -> Point? {
+fn nearest_round_point(grid: Frame, step: Width, bend: Point) -> Point? {
   claim if result is some(point) { is_rounded_from(grid, step, point, bend) }
 
-  (west, south) = (grid.corner.easting.units, grid.corner.northing.units)
-  grid.point(nearest(west + bend.x, step) - west, nearest(south + bend.y, step) - south)
+  easting = nearest(grid.easting(bend).units, step)
+  northing = nearest(grid.northing(bend).units, step)
+  grid.point_at(Metres.units(easting), Metres.units(northing))
 }
 
 // The round points around a bend that are on the grid, and last the bend itself.
@@ -90,11 +93,10 @@ fn spots_for(grid: Frame, step: Width, bend: Point) -> List<Spot> {
     spot.point == bend or is_rounded_from(grid, step, spot.point, bend)
   }
 
-  (west, south) = (grid.corner.easting.units, grid.corner.northing.units)
   var spots = List<Spot>()
-  for east_flips, easting in either_way(west + bend.x, step) {
-    for north_flips, northing in either_way(south + bend.y, step) {
-      point = grid.point(easting - west, northing - south) else continue
+  for east_flips, easting in either_way(grid.easting(bend).units, step) {
+    for north_flips, northing in either_way(grid.northing(bend).units, step) {
+      point = grid.point_at(Metres.units(easting), Metres.units(northing)) else continue
       spots.push(Spot { point, flips: east_flips + north_flips })
     }
   }
