@@ -78,6 +78,7 @@ expect_text err overwrite
 
 ln -s circle circle
 expect_exit 3 "$PROGRAM" "$valley" $quick --save circle
+expect_exit 2 "$PROGRAM" "$valley" $quick --map circle
 expect_exit 3 "$PROGRAM" "$valley" $quick --save /dev/full
 
 expect_exit 0 "$PROGRAM" --help

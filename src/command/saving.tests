@@ -77,3 +77,14 @@ test "lost output outranks a faulty line" with scenarios {
     expect run_command("{mine_alone} --map missing/out.svg").exit_code == 3
   })
 }
+
+test "a --map that would overwrite is reported before a mistake in the inputs, and a --save after"
+    with scenarios {
+  with_site(roadside, () => {
+    write_lines("")
+    command = "{along_the_road} --lines mine.csv"
+    expect run_command("{command} --map mine.csv")
+      == refusal(2, "--map would overwrite the --lines file")
+    expect run_command("{command} --save mine.csv") == refusal(2, "mine.csv: there are no lines")
+  })
+}
