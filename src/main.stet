@@ -53,11 +53,7 @@ fn run(given: Options) -> Bool {
   claim before svg_map.draw(land, _, _, _) { site.load returned land }
   claim before site.load(_, road_percent) { road_percent == given.road_percent }
 
-  folder = given.site.path()
-  if given.map is some(map) { refuse_input_as_output("--map", map.path(), given) }
-  land = site.load(input => io.read_text("{folder}/{input.file_name}"), given.road_percent)
-  drawn = read_lines(given, land)
-  refuse_overwriting_by_save(given)
+  (land, drawn) = guard_against_overwriting(given, () => read_inputs(given))
   Study { lines, proposal } = Study(given, land, drawn)
   routes = plan.routes_of(proposal)
   if given.map is some(map) {
@@ -76,11 +72,39 @@ fn run(given: Options) -> Bool {
   lines.any(own => own.standing is :faulty(_))
 }
 
+fn read_inputs(given: Options) -> (Site, List<Drawn>) {
+  folder = given.site.path()
+  land = site.load(input => io.read_text("{folder}/{input.file_name}"), given.road_percent)
+  drawn = read_lines(given, land)
+  (land, drawn)
+}
+
 fn read_lines(given: Options, land: Site) -> List<Drawn> {
   file = given.lines else return []
   line_file.parse(io.read_text(file.path()), land.frame) catch Problem(e) {
     fail Problem { message: "{file.text()}: {e.message}" }
   }
+}
+
+// Returns what `read` does, unless an output would overwrite an input or the other output.
+fn guard_against_overwriting<T, E>(given: Options, read: fn() -> T fails E) -> T {
+  // A mistake in --map is reported before any in the inputs. They haven't been read yet, so a path
+  // that can't be followed may be an input's, and counts as a mistake in the input.
+  if given.map is some(map) { refuse_input_as_output("--map", map.path(), given) }
+  inputs = read()
+
+  // The inputs have been read by now, so a path that can't be followed is an output's.
+  file = given.save else return inputs
+  {
+    refuse_input_as_output("--save", file.path(), given)
+    if given.map is some(map) and is_same_output(file.path(), map.path()) {
+      fail Problem { message: "--save and --map would overwrite each other" }
+    }
+  } catch io.Error(e) {
+    fail OutputLost { reason: e.unquoted() }
+  }
+
+  inputs
 }
 
 fn refuse_input_as_output(option: Str, output: Path, given: Options) {
@@ -92,19 +116,6 @@ fn refuse_input_as_output(option: Str, output: Path, given: Options) {
 
   if given.lines is some(file) and io.is_same_file(output, file.path()) {
     fail Problem { message: "{option} would overwrite the --lines file" }
-  }
-}
-
-// The inputs have been read by now, so a path that can't be followed is an output's.
-fn refuse_overwriting_by_save(given: Options) {
-  file = given.save else return
-  {
-    refuse_input_as_output("--save", file.path(), given)
-    if given.map is some(map) and is_same_output(file.path(), map.path()) {
-      fail Problem { message: "--save and --map would overwrite each other" }
-    }
-  } catch io.Error(e) {
-    fail OutputLost { reason: e.unquoted() }
   }
 }
 
