@@ -63,7 +63,7 @@ fn distance_to_cell(from: Point, to: Point, west: Int, south: Int) -> F64 {
     else panic("a cell has sides")
 }
 
-// The ticket's list, on a site of 80 m by 60 m.
+// Every fault, in the order that they're reported, on a site of 80 m by 60 m.
 fn modelled_faults(land: Site, asked: Terms, points: [Point]) -> List<Fault> {
   var faults = List<Fault>()
   radius = F64(asked.width) / 2.0 - 1e-9

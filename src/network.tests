@@ -8,7 +8,7 @@ test "a lower limit on bends gets more directions" {
   expect counts == [32, 32, 96, 176]
 }
 
-test "no step is shorter than the least span" {
+test "each direction has a step that's just long enough for the least span" {
   steps = steps_for(terms_of(at(0, 0), at(1, 1), width: 12), 500)
   expect steps.has((3, 0)) and steps.has((2, 2)) and steps.has((3, 1))
 }

@@ -1,7 +1,7 @@
 // The command line, and what it means for a site.
 import cli
 import ./footprint
-import ./frame { Coordinate, Metres, Place }
+import ./frame { Metres, Place }
 import ./geometry { Point }
 import ./offers { Difference }
 import ./plan { Request }

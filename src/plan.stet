@@ -4,14 +4,11 @@ import ./explore
 import ./footprint
 import ./geometry { Point, Width }
 import ./offers { Criteria, Difference }
-import ./polish
 import ./rounding
 import ./route { Route }
 import ./scope { Scope }
-import ./search
 import ./site { Site }
 import ./terms { Terms }
-import ./weights { Weights }
 
 // `spacing` is the lattice's. If it's none, the lattices are chosen to suit the site and the ends.
 // The bends are rounded to multiples of `step`, if there is one.

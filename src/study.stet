@@ -8,7 +8,6 @@ import ./own_line { OwnLine }
 import ./plan { Proposal, Request }
 import ./problem { Problem }
 import ./site { Site }
-import ./terms { Terms }
 
 // There's no `proposal` if nothing was searched.
 pub data Study { lines: List<OwnLine>, proposal: Proposal? }

@@ -1,6 +1,6 @@
 // A sketch of a route for the terminal, with north at the top.
 import ./frame { Frame, Metres, short }
-import ./geometry { Point, Rect }
+import ./geometry { Point }
 import ./site { Cover, Site }
 
 const max_columns = 96
