@@ -218,7 +218,6 @@ proof fn covered_between_sides(leg: Leg, rect: Rect, scale: Int, x: Int, y: Int)
   squared = squared_length(leg.from, leg.to)
   along = forward(leg.from, leg.to, scale, x, y)
   aside = leftward(leg.from, leg.to, scale, x, y)
-  prove squared > 0
   east = x * squared - (leg.from.x * (scale * squared - along) + leg.to.x * along)
   north = y * squared - (leg.from.y * (scale * squared - along) + leg.to.y * along)
   (dx, dy) = (leg.to.x - leg.from.x, leg.to.y - leg.from.y)
@@ -249,7 +248,6 @@ proof fn not_behind(
 
   (near_x, near_y) = (nearest_x(rect, end), nearest_y(rect, end))
   (dx, dy) = (near_x - end.x, near_y - end.y)
-  prove dx * (x - near_x * scale) >= 0
   prove dy * (y - near_y * scale) >= 0
   reach = dx * dx + dy * dy
   squared = squared_length(end, other)

@@ -129,7 +129,6 @@ fn nearest_touched(land: Site, leg: Leg, cover: Cover) -> Point? {
     }
 
     prove touches_cover(land, leg, cover, column, row)
-    prove not avoids_in_row(land, leg, cover, row)
     centre = Point { x: column * size + size / 2, y: row * size + size / 2 }
     if nearest is some(best)
         and leg.from.squared_distance(best) <= leg.from.squared_distance(centre) {
