@@ -1,8 +1,5 @@
 # Notes
 
-## Open questions
-None.
-
 ## Rules that must always hold
 1. No part of a corridor's width is on forbidden ground.
 2. No bend is sharper than the allowed angle.
@@ -20,47 +17,40 @@ None.
 14. With or without `--round`, a place is only left empty if no route that was found deserves it. Each, as it would be offered, is too like an offered route, is beaten by one, or adds nothing to the user's lines.
 
 ## Other rules
-- Forbidden ground is homes, wetlands, land with no data, and everything beyond the edge of the grid.
-- A line may cross or follow a road, and ground on a road is cheaper. Its owner still has to be negotiated with.
-- The four measures are total cost, length, number of bends and number of owners. A route is also left out if it ties with an offered route on some of them and is worse on the rest.
-- Two routes are substantially different if a set share of each lies a set distance from the other. The user can change both.
-- Legs may be exactly as far apart as rule 7 asks, measured between their centre lines. Two legs that share a bend are limited by `--max-bend` alone, and a line may turn through any total angle.
-- A line that breaks rule 7 counts for nothing: it doesn't beat another route, or crowd one out by being like it. Where it would be the cheapest, the program looks for routes that keep the rule. If it finds none, it says "no route was found", and not "no route exists".
-- The search may miss a route, within the limits that README.md gives.
-- A corridor is all the ground nearer than half its width to the centre line. So its ends and corners are round, and the two ends need half a width of room all around.
-- A corridor may run exactly along the edge of a cell without touching it.
-- Bends are at least `--min-span` apart so that one sharp turn can't pass as two gentle ones. The first and last legs may be shorter.
-- Routes are compared by their measures as printed, in whole metres and whole units of money. Routes that tie on all four may both be offered.
-- A route has to add something to the user's lines: it's left out if a sound line beats it, or if it's a near copy of one and no cheaper. A faulty line counts for nothing.
-- Of the other routes that were found, the cheapest before any rounding is always chosen. Then come those with the fewest owners, the fewest bends and the least length, among the ones that may still be offered, and after that the cheapest. So a shorter route may be left out for being too like a cheaper one.
-- Fewer routes than `--routes` are offered if no more are distinct and unbeaten. That isn't an error.
-- Areas are rounded to whole square metres, and a parcel that's touched at all is listed with at least 1.
-- Angles are printed to a tenth of a degree, but the limit applies to the unrounded angle.
-- A home or a wetland is forbidden even where a road crosses it.
-- Owners' names are matched without regard to case or to spaces at their ends.
+These are the ones that neither SPEC.md nor README.md gives.
+
+### The site
+- A cell is one kind of ground: a home before a wetland, and either before ground with no data. A road doesn't open any of them.
 - A cell has no data if it has the header's `NODATA_value`, or -9999 if the header gives none. All spellings of NaN are one mark, and so are all numbers from 3.4e38 up, or from -3.4e38 down.
-- Positions are whole centimetres. A grid's corner is rounded to that, and rule 1 is about the rounded grid. A cell size that isn't whole centimetres is refused.
+- A grid's corner, or a line's coordinate, that's halfway between two centimetres goes to the even one. Rule 1 is about the rounded grid. A cell size that isn't whole centimetres is refused.
+- A point on the grid's northern or eastern edge is off the grid, as an end or in a line.
+- Owners' and lines' names are matched without regard to case or to spaces at their ends. A line is shown by the name in its first row.
 - To keep the arithmetic from overflowing, a site is at most 1,000 km across, ground costs at most a million a square metre, and a negotiation at most a trillion.
-- Without `--spacing`, the ground around the ends is searched too, wherever that gives a lattice at least twice as fine as the whole site's. The first such area reaches half the direct distance beyond the ends, or 20 cells or 20 widths if that's more, and each of the others four times as far. Their routes compete with the whole site's.
-- If the whole site's lattice has no route and `--spacing` wasn't given, its spacing is halved up to twice, until it's half a cell or an eighth of the width, even if there's a route nearer the ends. `--spacing` can't be less than half a cell.
-- The printed sketch of a large site leaves out features too small to fill a character's width. `--map` draws them all.
 - A site's file can't be a link that leads out of its folder.
-- `--map` and `--save` may replace an existing file, but not one of the site's, the `--lines` file or each other's, by any name.
-- Lines' names are matched as owners' are, and a line is shown by the name in its first row.
-- In `--lines`, a row under the heading is blank if its cells hold nothing but spaces and tabs, however many cells it has.
-- A line's coordinate that's halfway between two centimetres goes to the even one, as a grid's corner does.
-- A point on the grid's northern or eastern edge is off the grid, in a line as in `--from`.
-- An offered route turns at each of its bends, since reading it back would drop a point where it didn't.
-- A cell is one kind of forbidden ground: a home before a wetland, and either before ground with no data.
+
+### A route's shape
+- A corridor is all the ground nearer than half its width to the centre line. So its ends and corners are round, and it may run exactly along the edge of a cell without touching it. An end without half a width of room all around is a mistake in the input.
+- `--min-span` keeps one sharp turn from passing as two gentle ones, so the first and last legs may be shorter.
+- Legs may be exactly as far apart as rule 7 asks, measured between their centre lines. Two legs that share a bend are limited by `--max-bend` alone, and a line may turn through any total angle.
+
+### Searching and choosing
+- Without `--spacing`, the ground around the ends is searched wherever that gives a lattice at least twice as fine as the whole site's. The first such area reaches half the direct distance beyond the ends, or 20 cells or 20 widths if that's more, and each of the others four times as far. Their routes compete with the whole site's.
+- If the whole site's lattice has no route and `--spacing` wasn't given, its spacing is halved up to twice, until it's half a cell or an eighth of the width, even if there's a route nearer the ends. `--spacing` can't be less than half a cell.
+- A loop that the search finds counts for nothing: it doesn't beat a route, or crowd one out by being like it.
+- Routes are compared by their measures as printed, in whole metres and whole units of money. Routes that tie on all four may both be offered. A line is the same line whichever way round it's given.
+- Of the routes that add something to the user's lines, the cheapest before any rounding is always chosen. Then come those with the fewest owners, the fewest bends and the least length, among the ones that may still be offered, and after that the cheapest. So a shorter route may be left out for being too like a cheaper one.
+
+### The user's lines
+- A row under the heading is blank if its cells hold nothing but spaces and tabs, however many cells it has.
 - The cell that's named in a fault is the one whose centre, as printed, is nearest the leg's start.
-- A line is the same line whichever way round it's given.
-- With `--lines`, an end that's off the grid or has no room is still a mistake in the input.
-- A line never hides a route from the search, which still tries all that it would without it.
-- A line is only beaten by a line that joins the same two ends, either way round.
-- With `--save` but no `--lines`, a search that finds nothing exits with 1 and leaves the file alone.
-- `--round` takes each coordinate of a bend, as printed, to the nearest multiple of the step, or to the even one if it's halfway. The other way is the multiple on its other side, so a coordinate that's already round never moves.
-- Of the ways to round a route that keep rules 1, 2 and 7 and `--min-span`, the one that's used leaves the fewest bends unrounded, then brings in the fewest new owners, then moves the bends least, and then rounds the fewest coordinates the other way. A new owner is one whom the route didn't need as it was found, and counts once, whatever their parcels or fee.
-- The rules on ground, bends, spans and loops outrank `--round`. A route that can't be wholly rounded is still offered, with its warnings on standard error.
-- A route of up to six bends always gets that best way. So does a longer one, unless it takes more than a fixed amount of work. Then its halves are rounded in turn, each with the other held still, and are halved again if need be. That's repeated until nothing moves, at most twelve times. The result is the same on every run.
-- The distance that the bends move is the sum of the straight distances from where each was found, counting those that are then dropped.
-- `--round` rounds the routes that would be offered without it, and then compares them again, by rules 4, 5 and 11 and as additions to the user's lines. If a place is then empty, all the other routes that were found are rounded too. Those that can join the kept routes are chosen in the usual order, starting with the cheapest. While a place is still empty, the cheapest one that's distinct and unbeaten takes the place of the routes that it beats.
+
+### Rounding
+- A coordinate is rounded as printed, and the other way is the multiple on its other side, so one that's already round never moves. The distance that the bends move is the sum of the straight distances from where each was found, counting those that are then dropped.
+- Leaving the fewest bends unrounded outranks sparing an owner. Of the ways that tie on those and on distance, the one that rounds the fewest coordinates the other way is used.
+- A route that takes more than a fixed amount of work has its halves rounded in turn, each with the other held still, and halved again if need be. That's repeated until nothing moves, at most twelve times.
+- The routes that are rounded first are those that would be offered without `--round`. Free places go to the others that can join the kept routes, in the usual order, starting with the cheapest. While a place is still empty, the cheapest that's distinct and unbeaten takes the place of the routes that it beats.
+
+### Output
+- Areas are rounded to whole square metres. Angles are printed to a tenth of a degree, but the limit applies to the unrounded angle.
+- The printed sketch of a large site leaves out features too small to fill a character's width. `--map` draws them all.
+- A search that exits with 1 leaves the `--save` file alone.
